@@ -1,0 +1,28 @@
+# Notes
+
+## Open questions about the spec
+Each has the answer that the program takes for now.
+- **What is a tolerance a share of?** Of that dye's own target weight, so 2 lets 1,000 g be 980 g to
+  1,020 g. If the dyehouse means points of fabric weight, this reading refuses too much and never
+  too little.
+- **What is the cap a share of?** Of the fabric's weight, like the dyes. It's one cap for all of a
+  lot's top-ups and dyes together.
+- **Which revision of a shade counts?** The one that's approved at the moment of release, and not
+  the one that the colorist drafted from. A later revision changes neither the recipe nor the cap.
+- **May a top-up bring in a new dye?** No. It's for a weak color, and a new dye would get around
+  the refusal of extra dyes.
+- **Who approves shades, and may a supervisor draft?** Supervisors approve shades. They don't enter
+  lots, draft or propose, so it takes two people to put dye in a bath. The exception is a colorist
+  who is promoted, and may then sign what they drafted or proposed earlier.
+- **Can a proposed top-up be declined or withdrawn?** The spec has no such step, so an unwanted one
+  stays on record unsigned, and counts for nothing.
+
+## Rules that must always hold
+1. No recipe is released with a dye that's missing, extra or outside tolerance for the lot's weight,
+   and a refusal names each such dye.
+2. A released recipe never changes, even if its shade is revised.
+3. Signed top-ups together never exceed the lot's cap, even when two are signed at once.
+4. Every addition stays on record with its signer.
+5. Only a supervisor approves a shade, releases a recipe or signs a top-up, and only in their own
+   name. Only a colorist drafts or proposes.
+6. A supervisor never releases a recipe that changed after they read it.
