@@ -1,0 +1,38 @@
+// Who is calling, and what they may do. Everyone who signs in may read the whole ledger.
+import error
+import settings
+import server/auth
+import server/config
+import server/http
+import server/saved_state { Tx }
+import ./signature { Role, Signature }
+
+pub type People { colorists: config.Tokens, supervisors: config.Tokens }
+
+// Nobody may hold both roles, or one person could sign their own work.
+pub fn People.from_settings() -> People {
+  colorists = config.tokens_from_env("COLORIST_TOKENS")
+  supervisors = config.tokens_from_env("SUPERVISOR_TOKENS")
+  if colorists.overlaps(supervisors) or colorists.names().any(name => supervisors.has(name)) {
+    fail settings.invalid("SUPERVISOR_TOKENS", "shares a name or a token with COLORIST_TOKENS")
+  }
+
+  People { colorists, supervisors }
+}
+
+pub fn People.sign_in(self, request: http.SignInRequest) -> auth.SignIn<Text> {
+  if auth.verify_token(request.bearer(), @supervisors) is some(proof) {
+    return auth.by_proof(proof, Role.supervisor.number)
+  }
+
+  auth.by_proof(auth.verify_token(request.bearer(), @colorists), Role.colorist.number)
+}
+
+// Returns the caller's signature for this change, or fails with 403 if they have another role.
+pub fn sign_as(role: Role, tx: Tx) -> Signature {
+  if tx.role != role.number {
+    fail error.forbidden("only a {role} may do that", code: "wrong_role")
+  }
+
+  Signature { by: tx.user_id, at: tx.now }
+}

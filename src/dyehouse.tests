@@ -1,0 +1,34 @@
+// A dyehouse for the scenes, which run the real server on a simulated network, disk and clock.
+import server/scenarios { Reply, TestClient, as_user }
+import ./main
+
+// Cora and Colin are colorists, and Sue and Sam are supervisors.
+pub fn with_server(scene: fn()) {
+  scenarios.run(
+    main.main,
+    settings: [
+      "COLORIST_TOKENS=cora:{token("cora")},colin:{token("colin")}",
+      "SUPERVISOR_TOKENS=sue:{token("sue")},sam:{token("sam")}",
+    ],
+    scene,
+  )
+}
+
+pub fn token(name: Str) -> Text { "{name}-0123456789abcdef" }
+
+pub fn person(name: Str) -> TestClient {
+  as_user(name).with_header("authorization", "Bearer {token(name)}")
+}
+
+// For 100 kg of fabric, that's 1,960 g to 2,040 g of Blue, 475 g to 525 g of Red, and a cap of 300
+// g.
+pub const navy = `{"dyes":{"Blue":{"percent_of_fabric":2,"tolerance_percent":2},"Red":{"percent_of_fabric":0.5,"tolerance_percent":5}},"cap_percent_of_fabric":0.3}`
+
+// For 100 kg of fabric, that's exactly 3,000 g of Blue, and a cap of 1,000 g.
+pub const deeper_navy =
+  `{"dyes":{"Blue":{"percent_of_fabric":3,"tolerance_percent":0}},"cap_percent_of_fabric":1}`
+
+pub fn approve_navy(shade: Str = navy) -> Reply { person("sue").put("/shades/NAVY", shade) }
+
+// A reply's status and error code, as in "403 wrong_role".
+pub fn refusal(reply: Reply) -> Text { "{reply.status()} {reply.text_at("error")}" }

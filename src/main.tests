@@ -1,0 +1,23 @@
+// Scenes about the whole server. Those about one route are beside it.
+import server/access_test { Customer }
+import server/request_search
+import server/scenarios
+import ./dyehouse { navy, person, with_server }
+
+// The next two tests find each route by themselves, starting from the requests that are sent here.
+fn set_up_dyehouse(name: Str) -> Customer {
+  (sue, cora) = (person("sue"), person("cora"))
+  code = name.upper_ascii()
+  expect sue.put("/shades/{code}", navy).status() == 201
+  Customer { people: [sue, cora], refused: [(cora, "PUT /shades/:code")] }
+}
+
+// There's one dyehouse, whose people all see the same ledger.
+test "each route refuses strangers and the wrong role" with scenarios {
+  set_time_limit(5m)
+  access_test.run(with_server, set_up_dyehouse, [:shared("/*")])
+}
+
+test "no sequence of requests breaks a rule" (seed: request_search.Seed) with scenarios {
+  request_search.run(with_server, seed, set_up_dyehouse)
+}

@@ -1,0 +1,56 @@
+// The routes for approved shades.
+import error
+import json { Json }
+import server/http { Request, Response, SignedIn }
+import server/verbs { Verbs }
+import ./access
+import ./paging { Wanted }
+import ./shade { Cap, Code, Shade, ShadeDyes }
+import ./signature { Signature }
+import ./state { database }
+
+pub fn add_routes(edit router: http.Router<Text>) {
+  router.read("GET /shades", list)
+  router.read("GET /shades/:code", show)
+  router.write("PUT /shades/:code", approve)
+}
+
+data ShadeView is Json {
+  code: Text,
+  revision: Int,
+  dyes: ShadeDyes,
+  cap_percent_of_fabric: Cap,
+  approved: Signature,
+}
+
+fn view(code: Str, shade: Shade) -> ShadeView {
+  Shade { revision, dyes, cap_percent_of_fabric, approved } = shade
+  ShadeView { code, revision, dyes, cap_percent_of_fabric, approved }
+}
+
+data ShadePage is Json { shades: List<ShadeView>, next: Text? }
+
+fn list(_: SignedIn<Text>, request: Request, wanted: Wanted) -> ShadePage {
+  database.read(request, state => {
+    page = state.shades.all().page(wanted.from, wanted.limit, (code, shade) => view(code, shade))
+    ShadePage { shades: page.items, next: page.next }
+  })
+}
+
+fn show(_: SignedIn<Text>, request: Request, code: Code) -> ShadeView {
+  database.read(request, state => view(code, error.found(state.shades.get(code))))
+}
+
+data ShadeForm is Json { dyes: ShadeDyes, cap_percent_of_fabric: Cap }
+
+// Approves a new shade, or the next revision of one.
+fn approve(caller: SignedIn<Text>, request: Request, code: Code, form: ShadeForm) -> Response {
+  database.write(request, caller, (state, tx) => {
+    approved = access.sign_as(:supervisor, tx)
+    revision = (state.shades.get(code)?.revision else 0) + 1
+    ShadeForm { dyes, cap_percent_of_fabric } = form
+    shade = Shade { revision, dyes, cap_percent_of_fabric, approved }
+    state.shades.put(code, shade)
+    http.json_of(if revision == 1 { 201 } else { 200 }, view(code, shade))
+  })
+}
