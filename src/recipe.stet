@@ -1,0 +1,101 @@
+// What a shade comes to for a weight of fabric, and how a recipe differs from that.
+//
+// Fabric is weighed to the gram and a percentage has four places, so one times the other is a whole
+// number of micrograms. That's why `Grams` has six places: no target or cap is ever rounded.
+import json { Json }
+import ./shade { DyeName, ShadeDye, ShadeDyes, max_dyes }
+
+pub type Kilograms = Decimal(3)
+pub type FabricWeight = Kilograms where 0 < it <= 100_000
+
+pub type Grams = Decimal(6)
+
+// The most that any shade allows is 100% of the heaviest lot, with a tolerance of 100%.
+pub type Dose = Grams where 0 < it <= 200_000_000
+pub type Doses = Map<DyeName, Dose> where 1 <= it.size <= max_dyes
+
+// The weight that a dye should have, and the least and the most that are within tolerance.
+pub data Target is Json { grams: Grams, min_grams: Grams, max_grams: Grams }
+
+pub fn target(dye: ShadeDye, fabric: FabricWeight) -> Target {
+  claim every dose: Dose {
+    (result.min_grams <= dose <= result.max_grams) == is_in_tolerance(dose, dye, fabric)
+  }
+
+  // There's always a weight that passes, even with no tolerance.
+  claim 0 < result.grams and result.min_grams <= result.grams <= result.max_grams
+
+  exact = fabric.units * dye.percent_of_fabric.units
+  slack = exact * dye.tolerance_percent.units / 10_000
+  Target {
+    grams: Grams.units(exact),
+    min_grams: Grams.units(exact - slack),
+    max_grams: Grams.units(exact + slack),
+  }
+}
+
+// The rule as the claims use it, with no division and so no rounding.
+pub spec fn is_in_tolerance(dose: Dose, dye: ShadeDye, fabric: FabricWeight) -> Bool {
+  exact = fabric.units * dye.percent_of_fabric.units
+  tolerance = dye.tolerance_percent.units
+  exact * (10_000 - tolerance) <= dose.units * 10_000 <= exact * (10_000 + tolerance)
+}
+
+pub type Problem = missing | extra | outside_tolerance
+
+pub data Fault is Json { problem: Problem, grams: Grams? = none, target: Target? = none }
+
+// Returns each dye that keeps a recipe from matching its shade, with what's wrong with it.
+pub fn faults(doses: Doses, dyes: ShadeDyes, fabric: FabricWeight) -> Map<DyeName, Fault> {
+  claim every name: DyeName {
+    result.get(name)?.problem == problem_with(name, doses, dyes, fabric)
+  }
+
+  var found = Map<DyeName, Fault>()
+  for name, dye in dyes {
+    invariant every other: DyeName {
+      is_done = dyes.has(other) and not _rest.has(other)
+      found.get(other)?.problem
+        == if is_done { problem_with(other, doses, dyes, fabric) } else { none }
+    }
+
+    wanted = target(dye, fabric)
+    if doses.get(name) is some(dose) {
+      if dose < wanted.min_grams or dose > wanted.max_grams {
+        found[name] = Fault { problem: :outside_tolerance, grams: dose, target: wanted }
+      }
+    } else {
+      found[name] = Fault { problem: :missing, target: wanted }
+    }
+  }
+
+  for name, dose in doses {
+    invariant every other: DyeName {
+      is_done = dyes.has(other) or not _rest.has(other)
+      found.get(other)?.problem
+        == if is_done { problem_with(other, doses, dyes, fabric) } else { none }
+    }
+
+    if not dyes.has(name) { found[name] = Fault { problem: :extra, grams: dose } }
+  }
+
+  found
+}
+
+pub spec fn problem_with(
+  name: DyeName,
+  doses: Doses,
+  dyes: ShadeDyes,
+  fabric: FabricWeight,
+) -> Problem? {
+  match (doses.get(name), dyes.get(name)) {
+    (none, none) => none
+    (none, some(_)) => :missing
+    (some(_), none) => :extra
+    (some(dose), some(dye)) => if is_in_tolerance(dose, dye, fabric) {
+      none
+    } else {
+      :outside_tolerance
+    }
+  }
+}
