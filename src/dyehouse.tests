@@ -1,4 +1,5 @@
 // A dyehouse for the scenes, which run the real server on a simulated network, disk and clock.
+import json
 import server/scenarios { Reply, TestClient, as_user }
 import ./main
 
@@ -29,6 +30,22 @@ pub const deeper_navy =
   `{"dyes":{"Blue":{"percent_of_fabric":3,"tolerance_percent":0}},"cap_percent_of_fabric":1}`
 
 pub fn approve_navy(shade: Str = navy) -> Reply { person("sue").put("/shades/NAVY", shade) }
+
+pub const good_recipe = `{"dyes":{"Blue":2000,"Red":500}}`
+
+// Enters 100 kg of navy.
+pub fn enter_lot(code: Str = "L-1") -> Reply {
+  person("cora").post(
+    "/lots",
+    json.object().put("code", code).put("shade", "NAVY").put("fabric_kg", 100).finish(),
+  )
+}
+
+pub fn draft_recipe(recipe: Str = good_recipe) -> Reply {
+  person("cora").put("/lots/L-1/recipe", recipe)
+}
+
+pub fn read_lot() -> Reply { person("colin").get("/lots/L-1") }
 
 // A reply's status and error code, as in "403 wrong_role".
 pub fn refusal(reply: Reply) -> Text { "{reply.status()} {reply.text_at("error")}" }

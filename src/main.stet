@@ -7,11 +7,13 @@ import server/config
 import server/http
 import server/saved_state
 import ./access
+import ./lot_routes
 import ./shade_routes
 import ./state { database }
 
 fn add_routes(edit router: http.Router<Text>) {
   shade_routes.add_routes(edit router)
+  lot_routes.add_routes(edit router)
   router.health("/healthz", () => true)
 }
 

@@ -1,15 +1,25 @@
 // Scenes about the whole server. Those about one route are beside it.
+import json
 import server/access_test { Customer }
 import server/request_search
 import server/scenarios
-import ./dyehouse { navy, person, with_server }
+import ./dyehouse { good_recipe, navy, person, with_server }
 
 // The next two tests find each route by themselves, starting from the requests that are sent here.
 fn set_up_dyehouse(name: Str) -> Customer {
   (sue, cora) = (person("sue"), person("cora"))
   code = name.upper_ascii()
   expect sue.put("/shades/{code}", navy).status() == 201
-  Customer { people: [sue, cora], refused: [(cora, "PUT /shades/:code")] }
+  lot = json.object().put("code", code).put("shade", code).put("fabric_kg", 100).finish()
+  expect cora.post("/lots", lot).status() == 201
+  correction = json.object().put("shade", code).put("fabric_kg", 101).finish()
+  expect cora.put("/lots/{code}", correction).status() == 200
+  expect cora.put("/lots/{code}/recipe", good_recipe).status() == 200
+
+  Customer {
+    people: [sue, cora],
+    refused: [(cora, "PUT /shades/:code"), (sue, "POST /lots"), (sue, "PUT /lots/*")],
+  }
 }
 
 // There's one dyehouse, whose people all see the same ledger.

@@ -1,20 +1,26 @@
 // The stored data, and the rules that every change to it has to pass, whichever route made it.
 import server/saved_state { Tx }
 import server/store
+import ./lot { Lot }
 import ./shade { Code, Shade }
 import ./signature { Role, Signature }
 
 pub type State {
   pub shades: store.Table<Text, Shade> = store.Table(),  // the latest revision, by its code
+  pub lots: store.Table<Text, Lot> = store.Table(),      // by its code
 }
 
 pub State is store.Tables
 
 pub const database = saved_state.Database<State>.new()
 
+pub fn State.latest_shade(self, lot: Lot) -> Shade {
+  @shades.get(lot.shade) else panic("a lot's shade exists, and is never removed")
+}
+
 pub State is saved_state.Stored {
   fn rules(before: State, after: State, edit tx: Tx) {
-    State { shades } = after  // A new table won't compile until it's listed here.
+    State { shades, lots } = after  // A new table won't compile until it's listed here.
 
     shades_are_approved = shades.all_changes(before.shades, (_, was, now) => {
       now is some(shade)
@@ -23,6 +29,27 @@ pub State is saved_state.Stored {
     })
 
     tx.guard_rule("a shade changes only by a supervisor's next revision", shades_are_approved)
+
+    shades_exist = lots.all_new_values(before.lots, lot => lot.shade, code => shades.has(code))
+    tx.guard_rule("a lot is for an approved shade", shades_exist)
+
+    lots_are_kept = lots.all_changes(before.lots, (_, _, now) => now is not none)
+    tx.guard_rule("a lot is never removed", lots_are_kept)
+
+    colorists_draft = lots.all_new_values(
+      before.lots,
+      lot => lot.entered,
+      entered => is_signed(entered, :colorist, tx),
+    )
+      and lots.all_new_values(
+        before.lots,
+        lot => lot.recipe,
+        recipe => {
+          if recipe is some(draft) { is_signed(draft.drafted, :colorist, tx) } else { true }
+        },
+      )
+
+    tx.guard_rule("a lot and its recipe are signed by the colorist who wrote them", colorists_draft)
   }
 }
 

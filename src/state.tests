@@ -1,5 +1,7 @@
 // These tests break each rule in `State.rules` on purpose. The routes never do, so nothing else
 // would notice if a rule were weakened or removed.
+import ./lot { Recipe }
+import ./recipe { Dose, Doses }
 import ./shade { ShadeDye }
 
 fn signed(name: Str) -> Signature { Signature { by: name, at: Moment.epoch() } }
@@ -41,4 +43,49 @@ test "a shade changes only by a supervisor's next revision" {
 
   misdated = Shade { ..navy(2, "sam"), approved: Signature { by: "sam", at: Moment.epoch() + 1s } }
   expect broken_by("sam", before, state => state.shades.put("NAVY", misdated)) == rule
+}
+
+fn blue(grams: Dose) -> Doses { Map.of_pairs([("Blue", grams)]) }
+
+// Lot L-1 is 100 kg of navy, with a draft that matches.
+fn with_draft() -> State {
+  var state = with_navy(), lot = Lot("NAVY", 100, signed("cora"))
+  lot.draft(Recipe { dyes: blue(2000), drafted: signed("cora") })
+  state.lots.insert("L-1", lot)
+  state
+}
+
+fn change_lot(edit state: State, change: fn(edit Lot)) {
+  expect state.lots.update("L-1", lot => change(edit lot))
+}
+
+test "a lot is for an approved shade" {
+  enter = Lot("NAVY", 100, signed("cora"))
+  expect broken_by("cora", with_navy(), state => state.lots.insert("L-1", enter)) == ""
+  expect broken_by("cora", State {}, state => state.lots.insert("L-1", enter))
+    == "a lot is for an approved shade"
+}
+
+test "a lot is never removed" {
+  expect broken_by("sue", with_draft(), state => state.lots.remove("L-1"))
+    == "a lot is never removed"
+}
+
+test "a lot and its recipe are signed by the colorist who wrote them" {
+  rule = "a lot and its recipe are signed by the colorist who wrote them"
+  for (caller, signer, expected) in [
+    ("colin", "colin", ""),
+    ("cora", "colin", rule),
+    ("sue", "sue", rule),
+  ] {
+    recipe = Recipe { dyes: blue(1), drafted: signed(signer) }
+    expect broken_by(
+      caller,
+      with_draft(),
+      state => change_lot(edit state, lot => lot.draft(recipe)),
+    ) == expected
+    expect broken_by(caller, with_draft(), state => {
+      change_lot(edit state, lot => lot.correct("NAVY", 90, signed(signer)))
+    }) == expected
+  }
 }

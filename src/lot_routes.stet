@@ -1,0 +1,79 @@
+// The routes for lots. Each write reads, checks and saves its lot in one change, and changes run
+// one at a time, so two requests can't both pass a check that only one of them should.
+import error
+import json { Json }
+import server/http { Request, Response, SignedIn }
+import server/verbs { Verbs }
+import ./access
+import ./lot { Lot, Recipe }
+import ./lot_views
+import ./paging { Wanted }
+import ./recipe { Doses, FabricWeight }
+import ./shade { Code }
+import ./state { State, database }
+
+pub fn add_routes(edit router: http.Router<Text>) {
+  router.read("GET /lots", list)
+  router.read("GET /lots/:code", show)
+  router.write("POST /lots", enter)
+  router.write("PUT /lots/:code", correct)
+  router.write("PUT /lots/:code/recipe", draft)
+}
+
+data LotPage is Json { lots: List<lot_views.Summary>, next: Text? }
+
+fn list(_: SignedIn<Text>, request: Request, wanted: Wanted) -> LotPage {
+  database.read(request, state => {
+    page =
+      state.lots.all().page(wanted.from, wanted.limit, (code, lot) => lot_views.summary(code, lot))
+    LotPage { lots: page.items, next: page.next }
+  })
+}
+
+fn show(_: SignedIn<Text>, request: Request, code: Code) -> lot_views.Detail {
+  database.read(request, state => lot_views.detail(state, code, error.found(state.lots.get(code))))
+}
+
+data NewLot is Json { code: Code, shade: Code, fabric_kg: FabricWeight }
+
+fn enter(caller: SignedIn<Text>, request: Request, form: NewLot) -> Response {
+  database.write(request, caller, (state, tx) => {
+    entered = access.sign_as(:colorist, tx)
+    if state.lots.has(form.code) { fail error.conflict("that lot exists", code: "lot_exists") }
+    check_shade(state, form.shade)
+    lot = Lot(form.shade, form.fabric_kg, entered)
+    state.lots.insert(form.code, lot)
+    http.json_of(201, lot_views.detail(state, form.code, lot))
+  })
+}
+
+data Correction is Json { shade: Code, fabric_kg: FabricWeight }
+
+fn correct(caller: SignedIn<Text>, request: Request, code: Code, form: Correction) -> Response {
+  database.write(request, caller, (state, tx) => {
+    entered = access.sign_as(:colorist, tx)
+    var lot = error.found(state.lots.get(code))
+    check_shade(state, form.shade)
+    lot.correct(form.shade, form.fabric_kg, entered)
+    state.lots.put(code, lot)
+    http.json_of(200, lot_views.detail(state, code, lot))
+  })
+}
+
+fn check_shade(state: State, code: Code) {
+  if not state.shades.has(code) {
+    fail error.new(422, "no shade has that code", code: "unknown_shade")
+  }
+}
+
+data Draft is Json { dyes: Doses }
+
+fn draft(caller: SignedIn<Text>, request: Request, code: Code, form: Draft) -> Response {
+  database.write(request, caller, (state, tx) => {
+    drafted = access.sign_as(:colorist, tx)
+    var lot = error.found(state.lots.get(code))
+    lot.draft(Recipe { dyes: form.dyes, drafted })
+    state.lots.put(code, lot)
+    http.json_of(200, lot_views.detail(state, code, lot))
+  })
+}

@@ -1,0 +1,48 @@
+// A lot as clients see it.
+import json { Json }
+import ./lot { Lot, Recipe }
+import ./recipe { Kilograms, Target }
+import ./signature { Signature }
+import ./state { State }
+
+pub type Status = entered | drafted
+
+fn status(lot: Lot) -> Status {
+  if lot.recipe is none { :entered } else { :drafted }
+}
+
+pub data Summary is Json { code: Text, status: Status, shade: Text, fabric_kg: Kilograms }
+
+pub fn summary(code: Str, lot: Lot) -> Summary {
+  Summary { code, status: status(lot), shade: lot.shade, fabric_kg: lot.fabric_kg }
+}
+
+pub data Detail is Json {
+  code: Text,
+  status: Status,
+  version: Int,
+  shade: Text,
+  shade_revision: Int,  // the revision that the targets come from
+  fabric_kg: Kilograms,
+  entered: Signature,
+  targets: Map<Text, Target>,
+  recipe: Recipe?,
+}
+
+pub fn detail(state: State, code: Str, lot: Lot) -> Detail {
+  shade = state.latest_shade(lot)
+  var targets = Map<Text, Target>()
+  for name, dye in shade.dyes { targets[name] = recipe.target(dye, lot.fabric_kg) }
+
+  Detail {
+    code,
+    status: status(lot),
+    version: lot.version,
+    shade: lot.shade,
+    shade_revision: shade.revision,
+    fabric_kg: lot.fabric_kg,
+    entered: lot.entered,
+    targets,
+    recipe: lot.recipe,
+  }
+}
