@@ -45,6 +45,19 @@ pub fn draft_recipe(recipe: Str = good_recipe) -> Reply {
   person("cora").put("/lots/L-1/recipe", recipe)
 }
 
+pub fn release_lot(version: Int, supervisor: Str = "sue") -> Reply {
+  person(supervisor).post("/lots/L-1/release", json.object().put("version", version).finish())
+}
+
+// Starts with lot L-1 drafted to match, at version 2.
+pub fn with_drafted_lot(scene: fn()) {
+  with_server(() => {
+    expect approve_navy().status() == 201 and enter_lot().status() == 201
+    expect draft_recipe().int_at("version") == 2
+    scene()
+  })
+}
+
 pub fn read_lot() -> Reply { person("colin").get("/lots/L-1") }
 
 // A reply's status and error code, as in "403 wrong_role".

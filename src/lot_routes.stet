@@ -18,6 +18,7 @@ pub fn add_routes(edit router: http.Router<Text>) {
   router.write("POST /lots", enter)
   router.write("PUT /lots/:code", correct)
   router.write("PUT /lots/:code/recipe", draft)
+  router.write("POST /lots/:code/release", release)
 }
 
 data LotPage is Json { lots: List<lot_views.Summary>, next: Text? }
@@ -54,7 +55,7 @@ fn correct(caller: SignedIn<Text>, request: Request, code: Code, form: Correctio
     entered = access.sign_as(:colorist, tx)
     var lot = error.found(state.lots.get(code))
     check_shade(state, form.shade)
-    lot.correct(form.shade, form.fabric_kg, entered)
+    lot.correct(form.shade, form.fabric_kg, entered) catch refusal { return refusal.response() }
     state.lots.put(code, lot)
     http.json_of(200, lot_views.detail(state, code, lot))
   })
@@ -72,7 +73,20 @@ fn draft(caller: SignedIn<Text>, request: Request, code: Code, form: Draft) -> R
   database.write(request, caller, (state, tx) => {
     drafted = access.sign_as(:colorist, tx)
     var lot = error.found(state.lots.get(code))
-    lot.draft(Recipe { dyes: form.dyes, drafted })
+    lot.draft(Recipe { dyes: form.dyes, drafted }) catch refusal { return refusal.response() }
+    state.lots.put(code, lot)
+    http.json_of(200, lot_views.detail(state, code, lot))
+  })
+}
+
+data Seen is Json { version: Int }
+
+fn release(caller: SignedIn<Text>, request: Request, code: Code, seen: Seen) -> Response {
+  database.write(request, caller, (state, tx) => {
+    signed = access.sign_as(:supervisor, tx)
+    var lot = error.found(state.lots.get(code))
+    shade = state.latest_shade(lot)
+    lot.release(seen.version, shade, signed) catch refusal { return refusal.response() }
     state.lots.put(code, lot)
     http.json_of(200, lot_views.detail(state, code, lot))
   })

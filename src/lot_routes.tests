@@ -1,7 +1,8 @@
+import tasks
 import server/scenarios
 import ./dyehouse {
   approve_navy, deeper_navy, draft_recipe, enter_lot, good_recipe, person, read_lot, refusal,
-  with_server,
+  release_lot, with_drafted_lot, with_server,
 }
 
 test "a new lot shows what its shade comes to for its weight" with scenarios {
@@ -68,5 +69,87 @@ test "lots are listed by code, a page at a time" with scenarios {
     expect first.text_at("lots.0.status") == "drafted" and first.text_at("lots.1.code") == "L-2"
     second = person("sue").get("/lots?from={first.text_at("next")}")
     expect second.int_at("lots.size") == 1 and second.text_at("lots.0.code") == "L-3"
+  })
+}
+
+test "a supervisor releases a recipe that matches, once" with scenarios {
+  with_drafted_lot(() => {
+    expect refusal(release_lot(2, "cora")) == "403 wrong_role"
+    released = release_lot(2)
+    expect released.text_at("status") == "released" and released.text_at("released.by") == "sue"
+    expect refusal(release_lot(2, "sam")) == "409 already_released"
+    expect read_lot().body == released.body
+  })
+}
+
+test "a lot without a recipe isn't released" with scenarios {
+  with_server(() => {
+    expect release_lot(1).status() == 404
+    _ = approve_navy()
+    _ = enter_lot()
+    expect refusal(release_lot(1)) == "409 no_recipe"
+  })
+}
+
+test "a refused release names every dye at fault" with scenarios {
+  with_drafted_lot(() => {
+    drafted = draft_recipe(`{"dyes":{"Blue":2040.000001,"Gold":5}}`)
+    refused = release_lot(3)
+    expect refusal(refused) == "409 recipe_mismatch"
+    expect refused.text_at("message")
+      == "Blue is outside tolerance; Red is missing; Gold isn't in the shade"
+    expect refused.text_at("dyes.Blue.problem") == "outside_tolerance"
+    expect refused.json_at("dyes.Blue.grams") == "2040.000001"
+    expect refused.json_at("dyes.Blue.target.max_grams") == "2040.000000"
+    expect refused.text_at("dyes.Red.problem") == "missing"
+    expect refused.json_at("dyes.Gold") == `{"problem":"extra","grams":5.000000}`
+    expect read_lot().body == drafted.body
+  })
+}
+
+test "a draft is judged by the shade and the weight at its release" with scenarios {
+  with_drafted_lot(() => {
+    _ = person("cora").put("/lots/L-1", `{"shade":"NAVY","fabric_kg":103}`)
+    expect release_lot(3).text_at("message") == "Blue is outside tolerance"
+
+    _ = approve_navy(deeper_navy)
+    expect release_lot(3).text_at("message") == "Blue is outside tolerance; Red isn't in the shade"
+    _ = draft_recipe(`{"dyes":{"Blue":3090}}`)
+    expect release_lot(4).int_at("shade_revision") == 2
+  })
+}
+
+test "a released lot stays as it was, even if its shade is revised" with scenarios {
+  with_drafted_lot(() => {
+    released = release_lot(2)
+    expect approve_navy(deeper_navy).status() == 200
+    expect refusal(draft_recipe(`{"dyes":{"Blue":3000}}`)) == "409 already_released"
+    expect refusal(person("cora").put("/lots/L-1", `{"shade":"NAVY","fabric_kg":200}`))
+      == "409 already_released"
+    expect refusal(enter_lot()) == "409 lot_exists"
+    expect read_lot().body == released.body
+  })
+}
+
+test "a supervisor can't release a draft that they haven't read" with scenarios {
+  with_drafted_lot(() => {
+    _ = draft_recipe(good_recipe.replace("2000", "2001"))
+    expect refusal(release_lot(2)) == "409 lot_changed"
+    expect release_lot(3).status() == 200
+  })
+}
+
+test "of a release and a new draft at the same time, just one goes through" with scenarios {
+  with_drafted_lot(() => {
+    (released, redrafted) = simulate(only: [], () => {
+      tasks.all(() => release_lot(2), () => draft_recipe(good_recipe.replace("2000", "2001")))
+    })
+
+    if released.status() == 200 {
+      expect refusal(redrafted) == "409 already_released" and read_lot().body == released.body
+      expect released.json_at("recipe.dyes.Blue") == "2000.000000"
+    } else {
+      expect refusal(released) == "409 lot_changed" and read_lot().body == redrafted.body
+    }
   })
 }

@@ -5,9 +5,10 @@ import ./recipe { Kilograms, Target }
 import ./signature { Signature }
 import ./state { State }
 
-pub type Status = entered | drafted
+pub type Status = entered | drafted | released
 
 fn status(lot: Lot) -> Status {
+  if lot.released is not none { return :released }
   if lot.recipe is none { :entered } else { :drafted }
 }
 
@@ -27,10 +28,11 @@ pub data Detail is Json {
   entered: Signature,
   targets: Map<Text, Target>,
   recipe: Recipe?,
+  released: Signature?,
 }
 
 pub fn detail(state: State, code: Str, lot: Lot) -> Detail {
-  shade = state.latest_shade(lot)
+  shade = lot.released?.shade else state.latest_shade(lot)
   var targets = Map<Text, Target>()
   for name, dye in shade.dyes { targets[name] = recipe.target(dye, lot.fabric_kg) }
 
@@ -44,5 +46,6 @@ pub fn detail(state: State, code: Str, lot: Lot) -> Detail {
     entered: lot.entered,
     targets,
     recipe: lot.recipe,
+    released: lot.released?.signed,
   }
 }

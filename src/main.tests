@@ -12,13 +12,21 @@ fn set_up_dyehouse(name: Str) -> Customer {
   expect sue.put("/shades/{code}", navy).status() == 201
   lot = json.object().put("code", code).put("shade", code).put("fabric_kg", 100).finish()
   expect cora.post("/lots", lot).status() == 201
-  correction = json.object().put("shade", code).put("fabric_kg", 101).finish()
-  expect cora.put("/lots/{code}", correction).status() == 200
   expect cora.put("/lots/{code}/recipe", good_recipe).status() == 200
+  expect sue.post("/lots/{code}/release", `{"version":2}`).status() == 200
+
+  expect cora.post("/lots", lot.replace(`"code":"`, `"code":"2-`)).status() == 201
+  correction = json.object().put("shade", code).put("fabric_kg", 101).finish()
+  expect cora.put("/lots/2-{code}", correction).status() == 200
 
   Customer {
     people: [sue, cora],
-    refused: [(cora, "PUT /shades/:code"), (sue, "POST /lots"), (sue, "PUT /lots/*")],
+    refused: [
+      (cora, "PUT /shades/:code"),
+      (cora, "POST /lots/:code/release"),
+      (sue, "POST /lots"),
+      (sue, "PUT /lots/*"),
+    ],
   }
 }
 

@@ -2,6 +2,7 @@
 import server/saved_state { Tx }
 import server/store
 import ./lot { Lot }
+import ./recipe
 import ./shade { Code, Shade }
 import ./signature { Role, Signature }
 
@@ -44,13 +45,53 @@ pub State is saved_state.Stored {
       and lots.all_new_values(
         before.lots,
         lot => lot.recipe,
-        recipe => {
-          if recipe is some(draft) { is_signed(draft.drafted, :colorist, tx) } else { true }
+        written => {
+          if written is some(draft) { is_signed(draft.drafted, :colorist, tx) } else { true }
         },
       )
 
     tx.guard_rule("a lot and its recipe are signed by the colorist who wrote them", colorists_draft)
+
+    edits_show = lots.all_changes(before.lots, (_, was, now) => {
+      if was is some(old_lot) and now is some(lot) {
+        lot.version > old_lot.version or is_same_draft(old_lot, lot)
+      } else {
+        true
+      }
+    })
+
+    tx.guard_rule("a lot's version goes up when its shade, weight or recipe changes", edits_show)
+
+    releases_match = lots.all_changes(before.lots, (_, was, now) => {
+      if was?.released is none and now is some(lot) and lot.released is some(release) {
+        is_signed(release.signed, :supervisor, tx)
+          and shades.get(lot.shade) == release.shade
+          and lot.recipe is some(draft)
+          and recipe.faults(draft.dyes, release.shade.dyes, lot.fabric_kg).is_empty()
+      } else {
+        true
+      }
+    })
+
+    tx.guard_rule("a supervisor releases only what matches the latest shade", releases_match)
+
+    releases_are_final = lots.all_changes(before.lots, (_, was, now) => {
+      if was is some(old_lot) and old_lot.released is not none {
+        now is some(lot) and is_same_draft(old_lot, lot) and lot.released == old_lot.released
+      } else {
+        true
+      }
+    })
+
+    tx.guard_rule("a released recipe never changes", releases_are_final)
   }
+}
+
+fn is_same_draft(a: Lot, b: Lot) -> Bool {
+  a.shade == b.shade
+    and a.fabric_kg == b.fabric_kg
+    and a.entered == b.entered
+    and a.recipe == b.recipe
 }
 
 // Whether this is the signature of whoever is making the change, and they have that role.

@@ -1,7 +1,7 @@
 // These tests break each rule in `State.rules` on purpose. The routes never do, so nothing else
 // would notice if a rule were weakened or removed.
 import ./lot { Recipe }
-import ./recipe { Dose, Doses }
+import ./recipe { Dose, Doses, FabricWeight, Grams, Kilograms }
 import ./shade { ShadeDye }
 
 fn signed(name: Str) -> Signature { Signature { by: name, at: Moment.epoch() } }
@@ -87,5 +87,54 @@ test "a lot and its recipe are signed by the colorist who wrote them" {
     expect broken_by(caller, with_draft(), state => {
       change_lot(edit state, lot => lot.correct("NAVY", 90, signed(signer)))
     }) == expected
+  }
+}
+
+// A lot to put in L-1's place, which gets around what Lot's methods refuse.
+fn other_lot(fabric_kg: FabricWeight, dyes: Doses, drafts: Int = 1) -> Lot {
+  var lot = Lot("NAVY", fabric_kg, signed("cora"))
+  for _ in 0..drafts { lot.draft(Recipe { dyes, drafted: signed("cora") }) }
+  lot
+}
+
+fn with_release() -> State {
+  var state = with_draft()
+  change_lot(edit state, lot => lot.release(2, navy(1, "sue"), signed("sue")))
+  state
+}
+
+test "a lot's version goes up when its shade, weight or recipe changes" {
+  for lot in [other_lot(90, blue(2000)), other_lot(100, blue(2001))] {
+    expect broken_by("cora", with_draft(), state => state.lots.put("L-1", lot))
+      == "a lot's version goes up when its shade, weight or recipe changes"
+  }
+}
+
+test "a supervisor releases only what matches the latest shade" {
+  rule = "a supervisor releases only what matches the latest shade"
+  for (caller, signer, revision, expected) in [
+    ("sam", "sam", 1, ""),
+    ("sam", "sue", 1, rule),
+    ("cora", "cora", 1, rule),
+    ("sam", "sam", 2, rule),
+  ] {
+    expect broken_by(caller, with_draft(), state => {
+      change_lot(edit state, lot => lot.release(2, navy(revision, "sue"), signed(signer)))
+    }) == expected
+  }
+}
+
+test "a released recipe never changes" {
+  rule = "a released recipe never changes"
+  expect broken_by(
+    "cora",
+    with_release(),
+    state => state.lots.put("L-1", other_lot(100, blue(2000))),
+  ) == rule
+
+  for (fabric_kg, grams, signer) in [(101, 2000, "sue"), (100, 2001, "sue"), (100, 2000, "sam")] {
+    var lot = other_lot(Kilograms(fabric_kg), blue(Grams(grams)), drafts: 2)
+    lot.release(3, navy(1, "sue"), signed(signer))
+    expect broken_by("cora", with_release(), state => state.lots.put("L-1", lot)) == rule
   }
 }
