@@ -58,6 +58,19 @@ pub fn with_drafted_lot(scene: fn()) {
   })
 }
 
+// Starts with lot L-1 released, with a cap of 300 g.
+pub fn with_released_lot(scene: fn()) {
+  with_drafted_lot(() => {
+    expect release_lot(2).status() == 200
+    scene()
+  })
+}
+
+// `dyes` is the inside of a JSON object, as in `"Blue":100`.
+pub fn propose_top_up(dyes: Str) -> Reply {
+  person("cora").post("/lots/L-1/top-ups", `{"dyes":{` + dyes + `}}`)
+}
+
 pub fn read_lot() -> Reply { person("colin").get("/lots/L-1") }
 
 // A reply's status and error code, as in "403 wrong_role".

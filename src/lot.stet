@@ -1,7 +1,7 @@
 // A lot, and each step that it can take. Only this module can change one.
 import json { Json }
 import server/store
-import ./recipe { Doses, FabricWeight }
+import ./recipe { Doses, FabricWeight, Grams }
 import ./refusal { Refusal }
 import ./shade { Code, DyeName, Shade }
 import ./signature { Signature }
@@ -11,6 +11,13 @@ pub data Recipe is Json { dyes: Doses, drafted: Signature }
 // It keeps its own copy of the shade, so that a later revision can't reach a released lot.
 pub data Release { shade: Shade, signed: Signature }
 
+pub data TopUp { dyes: Doses, proposed: Signature, signed: Signature? = none }
+
+// A real lot has a handful. This only keeps a runaway client from growing one row without end.
+pub const max_top_ups = 100
+
+pub type TopUps = List<TopUp> where it.size <= max_top_ups
+
 pub type Lot {
   pub readonly shade: Code,
   pub readonly fabric_kg: FabricWeight,
@@ -18,6 +25,7 @@ pub type Lot {
   pub readonly version: Int = 1,  // It goes up with each correction and each draft.
   pub readonly recipe: Recipe? = none,
   pub readonly released: Release? = none,
+  pub readonly top_ups: TopUps = [],  // Clients number them from 1.
 }
 
 pub Lot is store.Row
@@ -67,4 +75,32 @@ spec fn Lot.is_match(self, shade: Shade) -> Bool {
   @recipe is some(draft) and every name: DyeName {
     recipe.problem_with(name, draft.dyes, shade.dyes, @fabric_kg) is none
   }
+}
+
+// Returns the new top-up's number. It counts for nothing until it's signed.
+pub fn Lot.propose(edit self, dyes: Doses, proposed: Signature) -> Int {
+  release = @released else fail Refusal.not_released
+  for name, _ in dyes {
+    if not release.shade.dyes.has(name) { fail Refusal.not_in_recipe(name) }
+  }
+
+  @check_room(dyes)  // The room only shrinks, so what doesn't fit now could never be signed.
+  if @top_ups.size == max_top_ups { fail Refusal.too_many_top_ups }
+  @top_ups.push(TopUp { dyes, proposed })
+  @top_ups.size
+}
+
+fn Lot.check_room(self, dyes: Doses) {
+  release = @released else fail Refusal.not_released
+  room = recipe.cap(release.shade.cap_percent_of_fabric, @fabric_kg) - @topped_up()
+  if recipe.total(dyes) > room { fail Refusal.over_cap(room) }
+}
+
+// What the signed top-ups come to.
+pub fn Lot.topped_up(self) -> Grams {
+  Grams.units(@top_ups.sum(top_up => if top_up.signed is none {
+    0
+  } else {
+    recipe.total(top_up.dyes).units
+  }))
 }

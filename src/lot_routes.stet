@@ -19,6 +19,7 @@ pub fn add_routes(edit router: http.Router<Text>) {
   router.write("PUT /lots/:code", correct)
   router.write("PUT /lots/:code/recipe", draft)
   router.write("POST /lots/:code/release", release)
+  router.write("POST /lots/:code/top-ups", propose)
 }
 
 data LotPage is Json { lots: List<lot_views.Summary>, next: Text? }
@@ -67,9 +68,9 @@ fn check_shade(state: State, code: Code) {
   }
 }
 
-data Draft is Json { dyes: Doses }
+data DosesForm is Json { dyes: Doses }
 
-fn draft(caller: SignedIn<Text>, request: Request, code: Code, form: Draft) -> Response {
+fn draft(caller: SignedIn<Text>, request: Request, code: Code, form: DosesForm) -> Response {
   database.write(request, caller, (state, tx) => {
     drafted = access.sign_as(:colorist, tx)
     var lot = error.found(state.lots.get(code))
@@ -89,5 +90,15 @@ fn release(caller: SignedIn<Text>, request: Request, code: Code, seen: Seen) -> 
     lot.release(seen.version, shade, signed) catch refusal { return refusal.response() }
     state.lots.put(code, lot)
     http.json_of(200, lot_views.detail(state, code, lot))
+  })
+}
+
+fn propose(caller: SignedIn<Text>, request: Request, code: Code, form: DosesForm) -> Response {
+  database.write(request, caller, (state, tx) => {
+    proposed = access.sign_as(:colorist, tx)
+    var lot = error.found(state.lots.get(code))
+    number = lot.propose(form.dyes, proposed) catch refusal { return refusal.response() }
+    state.lots.put(code, lot)
+    http.json_of(201, lot_views.top_up(lot, number))
   })
 }

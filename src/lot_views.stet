@@ -1,7 +1,7 @@
 // A lot as clients see it.
 import json { Json }
-import ./lot { Lot, Recipe }
-import ./recipe { Kilograms, Target }
+import ./lot { Lot, Recipe, TopUp }
+import ./recipe { Doses, Grams, Kilograms, Target }
 import ./signature { Signature }
 import ./state { State }
 
@@ -18,17 +18,27 @@ pub fn summary(code: Str, lot: Lot) -> Summary {
   Summary { code, status: status(lot), shade: lot.shade, fabric_kg: lot.fabric_kg }
 }
 
+pub data TopUpView is Json { number: Int, dyes: Doses, proposed: Signature, signed: Signature? }
+
+pub fn top_up(lot: Lot, number: Int) -> TopUpView {
+  TopUp { dyes, proposed, signed } = lot.top_ups[number - 1]
+  TopUpView { number, dyes, proposed, signed }
+}
+
 pub data Detail is Json {
   code: Text,
   status: Status,
   version: Int,
   shade: Text,
-  shade_revision: Int,  // the revision that the targets come from
+  shade_revision: Int,  // the revision that the targets and the cap come from
   fabric_kg: Kilograms,
   entered: Signature,
   targets: Map<Text, Target>,
   recipe: Recipe?,
   released: Signature?,
+  cap_grams: Grams,
+  topped_up_grams: Grams,
+  top_ups: List<TopUpView>,
 }
 
 pub fn detail(state: State, code: Str, lot: Lot) -> Detail {
@@ -47,5 +57,8 @@ pub fn detail(state: State, code: Str, lot: Lot) -> Detail {
     targets,
     recipe: lot.recipe,
     released: lot.released?.signed,
+    cap_grams: recipe.cap(shade.cap_percent_of_fabric, lot.fabric_kg),
+    topped_up_grams: lot.topped_up(),
+    top_ups: List.filled_by(lot.top_ups.size, index => top_up(lot, index + 1)),
   }
 }

@@ -14,6 +14,9 @@ fn set_up_dyehouse(name: Str) -> Customer {
   expect cora.post("/lots", lot).status() == 201
   expect cora.put("/lots/{code}/recipe", good_recipe).status() == 200
   expect sue.post("/lots/{code}/release", `{"version":2}`).status() == 200
+  for _ in 0..2 {
+    expect cora.post("/lots/{code}/top-ups", `{"dyes":{"Blue":200}}`).status() == 201
+  }
 
   expect cora.post("/lots", lot.replace(`"code":"`, `"code":"2-`)).status() == 201
   correction = json.object().put("shade", code).put("fabric_kg", 101).finish()
@@ -25,6 +28,7 @@ fn set_up_dyehouse(name: Str) -> Customer {
       (cora, "PUT /shades/:code"),
       (cora, "POST /lots/:code/release"),
       (sue, "POST /lots"),
+      (sue, "POST /lots/:code/top-ups"),
       (sue, "PUT /lots/*"),
     ],
   }

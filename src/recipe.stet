@@ -3,7 +3,7 @@
 // Fabric is weighed to the gram and a percentage has four places, so one times the other is a whole
 // number of micrograms. That's why `Grams` has six places: no target or cap is ever rounded.
 import json { Json }
-import ./shade { DyeName, ShadeDye, ShadeDyes, max_dyes }
+import ./shade { Cap, DyeName, ShadeDye, ShadeDyes, max_dyes }
 
 pub type Kilograms = Decimal(3)
 pub type FabricWeight = Kilograms where 0 < it <= 100_000
@@ -13,6 +13,13 @@ pub type Grams = Decimal(6)
 // The most that any shade allows is 100% of the heaviest lot, with a tolerance of 100%.
 pub type Dose = Grams where 0 < it <= 200_000_000
 pub type Doses = Map<DyeName, Dose> where 1 <= it.size <= max_dyes
+
+pub fn total(doses: Doses) -> Grams { Grams.units(doses.values().sum(dose => dose.units)) }
+
+// The most that a lot's signed top-ups may add, in all dyes together.
+pub fn cap(percent: Cap, fabric: FabricWeight) -> Grams {
+  Grams.units(fabric.units * percent.units)
+}
 
 // The weight that a dye should have, and the least and the most that are within tolerance.
 pub data Target is Json { grams: Grams, min_grams: Grams, max_grams: Grams }

@@ -1,13 +1,26 @@
 // Why a lot can't take a step, and how a client is told.
 import json { Json }
 import server/http { Response }
-import ./recipe { Fault }
+import ./recipe { Fault, Grams }
 import ./shade { DyeName }
 
-pub type Refusal = already_released | no_recipe | lot_changed | recipe_mismatch(Map<DyeName, Fault>)
+pub type Refusal =
+  | already_released
+  | no_recipe
+  | lot_changed
+  | recipe_mismatch(Map<DyeName, Fault>)
+  | not_released
+  | not_in_recipe(DyeName)
+  | over_cap(room: Grams)
+  | too_many_top_ups
 
 // It has the fields of the library's errors, which can't hold a dye's name, and then the details.
-data Body is Json { error: Text, message: Text, dyes: Map<DyeName, Fault>? = none }
+data Body is Json {
+  error: Text,
+  message: Text,
+  dyes: Map<DyeName, Fault>? = none,
+  room_grams: Grams? = none,
+}
 
 pub fn Refusal.response(self) -> Response {
   body = match self {
@@ -21,6 +34,20 @@ pub fn Refusal.response(self) -> Response {
       error: "recipe_mismatch",
       message: dyes.map((name, fault) => describe(name, fault)).join("; "),
       dyes,
+    }
+    :not_released => Body { error: "not_released", message: "only a released lot can be topped up" }
+    :not_in_recipe(dye) => Body {
+      error: "not_in_recipe",
+      message: "{dye} isn't in the released recipe",
+    }
+    :over_cap(room) => Body {
+      error: "over_cap",
+      message: "the lot's cap leaves room for only {room.text().without_trailing_zeros()} g",
+      room_grams: room,
+    }
+    :too_many_top_ups => Body {
+      error: "too_many_top_ups",
+      message: "the lot has as many top-ups as it can hold",
     }
   }
 

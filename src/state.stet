@@ -1,7 +1,7 @@
 // The stored data, and the rules that every change to it has to pass, whichever route made it.
 import server/saved_state { Tx }
 import server/store
-import ./lot { Lot }
+import ./lot { Lot, TopUp }
 import ./recipe
 import ./shade { Code, Shade }
 import ./signature { Role, Signature }
@@ -84,6 +84,12 @@ pub State is saved_state.Stored {
     })
 
     tx.guard_rule("a released recipe never changes", releases_are_final)
+
+    top_ups_stay = lots.all_changes(before.lots, (_, was, now) => {
+      keeps_top_ups(was?.top_ups else [], now?.top_ups else [], tx)
+    })
+
+    tx.guard_rule("a top-up stays on record, with who proposed it and who signed it", top_ups_stay)
   }
 }
 
@@ -92,6 +98,13 @@ fn is_same_draft(a: Lot, b: Lot) -> Bool {
     and a.fabric_kg == b.fabric_kg
     and a.entered == b.entered
     and a.recipe == b.recipe
+}
+
+fn keeps_top_ups(was: [TopUp], now: [TopUp], tx: Tx) -> Bool {
+  now.starts_with(was)
+    and now[was.size..].all(
+      added => is_signed(added.proposed, :colorist, tx) and added.signed is none
+    )
 }
 
 // Whether this is the signature of whoever is making the change, and they have that role.

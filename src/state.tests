@@ -138,3 +138,30 @@ test "a released recipe never changes" {
     expect broken_by("cora", with_release(), state => state.lots.put("L-1", lot)) == rule
   }
 }
+
+const top_up_rule = "a top-up stays on record, with who proposed it and who signed it"
+
+fn with_proposal(grams: Dose = 100) -> State {
+  var state = with_release()
+  change_lot(edit state, lot => { _ = lot.propose(blue(grams), signed("cora")) })
+  state
+}
+
+test "a top-up is proposed by a colorist, in their own name" {
+  for (caller, signer, expected) in [
+    ("colin", "colin", ""),
+    ("cora", "colin", top_up_rule),
+    ("sue", "sue", top_up_rule),
+  ] {
+    expect broken_by(caller, with_proposal(), state => {
+      change_lot(edit state, lot => { _ = lot.propose(blue(1), signed(signer)) })
+    }) == expected
+  }
+}
+
+test "a proposal is never removed or rewritten" {
+  expect broken_by("cora", with_proposal(), state => { state.lots = with_release().lots })
+    == top_up_rule
+  expect broken_by("cora", with_proposal(), state => { state.lots = with_proposal(101).lots })
+    == top_up_rule
+}
