@@ -71,6 +71,10 @@ pub fn propose_top_up(dyes: Str) -> Reply {
   person("cora").post("/lots/L-1/top-ups", `{"dyes":{` + dyes + `}}`)
 }
 
+pub fn sign_top_up(number: Int, supervisor: Str = "sue") -> Reply {
+  person(supervisor).post("/lots/L-1/top-ups/{number}/sign", "")
+}
+
 pub fn read_lot() -> Reply { person("colin").get("/lots/L-1") }
 
 // A reply's status and error code, as in "403 wrong_role".

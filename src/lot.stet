@@ -90,6 +90,15 @@ pub fn Lot.propose(edit self, dyes: Doses, proposed: Signature) -> Int {
   @top_ups.size
 }
 
+pub fn Lot.sign(edit self, number: Int, signed: Signature) {
+  require 1 <= number <= @top_ups.size
+
+  top_up = @top_ups[number - 1]
+  if top_up.signed is not none { fail Refusal.already_signed }
+  @check_room(top_up.dyes)
+  @top_ups[number - 1].signed = signed
+}
+
 fn Lot.check_room(self, dyes: Doses) {
   release = @released else fail Refusal.not_released
   room = recipe.cap(release.shade.cap_percent_of_fabric, @fabric_kg) - @topped_up()

@@ -20,6 +20,7 @@ pub fn add_routes(edit router: http.Router<Text>) {
   router.write("PUT /lots/:code/recipe", draft)
   router.write("POST /lots/:code/release", release)
   router.write("POST /lots/:code/top-ups", propose)
+  router.write("POST /lots/:code/top-ups/:number/sign", sign)
 }
 
 data LotPage is Json { lots: List<lot_views.Summary>, next: Text? }
@@ -100,5 +101,16 @@ fn propose(caller: SignedIn<Text>, request: Request, code: Code, form: DosesForm
     number = lot.propose(form.dyes, proposed) catch refusal { return refusal.response() }
     state.lots.put(code, lot)
     http.json_of(201, lot_views.top_up(lot, number))
+  })
+}
+
+fn sign(caller: SignedIn<Text>, request: Request, code: Code, number: Int) -> Response {
+  database.write(request, caller, (state, tx) => {
+    signed = access.sign_as(:supervisor, tx)
+    var lot = error.found(state.lots.get(code))
+    if not (1 <= number <= lot.top_ups.size) { fail error.not_found() }
+    lot.sign(number, signed) catch refusal { return refusal.response() }
+    state.lots.put(code, lot)
+    http.json_of(200, lot_views.top_up(lot, number))
   })
 }

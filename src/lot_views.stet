@@ -12,10 +12,22 @@ fn status(lot: Lot) -> Status {
   if lot.recipe is none { :entered } else { :drafted }
 }
 
-pub data Summary is Json { code: Text, status: Status, shade: Text, fabric_kg: Kilograms }
+pub data Summary is Json {
+  code: Text,
+  status: Status,
+  shade: Text,
+  fabric_kg: Kilograms,
+  unsigned_top_ups: Int,
+}
 
 pub fn summary(code: Str, lot: Lot) -> Summary {
-  Summary { code, status: status(lot), shade: lot.shade, fabric_kg: lot.fabric_kg }
+  Summary {
+    code,
+    status: status(lot),
+    shade: lot.shade,
+    fabric_kg: lot.fabric_kg,
+    unsigned_top_ups: lot.top_ups.count(each => each.signed is none),
+  }
 }
 
 pub data TopUpView is Json { number: Int, dyes: Doses, proposed: Signature, signed: Signature? }

@@ -22,7 +22,7 @@ fn main() {
   host = settings.host("HOST") else "127.0.0.1"
   port = settings.port("PORT") else 8080
   people = access.People.from_settings()
-  http_config = http.Config { max_body: 65_536, logged_params: ["code"] }
+  http_config = http.Config { max_body: 65_536, logged_params: ["code", "number"] }
 
   // Check the settings first, since opening the data may upgrade it, and that can't be undone.
   http_config.validate(host)

@@ -18,6 +18,8 @@ fn set_up_dyehouse(name: Str) -> Customer {
     expect cora.post("/lots/{code}/top-ups", `{"dyes":{"Blue":200}}`).status() == 201
   }
 
+  expect sue.post("/lots/{code}/top-ups/1/sign", "").status() == 200
+
   expect cora.post("/lots", lot.replace(`"code":"`, `"code":"2-`)).status() == 201
   correction = json.object().put("shade", code).put("fabric_kg", 101).finish()
   expect cora.put("/lots/2-{code}", correction).status() == 200
@@ -27,6 +29,7 @@ fn set_up_dyehouse(name: Str) -> Customer {
     refused: [
       (cora, "PUT /shades/:code"),
       (cora, "POST /lots/:code/release"),
+      (cora, "POST /lots/:code/top-ups/:number/sign"),
       (sue, "POST /lots"),
       (sue, "POST /lots/:code/top-ups"),
       (sue, "PUT /lots/*"),

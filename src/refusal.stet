@@ -13,6 +13,7 @@ pub type Refusal =
   | not_in_recipe(DyeName)
   | over_cap(room: Grams)
   | too_many_top_ups
+  | already_signed
 
 // It has the fields of the library's errors, which can't hold a dye's name, and then the details.
 data Body is Json {
@@ -49,6 +50,7 @@ pub fn Refusal.response(self) -> Response {
       error: "too_many_top_ups",
       message: "the lot has as many top-ups as it can hold",
     }
+    :already_signed => Body { error: "already_signed", message: "the top-up has been signed" }
   }
 
   http.json(409, json.encode(body))

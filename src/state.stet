@@ -90,6 +90,16 @@ pub State is saved_state.Stored {
     })
 
     tx.guard_rule("a top-up stays on record, with who proposed it and who signed it", top_ups_stay)
+
+    within_cap = lots.all_changes(before.lots, (_, _, now) => {
+      if now is some(lot) and lot.released is some(release) {
+        lot.topped_up() <= recipe.cap(release.shade.cap_percent_of_fabric, lot.fabric_kg)
+      } else {
+        true
+      }
+    })
+
+    tx.guard_rule("signed top-ups never exceed the lot's cap", within_cap)
   }
 }
 
@@ -101,10 +111,21 @@ fn is_same_draft(a: Lot, b: Lot) -> Bool {
 }
 
 fn keeps_top_ups(was: [TopUp], now: [TopUp], tx: Tx) -> Bool {
-  now.starts_with(was)
-    and now[was.size..].all(
-      added => is_signed(added.proposed, :colorist, tx) and added.signed is none
-    )
+  was.size <= now.size and every at in 0..now.size {
+    if at < was.size {
+      now[at] == was[at] or is_sign_off(was[at], now[at], tx)
+    } else {
+      is_signed(now[at].proposed, :colorist, tx) and now[at].signed is none
+    }
+  }
+}
+
+fn is_sign_off(was: TopUp, now: TopUp, tx: Tx) -> Bool {
+  was.signed is none
+    and now.signed is some(signature)
+    and is_signed(signature, :supervisor, tx)
+    and now.dyes == was.dyes
+    and now.proposed == was.proposed
 }
 
 // Whether this is the signature of whoever is making the change, and they have that role.

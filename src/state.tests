@@ -165,3 +165,30 @@ test "a proposal is never removed or rewritten" {
   expect broken_by("cora", with_proposal(), state => { state.lots = with_proposal(101).lots })
     == top_up_rule
 }
+
+fn with_sign_off(signer: Str, grams: Dose = 100) -> State {
+  var state = with_proposal(grams)
+  change_lot(edit state, lot => lot.sign(1, signed(signer)))
+  state
+}
+
+test "a top-up is signed by a supervisor, in their own name, just as it was proposed" {
+  for (caller, signer, expected) in [
+    ("sam", "sam", ""),
+    ("sam", "sue", top_up_rule),
+    ("cora", "cora", top_up_rule),
+  ] {
+    expect broken_by(caller, with_proposal(), state => { state.lots = with_sign_off(signer).lots })
+      == expected
+  }
+
+  expect broken_by("sam", with_proposal(), state => { state.lots = with_sign_off("sam", 101).lots })
+    == top_up_rule
+}
+
+test "a top-up's signature is never removed or replaced" {
+  for after in [with_proposal(), with_sign_off("sam")] {
+    expect broken_by("sam", with_sign_off("sue"), state => { state.lots = copy after.lots })
+      == top_up_rule
+  }
+}

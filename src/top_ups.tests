@@ -1,6 +1,10 @@
 // Scenes about the routes for top-ups, in lot_routes.stet.
+import tasks
 import server/scenarios
-import ./dyehouse { person, propose_top_up, read_lot, refusal, with_drafted_lot, with_released_lot }
+import ./dyehouse {
+  approve_navy, deeper_navy, person, sign_top_up, propose_top_up, read_lot, refusal,
+  with_drafted_lot, with_released_lot,
+}
 
 test "a proposed top-up is on record, and doesn't count yet" with scenarios {
   with_released_lot(() => {
@@ -43,5 +47,75 @@ test "a lot holds 100 top-ups" with scenarios {
   with_released_lot(() => {
     for _ in 0..100 { expect propose_top_up(`"Blue":1`).status() == 201 }
     expect refusal(propose_top_up(`"Blue":1`)) == "409 too_many_top_ups"
+  })
+}
+
+test "a top-up counts once a supervisor signs it, and keeps its signer" with scenarios {
+  with_released_lot(() => {
+    recipe = read_lot().json_at("recipe")
+    _ = propose_top_up(`"Blue":160,"Red":40`)
+    expect person("sam").get("/lots").int_at("lots.0.unsigned_top_ups") == 1
+    expect refusal(sign_top_up(1, "colin")) == "403 wrong_role"
+    for number in [-1, 0, 2, Int.min_value()] { expect sign_top_up(number).status() == 404 }
+
+    signed = sign_top_up(1, "sam")
+    expect signed.text_at("signed.by") == "sam" and signed.text_at("proposed.by") == "cora"
+    expect refusal(sign_top_up(1, "sue")) == "409 already_signed"
+
+    lot = read_lot()
+    expect lot.json_at("top_ups.0") == signed.body and lot.json_at("recipe") == recipe
+    expect lot.json_at("topped_up_grams") == "200.000000"
+    expect person("sam").get("/lots").int_at("lots.0.unsigned_top_ups") == 0
+  })
+}
+
+test "signed top-ups may reach the cap, in all dyes together, and not pass it" with scenarios {
+  with_released_lot(() => {
+    for dyes in [`"Blue":200`, `"Red":100.000001`, `"Red":100`] { _ = propose_top_up(dyes) }
+    expect sign_top_up(1).status() == 200
+
+    refused = sign_top_up(2)
+    expect refusal(refused) == "409 over_cap" and refused.json_at("room_grams") == "100.000000"
+    expect sign_top_up(3).status() == 200
+    expect read_lot().json_at("topped_up_grams") == "300.000000"
+    expect propose_top_up(`"Red":0.000001`).text_at("message")
+      == "the lot's cap leaves room for only 0 g"
+  })
+}
+
+test "revising the shade changes neither a released lot's cap nor its dyes" with scenarios {
+  with_released_lot(() => {
+    _ = approve_navy(deeper_navy)
+    expect refusal(propose_top_up(`"Blue":301`)) == "409 over_cap"
+    for _ in 0..2 { expect propose_top_up(`"Red":200`).status() == 201 }
+    expect sign_top_up(1).status() == 200 and refusal(sign_top_up(2)) == "409 over_cap"
+  })
+}
+
+const supervisors: List<Text> = ["sue", "sam"]
+
+test "of two top-ups that are signed at once, just one fits under the cap" with scenarios {
+  with_released_lot(() => {
+    for _ in 0..2 { _ = propose_top_up(`"Blue":200`) }
+    replies = simulate(only: [], () => tasks.map_index(2, i => sign_top_up(i + 1, supervisors[i])))
+
+    winner = if replies[0].status() == 200 { 0 } else { 1 }
+    expect refusal(replies[1 - winner]) == "409 over_cap"
+    lot = read_lot()
+    expect lot.json_at("topped_up_grams") == "200.000000"
+    expect lot.text_at("top_ups.{winner}.signed.by") == supervisors[winner]
+  })
+}
+
+test "a top-up that two supervisors sign at once counts once, with one signer" with scenarios {
+  with_released_lot(() => {
+    _ = propose_top_up(`"Blue":100`)
+    replies = simulate(only: [], () => tasks.map_index(2, i => sign_top_up(1, supervisors[i])))
+
+    winner = if replies[0].status() == 200 { 0 } else { 1 }
+    expect refusal(replies[1 - winner]) == "409 already_signed"
+    lot = read_lot()
+    expect lot.json_at("topped_up_grams") == "100.000000"
+    expect lot.text_at("top_ups.0.signed.by") == supervisors[winner]
   })
 }
