@@ -27,6 +27,20 @@ pub type Lot {
   pub readonly released: Release? = none,
   pub readonly top_ups: TopUps = [],  // Clients number them from 1.
 }
+  // Signed top-ups together never exceed the cap. Both sides are in micrograms.
+  claim @top_ups.sum(each => if each.signed is none {
+    0
+  } else {
+    each.dyes.values().sum(dose => dose.units)
+  })
+    <= if @released is some(release) {
+      @fabric_kg.units * release.shade.cap_percent_of_fabric.units
+    } else {
+      0
+    }
+
+  // Nothing is added before the release.
+  claim @top_ups.is_empty() or @released is not none
 
 pub Lot is store.Row
 
@@ -79,6 +93,14 @@ spec fn Lot.is_match(self, shade: Shade) -> Bool {
 
 // Returns the new top-up's number. It counts for nothing until it's signed.
 pub fn Lot.propose(edit self, dyes: Doses, proposed: Signature) -> Int {
+  claim if succeeds {
+    @top_ups == old @top_ups + [TopUp { dyes, proposed }] and result == @top_ups.size
+  }
+
+  claim if succeeds {
+    @released is some(release) and every name, _ in dyes { release.shade.dyes.has(name) }
+  }
+
   release = @released else fail Refusal.not_released
   for name, _ in dyes {
     if not release.shade.dyes.has(name) { fail Refusal.not_in_recipe(name) }
@@ -93,11 +115,25 @@ pub fn Lot.propose(edit self, dyes: Doses, proposed: Signature) -> Int {
 pub fn Lot.sign(edit self, number: Int, signed: Signature) {
   require 1 <= number <= @top_ups.size
 
+  // No top-up that fits is turned away.
+  claim succeeds
+    == (old @top_ups[number - 1].signed is none
+      and (old self).has_room_for(old @top_ups[number - 1].dyes))
+  claim if succeeds { @top_ups[number - 1].signed == signed }
+
   top_up = @top_ups[number - 1]
   if top_up.signed is not none { fail Refusal.already_signed }
   @check_room(top_up.dyes)
   @top_ups[number - 1].signed = signed
 }
+
+spec fn Lot.has_room_for(self, dyes: Doses) -> Bool {
+  signed = @top_ups.sum(each => if each.signed is none { 0 } else { micrograms(each.dyes) })
+  @released is some(release)
+    and signed + micrograms(dyes) <= @fabric_kg.units * release.shade.cap_percent_of_fabric.units
+}
+
+spec fn micrograms(dyes: Doses) -> Int { dyes.values().sum(dose => dose.units) }
 
 fn Lot.check_room(self, dyes: Doses) {
   release = @released else fail Refusal.not_released

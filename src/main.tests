@@ -24,6 +24,10 @@ fn set_up_dyehouse(name: Str) -> Customer {
   correction = json.object().put("shade", code).put("fabric_kg", 101).finish()
   expect cora.put("/lots/2-{code}", correction).status() == 200
 
+  // This one is left ready to release.
+  expect cora.post("/lots", lot.replace(`"code":"`, `"code":"3-`)).status() == 201
+  expect cora.put("/lots/3-{code}/recipe", good_recipe).status() == 200
+
   Customer {
     people: [sue, cora],
     refused: [

@@ -90,16 +90,6 @@ pub State is saved_state.Stored {
     })
 
     tx.guard_rule("a top-up stays on record, with who proposed it and who signed it", top_ups_stay)
-
-    within_cap = lots.all_changes(before.lots, (_, _, now) => {
-      if now is some(lot) and lot.released is some(release) {
-        lot.topped_up() <= recipe.cap(release.shade.cap_percent_of_fabric, lot.fabric_kg)
-      } else {
-        true
-      }
-    })
-
-    tx.guard_rule("signed top-ups never exceed the lot's cap", within_cap)
   }
 }
 
