@@ -3,7 +3,7 @@ import server/saved_state { Tx }
 import server/store
 import ./lot { Lot, TopUp }
 import ./recipe
-import ./shade { Code, Shade }
+import ./shade { Shade }
 import ./signature { Role, Signature }
 
 pub type State {
@@ -23,82 +23,101 @@ pub State is saved_state.Stored {
   fn rules(before: State, after: State, edit tx: Tx) {
     State { shades, lots } = after  // A new table won't compile until it's listed here.
 
-    shades_are_approved = shades.all_changes(before.shades, (_, was, now) => {
-      now is some(shade)
-        and shade.revision - 1 == (was?.revision else 0)
-        and is_signed(shade.approved, :supervisor, tx)
-    })
-
-    tx.guard_rule("a shade changes only by a supervisor's next revision", shades_are_approved)
-
-    shades_exist = lots.all_new_values(before.lots, lot => lot.shade, code => shades.has(code))
-    tx.guard_rule("a lot is for an approved shade", shades_exist)
-
-    lots_are_kept = lots.all_changes(before.lots, (_, _, now) => now is not none)
-    tx.guard_rule("a lot is never removed", lots_are_kept)
-
-    colorists_draft = lots.all_new_values(
-      before.lots,
-      lot => lot.entered,
-      entered => is_signed(entered, :colorist, tx),
+    shades_are_approved = tx.keeps_rule(
+      "a shade changes only by a supervisor's next revision",
+      shades.all_changes(before.shades, (_, was, now) => is_next_revision(was, now, tx)),
     )
-      and lots.all_new_values(
+    proved require shades_are_approved
+
+    shades_exist = tx.keeps_rule(
+      "a lot is for an approved shade",
+      lots.all_new_values(before.lots, lot => lot.shade, code => shades.has(code)),
+    )
+    proved require shades_exist
+
+    lots_are_kept = tx.keeps_rule(
+      "a lot is never removed",
+      lots.all_changes(before.lots, (_, _, now) => now is not none),
+    )
+    proved require lots_are_kept
+
+    colorists_draft = tx.keeps_rule(
+      "a lot and its recipe are signed by the colorist who wrote them",
+      lots.all_changes(before.lots, (_, was, now) => is_colorists_work(was, now, tx)),
+    )
+    proved require colorists_draft
+
+    edits_show = tx.keeps_rule(
+      "a lot's version goes up when its shade, weight or recipe changes",
+      lots.all_changes(before.lots, (_, was, now) => shows_edit(was, now)),
+    )
+    proved require edits_show
+
+    releases_match = tx.keeps_rule(
+      "a supervisor releases only what matches the latest shade",
+      lots.all_changes(before.lots, (_, was, now) => is_sound_release(was, now, after, tx)),
+    )
+    proved require releases_match
+
+    releases_are_final = tx.keeps_rule(
+      "a released recipe never changes",
+      lots.all_changes(before.lots, (_, was, now) => keeps_release(was, now)),
+    )
+    proved require releases_are_final
+
+    top_ups_stay = tx.keeps_rule(
+      "a top-up stays on record, with who proposed it and who signed it",
+      lots.all_changes(
         before.lots,
-        lot => lot.recipe,
-        written => {
-          if written is some(draft) { is_signed(draft.drafted, :colorist, tx) } else { true }
-        },
-      )
-
-    tx.guard_rule("a lot and its recipe are signed by the colorist who wrote them", colorists_draft)
-
-    edits_show = lots.all_changes(before.lots, (_, was, now) => {
-      if was is some(old_lot) and now is some(lot) {
-        lot.version > old_lot.version or is_same_draft(old_lot, lot)
-      } else {
-        true
-      }
-    })
-
-    tx.guard_rule("a lot's version goes up when its shade, weight or recipe changes", edits_show)
-
-    releases_match = lots.all_changes(before.lots, (_, was, now) => {
-      if was?.released is none and now is some(lot) and lot.released is some(release) {
-        is_signed(release.signed, :supervisor, tx)
-          and shades.get(lot.shade) == release.shade
-          and lot.recipe is some(draft)
-          and recipe.faults(draft.dyes, release.shade.dyes, lot.fabric_kg).is_empty()
-      } else {
-        true
-      }
-    })
-
-    tx.guard_rule("a supervisor releases only what matches the latest shade", releases_match)
-
-    releases_are_final = lots.all_changes(before.lots, (_, was, now) => {
-      if was is some(old_lot) and old_lot.released is not none {
-        now is some(lot) and is_same_draft(old_lot, lot) and lot.released == old_lot.released
-      } else {
-        true
-      }
-    })
-
-    tx.guard_rule("a released recipe never changes", releases_are_final)
-
-    top_ups_stay = lots.all_changes(before.lots, (_, was, now) => {
-      keeps_top_ups(was?.top_ups else [], now?.top_ups else [], tx)
-    })
-
-    tx.guard_rule("a top-up stays on record, with who proposed it and who signed it", top_ups_stay)
+        (_, was, now) => keeps_top_ups(was?.top_ups else [], now?.top_ups else [], tx),
+      ),
+    )
+    proved require top_ups_stay
   }
 }
 
-fn is_same_draft(a: Lot, b: Lot) -> Bool {
-  a.shade == b.shade
-    and a.fabric_kg == b.fabric_kg
-    and a.entered == b.entered
-    and a.recipe == b.recipe
+// Each of these is given a row as it was and as it is now. None means that there's no such row.
+
+fn is_next_revision(was: Shade?, now: Shade?, tx: Tx) -> Bool {
+  now is some(shade)
+    and shade.revision - 1 == (was?.revision else 0)
+    and is_signed(shade.approved, :supervisor, tx)
 }
+
+fn is_colorists_work(was: Lot?, now: Lot?, tx: Tx) -> Bool {
+  lot = now else return true
+  is_untouched = was is some(old_lot) and is_same_entry(old_lot, lot)
+  (is_untouched or is_signed(lot.entered, :colorist, tx))
+    and (lot.recipe == was?.recipe
+      or (lot.recipe is some(draft) and is_signed(draft.drafted, :colorist, tx)))
+}
+
+fn shows_edit(was: Lot?, now: Lot?) -> Bool {
+  (some(old_lot), some(lot)) = (was, now) else return true
+  lot.version > old_lot.version or (lot.version == old_lot.version and is_same_draft(old_lot, lot))
+}
+
+fn is_sound_release(was: Lot?, now: Lot?, state: State, tx: Tx) -> Bool {
+  if was?.released is not none { return true }
+  lot = now else return true
+  release = lot.released else return true
+  is_signed(release.signed, :supervisor, tx)
+    and state.shades.get(lot.shade) == release.shade
+    and lot.recipe is some(draft)
+    and recipe.faults(draft.dyes, release.shade.dyes, lot.fabric_kg).is_empty()
+}
+
+fn keeps_release(was: Lot?, now: Lot?) -> Bool {
+  old_lot = was else return true
+  if old_lot.released is none { return true }
+  now is some(lot) and is_same_draft(old_lot, lot) and lot.released == old_lot.released
+}
+
+fn is_same_entry(a: Lot, b: Lot) -> Bool {
+  a.shade == b.shade and a.fabric_kg == b.fabric_kg and a.entered == b.entered
+}
+
+fn is_same_draft(a: Lot, b: Lot) -> Bool { is_same_entry(a, b) and a.recipe == b.recipe }
 
 fn keeps_top_ups(was: [TopUp], now: [TopUp], tx: Tx) -> Bool {
   was.size <= now.size and every at in 0..now.size {
