@@ -1,9 +1,69 @@
 // Scenes about the whole server. Those about one route are beside it.
 import json
+import tasks
 import server/access_test { Customer }
 import server/request_search
-import server/scenarios
-import ./dyehouse { good_recipe, navy, person, with_server }
+import server/scenarios { Reply, power_loss, start }
+import ./dyehouse {
+  good_recipe, navy, person, propose_top_up, read_lot, release_lot, sign_top_up, token,
+  with_drafted_lot, with_released_lot, with_server,
+}
+
+test "whatever fails, an acknowledged release is kept" with scenarios {
+  with_drafted_lot(() => {
+    released = simulate(() => release_lot(2))
+    if released.end is :status(200) { expect read_lot().body == released.body }
+
+    _ = release_lot(2)
+    power_loss()
+    start([])
+    expect read_lot().text_at("released.by") == "sue"
+  })
+}
+
+test "whatever fails, an acknowledged signature is kept and the cap holds" with scenarios {
+  with_released_lot(() => {
+    for _ in 0..3 { _ = propose_top_up(`"Blue":150`) }
+    replies = simulate(() => tasks.map_index(3, i => sign_top_up(i + 1)))
+
+    // Those who got no reply can't tell whether they signed, so everyone tries again.
+    _ = tasks.map_index(3, i => sign_top_up(i + 1, "sam"))
+    power_loss()
+    start([])
+    lot = read_lot()
+    expect lot.json_at("topped_up_grams") == "300.000000"
+    for i, reply in replies {
+      if reply.end is :status(200) { expect lot.json_at("top_ups.{i}") == reply.body }
+    }
+  })
+}
+
+fn propose_with_key() -> Reply {
+  person("cora")
+    .with_header("idempotency-key", "k")
+    .post("/lots/L-1/top-ups", `{"dyes":{"Blue":1}}`)
+}
+
+test "whatever fails, a proposal that's retried with its key is recorded once" with scenarios {
+  with_released_lot(() => {
+    _ = simulate(() => propose_with_key())
+    expect propose_with_key().status() == 201
+    expect read_lot().int_at("top_ups.size") == 1
+  })
+}
+
+test "a supervisor who has left can't sign, and their signatures stay" with scenarios {
+  with_released_lot(() => {
+    for _ in 0..2 { _ = propose_top_up(`"Blue":1`) }
+    _ = sign_top_up(1)
+    before = read_lot().body
+
+    power_loss()
+    start(["SUPERVISOR_TOKENS=sam:{token("sam")}"])
+    expect sign_top_up(2).status() == 401
+    expect read_lot().body == before
+  })
+}
 
 // The next two tests find each route by themselves, starting from the requests that are sent here.
 fn set_up_dyehouse(name: Str) -> Customer {
