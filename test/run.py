@@ -1,0 +1,116 @@
+#!/usr/bin/env python3
+"""Runs the built server on real sockets and files: bad settings, the largest lot, a race, a kill.
+
+It starts in an empty folder, with the program's path in PROGRAM and a free port in PORT.
+"""
+import http.client
+import json
+import os
+import subprocess
+from concurrent.futures import ThreadPoolExecutor
+from contextlib import contextmanager
+from decimal import Decimal
+
+COLORIST, SUPERVISOR = "cora-0123456789abcdef", "sue-0123456789abcdef"
+SETTINGS = dict(
+    os.environ, COLORIST_TOKENS=f"cora:{COLORIST}", SUPERVISOR_TOKENS=f"sue:{SUPERVISOR}"
+)
+CODE = "X" * 40
+LOT = f"/lots/{CODE}"
+DYES = [f"{number:02}".ljust(80, '"') for number in range(32)]  # JSON doubles each quote.
+
+
+@contextmanager
+def running_server():
+    server = subprocess.Popen([os.environ["PROGRAM"]], env=SETTINGS, stdout=subprocess.PIPE)
+    try:
+        assert server.stdout.readline(), "the server didn't start"
+        yield server
+    finally:
+        server.kill()
+        server.wait()
+
+
+def send(token, method, path, body=None):
+    connection = http.client.HTTPConnection("127.0.0.1", int(os.environ["PORT"]), timeout=60)
+    headers = {"authorization": f"Bearer {token}", "content-type": "application/json"}
+    connection.request(method, path, None if body is None else json.dumps(body), headers)
+    reply = connection.getresponse()
+    result = reply.status, json.loads(reply.read(), parse_float=Decimal)
+    connection.close()
+    return result
+
+
+def expect(wanted, *request):
+    status, body = send(*request)
+    assert status == wanted, (request[1:3], status, body)
+    return body
+
+
+def doses(grams):
+    return {"dyes": {dye: grams for dye in DYES}}
+
+
+def check_that_nobody_holds_both_roles():
+    for supervisors in [f"cora:{SUPERVISOR}", f"sue:{COLORIST}"]:
+        settings = dict(SETTINGS, SUPERVISOR_TOKENS=supervisors)
+        run = subprocess.run([os.environ["PROGRAM"]], env=settings, capture_output=True, timeout=30)
+        assert run.returncode == 2 and b"shares a name or a token" in run.stderr, run
+
+
+def list_shades():
+    """A page of large rows ends before its limit, so this follows `next` to the end."""
+    codes, cursor = [], ""
+    while cursor is not None:
+        page = expect(200, COLORIST, "GET", f"/shades?limit=200&from={cursor}")
+        codes += [shade["code"] for shade in page["shades"]]
+        cursor = page.get("next")
+    return codes
+
+
+def release_the_largest_lot():
+    widest = {"percent_of_fabric": 100, "tolerance_percent": 100}
+    shade = {"dyes": {dye: widest for dye in DYES}, "cap_percent_of_fabric": 100}
+    codes = [CODE] + [f"S-{number}" for number in range(200)]
+    for code in codes:
+        expect(201, SUPERVISOR, "PUT", f"/shades/{code}", shade)
+    assert list_shades() == sorted(codes)
+    expect(201, COLORIST, "POST", "/lots", {"code": CODE, "shade": CODE, "fabric_kg": 100_000})
+
+    all_wrong = {"dyes": {dye.replace('"', "\\"): 1 for dye in DYES}}
+    expect(200, COLORIST, "PUT", f"{LOT}/recipe", all_wrong)
+    assert len(expect(409, SUPERVISOR, "POST", f"{LOT}/release", {"version": 2})["dyes"]) == 64
+
+    expect(200, COLORIST, "PUT", f"{LOT}/recipe", doses(200_000_000))
+    expect(200, SUPERVISOR, "POST", f"{LOT}/release", {"version": 3})
+
+
+def race_for_the_cap():
+    """Each of the 100 top-ups takes a fiftieth of the cap. Returns the numbers that were signed."""
+    for _ in range(100):
+        expect(201, COLORIST, "POST", f"{LOT}/top-ups", doses(62_500))
+
+    with ThreadPoolExecutor(50) as pool:
+        paths = [f"{LOT}/top-ups/{number}/sign" for number in range(1, 101)]
+        replies = list(pool.map(lambda path: send(SUPERVISOR, "POST", path), paths))
+
+    signed = [body["number"] for status, body in replies if status == 200]
+    refused = [(status, body["error"]) for status, body in replies if status != 200]
+    assert len(signed) == 50 and refused == [(409, "over_cap")] * 50, (signed, refused)
+    return signed
+
+
+check_that_nobody_holds_both_roles()
+
+with running_server():
+    release_the_largest_lot()
+    signed = race_for_the_cap()
+    lot = expect(200, COLORIST, "GET", LOT)
+    assert [each["number"] for each in lot["top_ups"] if "signed" in each] == signed
+    assert lot["topped_up_grams"] == lot["cap_grams"] == 100_000_000
+
+with running_server() as server:
+    assert expect(200, COLORIST, "GET", LOT) == lot, "the kill changed the lot"
+    assert expect(200, COLORIST, "GET", "/lots")["lots"][0]["unsigned_top_ups"] == 50
+    server.terminate()
+    assert server.wait(30) == 0, "the server didn't stop cleanly"
