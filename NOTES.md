@@ -26,3 +26,17 @@ Each has the answer that the program takes for now.
 5. Only a supervisor approves a shade, releases a recipe or signs a top-up, and only in their own
    name. Only a colorist drafts or proposes.
 6. A supervisor never releases a recipe that changed after they read it.
+
+## Other rules
+- The server won't start if a name or a token is listed as both a colorist's and a supervisor's.
+- The code of a shade or a lot has 1 to 40 of A to Z, 0 to 9 and -. In a path, any other gets 404.
+- A dye's name has 1 to 80 bytes, with no space at either end. Names are compared exactly, so "red"
+  for "Red" is one extra dye and one missing. A name that's given twice is refused.
+- A lot weighs at most 100,000 kg, and a percentage is at most 100. A shade, a recipe or a top-up
+  has 1 to 32 dyes, each more than zero. A lot holds 100 top-ups, signed or not.
+- A draft is saved even if it doesn't match, and correcting a lot keeps its draft.
+- A proposal that's already more than the cap has room for is refused. Unsigned ones hold no room.
+- Only the latest draft and the latest revision of a shade are kept, apart from the copy of its
+  shade that each released lot has.
+- Everyone who signs in may read everything. Nothing can be deleted, and nothing limits how many
+  lots or shades there are.
