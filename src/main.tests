@@ -22,6 +22,7 @@ test "whatever fails, an acknowledged release is kept" with scenarios {
 }
 
 test "whatever fails, an acknowledged signature is kept and the cap holds" with scenarios {
+  set_time_limit(120s)
   with_released_lot(() => {
     for _ in 0..3 { _ = propose_top_up(`"Blue":150`) }
     replies = simulate(() => tasks.map_index(3, i => sign_top_up(i + 1)))
@@ -108,5 +109,6 @@ test "each route refuses strangers and the wrong role" with scenarios {
 }
 
 test "no sequence of requests breaks a rule" (seed: request_search.Seed) with scenarios {
+  set_time_limit(5m)
   request_search.run(with_server, seed, set_up_dyehouse)
 }
