@@ -45,11 +45,19 @@ pub type Lot {
 pub Lot is store.Row
 
 pub fn Lot.new(shade: Code, fabric_kg: FabricWeight, entered: Signature) -> Lot {
+  claim result.shade == shade and result.fabric_kg == fabric_kg and result.entered == entered
+  claim result.version == 1 and result.recipe is none and result.released is none
+
   Lot { shade, fabric_kg, entered }
 }
 
 pub fn Lot.correct(edit self, shade: Code, fabric_kg: FabricWeight, entered: Signature) {
   claim fails == (old @released is not none)
+  claim if succeeds {
+    identical(self, Lot { ..old self, shade, fabric_kg, entered, version: old @version + 1 })
+  }
+
+  claim if fails { identical(self, old self) }
 
   if @released is not none { fail Refusal.already_released }
   @shade = shade
@@ -61,6 +69,11 @@ pub fn Lot.correct(edit self, shade: Code, fabric_kg: FabricWeight, entered: Sig
 // A draft may be as wrong as it likes, since it's only judged at release.
 pub fn Lot.draft(edit self, recipe: Recipe) {
   claim fails == (old @released is not none)
+  claim if succeeds {
+    identical(self, Lot { ..old self, recipe, version: old @version + 1 })
+  }
+
+  claim if fails { identical(self, old self) }
 
   if @released is not none { fail Refusal.already_released }
   @recipe = recipe
@@ -93,13 +106,18 @@ spec fn Lot.is_match(self, shade: Shade) -> Bool {
 
 // Returns the new top-up's number. It counts for nothing until it's signed.
 pub fn Lot.propose(edit self, dyes: Doses, proposed: Signature) -> Int {
+  // No valid proposal is turned away.
+  claim succeeds
+    == (old @released is some(release)
+      and (every name, _ in dyes { release.shade.dyes.has(name) })
+      and (old self).has_room_for(dyes)
+      and old @top_ups.size < 100)
   claim if succeeds {
-    @top_ups == old @top_ups + [TopUp { dyes, proposed }] and result == @top_ups.size
+    identical(@top_ups, old @top_ups + [TopUp { dyes, proposed }]) and result == @top_ups.size
   }
 
-  claim if succeeds {
-    @released is some(release) and every name, _ in dyes { release.shade.dyes.has(name) }
-  }
+  claim identical(self, Lot { ..old self, top_ups: @top_ups })
+  claim if fails { identical(self, old self) }
 
   release = @released else fail Refusal.not_released
   for name, _ in dyes {
@@ -119,7 +137,17 @@ pub fn Lot.sign(edit self, number: Int, signed: Signature) {
   claim succeeds
     == (old @top_ups[number - 1].signed is none
       and (old self).has_room_for(old @top_ups[number - 1].dyes))
-  claim if succeeds { @top_ups[number - 1].signed == signed }
+  claim if succeeds {
+    identical(@top_ups[number - 1], TopUp { ..old @top_ups[number - 1], signed })
+  }
+
+  // It signs no other top-up, and changes nothing else.
+  claim @top_ups.size == old @top_ups.size and every at in 0..@top_ups.size {
+    at == number - 1 or identical(@top_ups[at], old @top_ups[at])
+  }
+
+  claim identical(self, Lot { ..old self, top_ups: @top_ups })
+  claim if fails { identical(self, old self) }
 
   top_up = @top_ups[number - 1]
   if top_up.signed is not none { fail Refusal.already_signed }
