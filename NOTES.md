@@ -26,6 +26,7 @@ Each has the answer that the program takes for now.
 5. Only a supervisor approves a shade, releases a recipe or signs a top-up, and only in their own
    name. Only a colorist drafts or proposes.
 6. A supervisor never releases a recipe that changed after they read it.
+7. A top-up has only dyes of the released recipe.
 
 ## Other rules
 - The server won't start if a name or a token is listed as both a colorist's and a supervisor's.

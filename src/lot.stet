@@ -108,8 +108,9 @@ spec fn Lot.is_match(self, shade: Shade) -> Bool {
 pub fn Lot.propose(edit self, dyes: Doses, proposed: Signature) -> Int {
   // No valid proposal is turned away.
   claim succeeds
-    == (old @released is some(release)
-      and (every name, _ in dyes { release.shade.dyes.has(name) })
+    == (old @released is not none
+      and old @recipe is some(kept)
+      and (every name, _ in dyes { kept.dyes.has(name) })
       and (old self).has_room_for(dyes)
       and old @top_ups.size < 100)
   claim if succeeds {
@@ -119,9 +120,9 @@ pub fn Lot.propose(edit self, dyes: Doses, proposed: Signature) -> Int {
   claim identical(self, Lot { ..old self, top_ups: @top_ups })
   claim if fails { identical(self, old self) }
 
-  release = @released else fail Refusal.not_released
+  (some(_), some(released_recipe)) = (@released, @recipe) else fail Refusal.not_released
   for name, _ in dyes {
-    if not release.shade.dyes.has(name) { fail Refusal.not_in_recipe(name) }
+    if not released_recipe.dyes.has(name) { fail Refusal.not_in_recipe(name) }
   }
 
   @check_room(dyes)  // The room only shrinks, so what doesn't fit now could never be signed.

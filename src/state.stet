@@ -73,6 +73,12 @@ pub State is saved_state.Stored {
       ),
     )
     proved require top_ups_stay
+
+    no_new_dyes = tx.keeps_rule(
+      "a top-up has only dyes of the released recipe",
+      lots.all_changes(before.lots, (_, was, now) => adds_no_dye(was, now)),
+    )
+    proved require no_new_dyes
   }
 }
 
@@ -135,6 +141,15 @@ fn is_sign_off(was: TopUp, now: TopUp, tx: Tx) -> Bool {
     and is_signed(signature, :supervisor, tx)
     and now.dyes == was.dyes
     and now.proposed == was.proposed
+}
+
+// It looks at new top-ups alone, since the other rules keep older ones and the recipe as they were.
+fn adds_no_dye(was: Lot?, now: Lot?) -> Bool {
+  lot = now else return true
+  every at in (was?.top_ups.size else 0)..lot.top_ups.size {
+    lot.recipe is some(released)
+      and every name, _ in lot.top_ups[at].dyes { released.dyes.has(name) }
+  }
 }
 
 // Whether this is the signature of whoever is making the change, and they have that role.

@@ -1,6 +1,7 @@
 // These tests break each rule in `State.rules` on purpose. The routes never do, so nothing else
 // would notice if a rule were weakened or removed.
-import ./lot { Recipe }
+import json
+import ./lot { Recipe, force_top_up }
 import ./recipe { Dose, Doses, FabricWeight, Grams, Kilograms }
 import ./shade { ShadeDye }
 
@@ -190,5 +191,20 @@ test "a top-up's signature is never removed or replaced" {
   for after in [with_proposal(), with_sign_off("sam")] {
     expect broken_by("sam", with_sign_off("sue"), state => { state.lots = copy after.lots })
       == top_up_rule
+  }
+}
+
+test "a top-up has only dyes of the released recipe" {
+  rule = "a top-up has only dyes of the released recipe"
+  for (dyes, expected) in [
+    (`{"Blue":1}`, ""),
+    (`{"Gold":1}`, rule),
+    (`{"blue":1}`, rule),
+    (`{"Blue":1,"Gold":1}`, rule),
+  ] {
+    top_up = TopUp { dyes: json.decode<Doses>(dyes), proposed: signed("cora") }
+    expect broken_by("cora", each(with_release(), with_proposal()), state => {
+      change_lot(edit state, lot => force_top_up(edit lot, top_up))
+    }) == expected
   }
 }
