@@ -1,7 +1,10 @@
 // These tests break each rule in `State.rules` on purpose. The routes never do, so nothing else
 // would notice if a rule were weakened or removed.
 import json
-import ./lot { Recipe, force_top_up }
+import ./lot {
+  Recipe, Release, force_recipe, force_release, force_rewrite, force_shade, force_top_up,
+  force_version,
+}
 import ./recipe { Dose, Doses, FabricWeight, Grams, Kilograms }
 import ./shade { ShadeDye }
 
@@ -91,6 +94,19 @@ test "a lot and its recipe are signed by the colorist who wrote them" {
   }
 }
 
+// The same as `broken_by`, for an edit of lot L-1.
+fn broken_by_edit(name: Str, before: State, change: fn(edit Lot)) -> Text {
+  broken_by(name, before, state => change_lot(edit state, lot => change(edit lot)))
+}
+
+test "nobody erases a draft, or moves a lot to another shade without signing" {
+  rule = "a lot and its recipe are signed by the colorist who wrote them"
+  var before = with_draft()
+  before.shades.insert("INK", navy(1, "sue"))
+  expect broken_by_edit("cora", before, lot => force_recipe(edit lot, none)) == rule
+  expect broken_by_edit("sue", before, lot => force_shade(edit lot, "INK")) == rule
+}
+
 // A lot to put in L-1's place, which gets around what Lot's methods refuse.
 fn other_lot(fabric_kg: FabricWeight, dyes: Doses, drafts: Int = 1) -> Lot {
   var lot = Lot("NAVY", fabric_kg, signed("cora"))
@@ -111,6 +127,16 @@ test "a lot's version goes up when its shade, weight or recipe changes" {
   }
 }
 
+test "a lot isn't credited to another colorist when nothing else about it changes" {
+  expect broken_by_edit("cora", with_draft(), lot => lot.correct("NAVY", 100, signed("colin")))
+    == "a lot and its recipe are signed by the colorist who wrote them"
+}
+
+test "a lot's version never goes back to one that a supervisor may have read" {
+  expect broken_by_edit("cora", with_draft(), lot => force_version(edit lot, 1))
+    == "a lot's version goes up when its shade, weight or recipe changes"
+}
+
 test "a supervisor releases only what matches the latest shade" {
   rule = "a supervisor releases only what matches the latest shade"
   for (caller, signer, revision, expected) in [
@@ -123,6 +149,35 @@ test "a supervisor releases only what matches the latest shade" {
       change_lot(edit state, lot => lot.release(2, navy(revision, "sue"), signed(signer)))
     }) == expected
   }
+}
+
+test "a release that skips the check of its recipe is refused" {
+  rule = "a supervisor releases only what matches the latest shade"
+  release = Release { shade: navy(1, "sue"), signed: signed("sam") }
+  for (dyes, expected) in [
+    (`{"Blue":2040}`, ""),
+    (`{"Blue":2040.000001}`, rule),
+    (`{"Blue":1959.999999}`, rule),
+    (`{"Blue":2000,"Gold":1}`, rule),
+    (`{"Gold":2000}`, rule),
+  ] {
+    var before = with_navy()
+    before.lots.insert("L-1", other_lot(100, json.decode<Doses>(dyes)))
+    expect broken_by_edit("sam", before, lot => force_release(edit lot, release)) == expected
+  }
+
+  var no_recipe = with_navy()
+  no_recipe.lots.insert("L-1", Lot("NAVY", 100, signed("cora")))
+  expect broken_by_edit("sam", no_recipe, lot => force_release(edit lot, release)) == rule
+}
+
+test "a released lot doesn't take on its shade's next revision, or that one's cap" {
+  revised = Shade { ..navy(2, "sue"), cap_percent_of_fabric: 1 }
+  var before = with_release()
+  before.shades.put("NAVY", revised)
+  release = Release { shade: revised, signed: signed("sue") }
+  expect broken_by_edit("sue", before, lot => force_release(edit lot, release))
+    == "a released recipe never changes"
 }
 
 test "a released recipe never changes" {
@@ -187,6 +242,17 @@ test "a top-up is signed by a supervisor, in their own name, just as it was prop
     == top_up_rule
 }
 
+test "a top-up doesn't arrive already signed, or change its proposer as it's signed" {
+  presigned = TopUp { dyes: blue(100), proposed: signed("cora"), signed: signed("sue") }
+  expect broken_by_edit("cora", with_release(), lot => force_top_up(edit lot, presigned))
+    == top_up_rule
+  expect broken_by_edit("sue", with_proposal(), lot => force_rewrite(edit lot, 1, presigned)) == ""
+
+  reassigned = TopUp { ..presigned, proposed: signed("colin") }
+  expect broken_by_edit("sue", with_proposal(), lot => force_rewrite(edit lot, 1, reassigned))
+    == top_up_rule
+}
+
 test "a top-up's signature is never removed or replaced" {
   for after in [with_proposal(), with_sign_off("sam")] {
     expect broken_by("sam", with_sign_off("sue"), state => { state.lots = copy after.lots })
@@ -203,8 +269,7 @@ test "a top-up has only dyes of the released recipe" {
     (`{"Blue":1,"Gold":1}`, rule),
   ] {
     top_up = TopUp { dyes: json.decode<Doses>(dyes), proposed: signed("cora") }
-    expect broken_by("cora", each(with_release(), with_proposal()), state => {
-      change_lot(edit state, lot => force_top_up(edit lot, top_up))
-    }) == expected
+    before = each(with_release(), with_proposal())
+    expect broken_by_edit("cora", before, lot => force_top_up(edit lot, top_up)) == expected
   }
 }
