@@ -90,10 +90,23 @@ pub fn Lot.release(edit self, seen_version: Int, shade: Shade, signed: Signature
 
   claim if fails { identical(self, old self) }
 
+  // When the recipe is what stands in the way, the refusal says so, and has every dye at fault.
+  claim if fails
+      and old @released is none
+      and seen_version == old @version
+      and old @recipe is some(draft) {
+    fails Refusal.recipe_mismatch(faults)
+      and recipe.are_faults(faults, draft.dyes, shade.dyes, @fabric_kg)
+  }
+
   if @released is not none { fail Refusal.already_released }
   draft = @recipe else fail Refusal.no_recipe
   if seen_version != @version { fail Refusal.lot_changed }
   faults = recipe.faults(draft.dyes, shade.dyes, @fabric_kg)
+  prove every name, _ in faults {
+    recipe.problem_with(name, draft.dyes, shade.dyes, @fabric_kg) is not none
+  }
+
   if not faults.is_empty() { fail Refusal.recipe_mismatch(faults) }
   @released = Release { shade, signed }
 }

@@ -25,9 +25,7 @@ pub fn cap(percent: Cap, fabric: FabricWeight) -> Grams {
 pub data Target is Json { grams: Grams, min_grams: Grams, max_grams: Grams }
 
 pub fn target(dye: ShadeDye, fabric: FabricWeight) -> Target {
-  claim every dose: Dose {
-    (result.min_grams <= dose <= result.max_grams) == is_in_tolerance(dose, dye, fabric)
-  }
+  claim is_target(result, dye, fabric)
 
   // There's always a weight that passes, even with no tolerance.
   claim 0 < result.grams and result.min_grams <= result.grams <= result.max_grams
@@ -38,6 +36,13 @@ pub fn target(dye: ShadeDye, fabric: FabricWeight) -> Target {
     grams: Grams.units(exact),
     min_grams: Grams.units(exact - slack),
     max_grams: Grams.units(exact + slack),
+  }
+}
+
+// Whether this has the dye's exact weight, and limits that take in just the doses that pass.
+pub spec fn is_target(shown: Target, dye: ShadeDye, fabric: FabricWeight) -> Bool {
+  shown.grams.units == fabric.units * dye.percent_of_fabric.units and every dose: Dose {
+    (shown.min_grams <= dose <= shown.max_grams) == is_in_tolerance(dose, dye, fabric)
   }
 }
 
@@ -54,16 +59,17 @@ pub data Fault is Json { problem: Problem, grams: Grams? = none, target: Target?
 
 // Returns each dye that keeps a recipe from matching its shade, with what's wrong with it.
 pub fn faults(doses: Doses, dyes: ShadeDyes, fabric: FabricWeight) -> Map<DyeName, Fault> {
-  claim every name: DyeName {
-    result.get(name)?.problem == problem_with(name, doses, dyes, fabric)
-  }
+  claim are_faults(result, doses, dyes, fabric)
 
   var found = Map<DyeName, Fault>()
   for name, dye in dyes {
     invariant every other: DyeName {
       is_done = dyes.has(other) and not _rest.has(other)
-      found.get(other)?.problem
-        == if is_done { problem_with(other, doses, dyes, fabric) } else { none }
+      if is_done {
+        is_fault(found.get(other), other, doses, dyes, fabric)
+      } else {
+        not found.has(other)
+      }
     }
 
     wanted = target(dye, fabric)
@@ -79,14 +85,45 @@ pub fn faults(doses: Doses, dyes: ShadeDyes, fabric: FabricWeight) -> Map<DyeNam
   for name, dose in doses {
     invariant every other: DyeName {
       is_done = dyes.has(other) or not _rest.has(other)
-      found.get(other)?.problem
-        == if is_done { problem_with(other, doses, dyes, fabric) } else { none }
+      if is_done {
+        is_fault(found.get(other), other, doses, dyes, fabric)
+      } else {
+        not found.has(other)
+      }
     }
 
     if not dyes.has(name) { found[name] = Fault { problem: :extra, grams: dose } }
   }
 
   found
+}
+
+// Whether `found` has every dye that's at fault, and no other.
+pub spec fn are_faults(
+  found: Map<DyeName, Fault>,
+  doses: Doses,
+  dyes: ShadeDyes,
+  fabric: FabricWeight,
+) -> Bool {
+  every name: DyeName { is_fault(found.get(name), name, doses, dyes, fabric) }
+}
+
+// Whether `found` has this dye's problem, its weight in the recipe and its target in the shade.
+spec fn is_fault(
+  found: Fault?,
+  name: DyeName,
+  doses: Doses,
+  dyes: ShadeDyes,
+  fabric: FabricWeight,
+) -> Bool {
+  fault = found else return problem_with(name, doses, dyes, fabric) is none
+  problem_with(name, doses, dyes, fabric) == fault.problem
+    and fault.grams == doses.get(name)
+    and if dyes.get(name) is some(dye) {
+      fault.target is some(shown) and is_target(shown, dye, fabric)
+    } else {
+      fault.target is none
+    }
 }
 
 pub spec fn problem_with(

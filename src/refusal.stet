@@ -24,6 +24,16 @@ data Body is Json {
 }
 
 pub fn Refusal.response(self) -> Response {
+  claim result.status == 409
+  claim if self is :recipe_mismatch(faults) {
+    result.bytes() is some(sent) and any body: Body {
+      json.spells(sent, body)
+        and body.error == "recipe_mismatch"
+        and body.dyes == faults
+        and every name, _ in faults { body.message.contains(name) }
+    }
+  }
+
   body = match self {
     :already_released => Body { error: "already_released", message: "the recipe has been released" }
     :no_recipe => Body { error: "no_recipe", message: "the lot has no recipe yet" }
