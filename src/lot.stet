@@ -169,15 +169,27 @@ pub fn Lot.sign(edit self, number: Int, signed: Signature) {
   @top_ups[number - 1].signed = signed
 }
 
-spec fn Lot.has_room_for(self, dyes: Doses) -> Bool {
-  signed = @top_ups.sum(each => if each.signed is none { 0 } else { micrograms(each.dyes) })
+pub spec fn Lot.has_room_for(self, dyes: Doses) -> Bool {
   @released is some(release)
-    and signed + micrograms(dyes) <= @fabric_kg.units * release.shade.cap_percent_of_fabric.units
+    and @signed_micrograms() + micrograms(dyes) <= @cap_micrograms(release.shade)
 }
 
-spec fn micrograms(dyes: Doses) -> Int { dyes.values().sum(dose => dose.units) }
+pub spec fn Lot.signed_micrograms(self) -> Int {
+  @top_ups.sum(each => if each.signed is none { 0 } else { micrograms(each.dyes) })
+}
+
+pub spec fn Lot.cap_micrograms(self, shade: Shade) -> Int {
+  @fabric_kg.units * shade.cap_percent_of_fabric.units
+}
+
+pub spec fn micrograms(dyes: Doses) -> Int { dyes.values().sum(dose => dose.units) }
 
 fn Lot.check_room(self, dyes: Doses) {
+  // The room that a refusal gives is all that there is.
+  claim if fails Refusal.over_cap(room) {
+    every other: Doses { @has_room_for(other) == (micrograms(other) <= room.units) }
+  }
+
   release = @released else fail Refusal.not_released
   room = recipe.cap(release.shade.cap_percent_of_fabric, @fabric_kg) - @topped_up()
   if recipe.total(dyes) > room { fail Refusal.over_cap(room) }
@@ -185,6 +197,8 @@ fn Lot.check_room(self, dyes: Doses) {
 
 // What the signed top-ups come to.
 pub fn Lot.topped_up(self) -> Grams {
+  claim result.units == @signed_micrograms()
+
   Grams.units(@top_ups.sum(top_up => if top_up.signed is none {
     0
   } else {

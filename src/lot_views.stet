@@ -1,7 +1,8 @@
 // A lot as clients see it.
 import json { Json }
-import ./lot { Lot, Recipe, TopUp }
+import ./lot { Lot, Recipe, TopUp, micrograms }
 import ./recipe { Doses, Grams, Kilograms, Target }
+import ./shade { DyeName, Shade }
 import ./signature { Signature }
 import ./state { State }
 
@@ -33,8 +34,19 @@ pub fn summary(code: Str, lot: Lot) -> Summary {
 pub data TopUpView is Json { number: Int, dyes: Doses, proposed: Signature, signed: Signature? }
 
 pub fn top_up(lot: Lot, number: Int) -> TopUpView {
+  require 1 <= number <= lot.top_ups.size
+  claim shows_top_up(result, lot, number)
+
   TopUp { dyes, proposed, signed } = lot.top_ups[number - 1]
   TopUpView { number, dyes, proposed, signed }
+}
+
+pub spec fn shows_top_up(view: TopUpView, lot: Lot, number: Int) -> Bool {
+  lot.top_ups.get(number - 1) is some(kept)
+    and view.number == number
+    and view.dyes == kept.dyes
+    and view.proposed == kept.proposed
+    and view.signed == kept.signed
 }
 
 pub data Detail is Json {
@@ -45,7 +57,7 @@ pub data Detail is Json {
   shade_revision: Int,  // the revision that the targets and the cap come from
   fabric_kg: Kilograms,
   entered: Signature,
-  targets: Map<Text, Target>,
+  targets: Map<DyeName, Target>,
   recipe: Recipe?,
   released: Signature?,
   cap_grams: Grams,
@@ -54,10 +66,25 @@ pub data Detail is Json {
 }
 
 pub fn detail(state: State, code: Str, lot: Lot) -> Detail {
-  shade = lot.released?.shade else state.latest_shade(lot)
-  var targets = Map<Text, Target>()
-  for name, dye in shade.dyes { targets[name] = recipe.target(dye, lot.fabric_kg) }
+  claim result.code == code and shows_record(result, lot)
 
+  // A released lot is held to the shade that it was released for, and any other to the latest.
+  claim if lot.released is some(release) {
+    shows_limits(result, lot, release.shade)
+  } else {
+    state.shades.row(lot.shade) is some(latest) and shows_limits(result, lot, latest)
+  }
+
+  // Nobody is shown room that the lot doesn't have, or a lot that's over its cap.
+  claim result.topped_up_grams <= result.cap_grams
+  claim if lot.released is not none {
+    every dyes: Doses {
+      lot.has_room_for(dyes)
+        == (result.topped_up_grams.units + micrograms(dyes) <= result.cap_grams.units)
+    }
+  }
+
+  shade = lot.released?.shade else state.latest_shade(lot)
   Detail {
     code,
     status: status(lot),
@@ -66,11 +93,30 @@ pub fn detail(state: State, code: Str, lot: Lot) -> Detail {
     shade_revision: shade.revision,
     fabric_kg: lot.fabric_kg,
     entered: lot.entered,
-    targets,
+    targets: recipe.targets(shade.dyes, lot.fabric_kg),
     recipe: lot.recipe,
     released: lot.released?.signed,
     cap_grams: recipe.cap(shade.cap_percent_of_fabric, lot.fabric_kg),
     topped_up_grams: lot.topped_up(),
     top_ups: List.filled_by(lot.top_ups.size, index => top_up(lot, index + 1)),
   }
+}
+
+spec fn shows_record(view: Detail, lot: Lot) -> Bool {
+  view.version == lot.version
+    and view.shade == lot.shade
+    and view.fabric_kg == lot.fabric_kg
+    and view.entered == lot.entered
+    and view.recipe == lot.recipe
+    and view.released == lot.released?.signed
+    and (view.status == :released) == (lot.released is not none)
+    and view.topped_up_grams.units == lot.signed_micrograms()
+    and view.top_ups.size == lot.top_ups.size
+    and every at, each in view.top_ups { shows_top_up(each, lot, at + 1) }
+}
+
+spec fn shows_limits(view: Detail, lot: Lot, shade: Shade) -> Bool {
+  view.shade_revision == shade.revision
+    and view.cap_grams.units == lot.cap_micrograms(shade)
+    and recipe.are_targets(view.targets, shade.dyes, lot.fabric_kg)
 }

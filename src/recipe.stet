@@ -39,6 +39,40 @@ pub fn target(dye: ShadeDye, fabric: FabricWeight) -> Target {
   }
 }
 
+pub fn targets(dyes: ShadeDyes, fabric: FabricWeight) -> Map<DyeName, Target> {
+  claim are_targets(result, dyes, fabric)
+
+  var found = Map<DyeName, Target>()
+  for name, dye in dyes {
+    invariant every other: DyeName {
+      if dyes.get(other) is some(done) and not _rest.has(other) {
+        found.get(other) is some(shown) and is_target(shown, done, fabric)
+      } else {
+        not found.has(other)
+      }
+    }
+
+    found[name] = target(dye, fabric)
+  }
+
+  found
+}
+
+// Whether `found` has a target for each of the shade's dyes, and for no other.
+pub spec fn are_targets(
+  found: Map<DyeName, Target>,
+  dyes: ShadeDyes,
+  fabric: FabricWeight,
+) -> Bool {
+  every name: DyeName {
+    if dyes.get(name) is some(dye) {
+      found.get(name) is some(shown) and is_target(shown, dye, fabric)
+    } else {
+      not found.has(name)
+    }
+  }
+}
+
 // Whether this has the dye's exact weight, and limits that take in just the doses that pass.
 pub spec fn is_target(shown: Target, dye: ShadeDye, fabric: FabricWeight) -> Bool {
   shown.grams.units == fabric.units * dye.percent_of_fabric.units and every dose: Dose {

@@ -34,6 +34,12 @@ pub fn Refusal.response(self) -> Response {
     }
   }
 
+  claim if self is :over_cap(room) {
+    result.bytes() is some(sent) and any body: Body {
+      json.spells(sent, body) and body.error == "over_cap" and body.room_grams == room
+    }
+  }
+
   body = match self {
     :already_released => Body { error: "already_released", message: "the recipe has been released" }
     :no_recipe => Body { error: "no_recipe", message: "the lot has no recipe yet" }
