@@ -111,7 +111,7 @@ pub fn Lot.release(edit self, seen_version: Int, shade: Shade, signed: Signature
   @released = Release { shade, signed }
 }
 
-spec fn Lot.is_match(self, shade: Shade) -> Bool {
+pub spec fn Lot.is_match(self, shade: Shade) -> Bool {
   @recipe is some(draft) and every name: DyeName {
     recipe.problem_with(name, draft.dyes, shade.dyes, @fabric_kg) is none
   }
@@ -120,12 +120,7 @@ spec fn Lot.is_match(self, shade: Shade) -> Bool {
 // Returns the new top-up's number. It counts for nothing until it's signed.
 pub fn Lot.propose(edit self, dyes: Doses, proposed: Signature) -> Int {
   // No valid proposal is turned away.
-  claim succeeds
-    == (old @released is not none
-      and old @recipe is some(kept)
-      and (every name, _ in dyes { kept.dyes.has(name) })
-      and (old self).has_room_for(dyes)
-      and old @top_ups.size < 100)
+  claim succeeds == (old self).is_valid_proposal(dyes)
   claim if succeeds {
     identical(@top_ups, old @top_ups + [TopUp { dyes, proposed }]) and result == @top_ups.size
   }
@@ -142,6 +137,14 @@ pub fn Lot.propose(edit self, dyes: Doses, proposed: Signature) -> Int {
   if @top_ups.size == max_top_ups { fail Refusal.too_many_top_ups }
   @top_ups.push(TopUp { dyes, proposed })
   @top_ups.size
+}
+
+pub spec fn Lot.is_valid_proposal(self, dyes: Doses) -> Bool {
+  @released is not none
+    and @recipe is some(kept)
+    and (every name, _ in dyes { kept.dyes.has(name) })
+    and @has_room_for(dyes)
+    and @top_ups.size < 100
 }
 
 pub fn Lot.sign(edit self, number: Int, signed: Signature) {

@@ -10,6 +10,7 @@ import ./lot_views
 import ./paging { Wanted }
 import ./recipe { Doses, FabricWeight }
 import ./shade { Code }
+import ./signature { Role }
 import ./state { State, database }
 
 pub fn add_routes(edit router: http.Router<Text>) {
@@ -37,10 +38,28 @@ fn show(_: SignedIn<Text>, request: Request, code: Code) -> lot_views.Detail {
   database.read(request, state => lot_views.detail(state, code, error.found(state.lots.get(code))))
 }
 
+// Each write claims when it's accepted, that it stores what it was sent, and that it touches
+// nothing else. A refusal is a failure or a 409, and either way the store discards its edits.
+spec fn changes_only(code: Code, before: State, after: State) -> Bool {
+  after.lots.differs_only_at(before.lots, code) and identical(after.shades, before.shades)
+}
+
 data NewLot is Json { code: Code, shade: Code, fabric_kg: FabricWeight }
 
 fn enter(caller: SignedIn<Text>, request: Request, form: NewLot) -> Response {
   database.write(request, caller, (state, tx) => {
+    claim changes_only(form.code, old state, state)
+    claim (succeeds and result.status == 201)
+      == (tx.role == Role.colorist.number
+        and (old state).lots.row(form.code) is none
+        and state.shades.row(form.shade) is not none)
+    claim if succeeds {
+      state.lots.row(form.code) is some(now)
+        and now.shade == form.shade
+        and now.fabric_kg == form.fabric_kg
+        and now.recipe is none
+    }
+
     entered = access.sign_as(:colorist, tx)
     if state.lots.has(form.code) { fail error.conflict("that lot exists", code: "lot_exists") }
     check_shade(state, form.shade)
@@ -54,6 +73,19 @@ data Correction is Json { shade: Code, fabric_kg: FabricWeight }
 
 fn correct(caller: SignedIn<Text>, request: Request, code: Code, form: Correction) -> Response {
   database.write(request, caller, (state, tx) => {
+    claim changes_only(code, old state, state)
+    claim (succeeds and result.status == 200)
+      == (tx.role == Role.colorist.number
+        and (old state).lots.row(code) is some(was)
+        and was.released is none
+        and state.shades.row(form.shade) is not none)
+    claim if succeeds and result.status == 200 {
+      state.lots.row(code) is some(now)
+        and now.shade == form.shade
+        and now.fabric_kg == form.fabric_kg
+        and now.recipe == (old state).lots.row(code)?.recipe
+    }
+
     entered = access.sign_as(:colorist, tx)
     var lot = error.found(state.lots.get(code))
     check_shade(state, form.shade)
@@ -73,6 +105,18 @@ data DosesForm is Json { dyes: Doses }
 
 fn draft(caller: SignedIn<Text>, request: Request, code: Code, form: DosesForm) -> Response {
   database.write(request, caller, (state, tx) => {
+    claim changes_only(code, old state, state)
+    claim (succeeds and result.status == 200)
+      == (tx.role == Role.colorist.number
+        and (old state).lots.row(code) is some(was)
+        and was.released is none)
+    claim if succeeds and result.status == 200 and (old state).lots.row(code) is some(was) {
+      state.lots.row(code) is some(now)
+        and now.recipe?.dyes == form.dyes
+        and now.shade == was.shade
+        and now.fabric_kg == was.fabric_kg
+    }
+
     drafted = access.sign_as(:colorist, tx)
     var lot = error.found(state.lots.get(code))
     lot.draft(Recipe { dyes: form.dyes, drafted }) catch refusal { return refusal.response() }
@@ -85,6 +129,18 @@ data Seen is Json { version: Int }
 
 fn release(caller: SignedIn<Text>, request: Request, code: Code, seen: Seen) -> Response {
   database.write(request, caller, (state, tx) => {
+    claim changes_only(code, old state, state)
+    claim (succeeds and result.status == 200)
+      == (tx.role == Role.supervisor.number
+        and (old state).lots.row(code) is some(was)
+        and was.released is none
+        and was.version == seen.version
+        and state.shades.row(was.shade) is some(latest)
+        and was.is_match(latest))
+    claim if succeeds and result.status == 200 {
+      state.lots.row(code) is some(now) and now.released is not none and now.version == seen.version
+    }
+
     signed = access.sign_as(:supervisor, tx)
     var lot = error.found(state.lots.get(code))
     shade = state.latest_shade(lot)
@@ -96,6 +152,17 @@ fn release(caller: SignedIn<Text>, request: Request, code: Code, seen: Seen) -> 
 
 fn propose(caller: SignedIn<Text>, request: Request, code: Code, form: DosesForm) -> Response {
   database.write(request, caller, (state, tx) => {
+    claim changes_only(code, old state, state)
+    claim (succeeds and result.status == 201)
+      == (tx.role == Role.colorist.number
+        and (old state).lots.row(code) is some(was)
+        and was.is_valid_proposal(form.dyes))
+    claim if succeeds and result.status == 201 and (old state).lots.row(code) is some(was) {
+      state.lots.row(code) is some(now)
+        and now.top_ups.size == was.top_ups.size + 1
+        and now.top_ups.last()?.dyes == form.dyes
+    }
+
     proposed = access.sign_as(:colorist, tx)
     var lot = error.found(state.lots.get(code))
     number = lot.propose(form.dyes, proposed) catch refusal { return refusal.response() }
@@ -106,6 +173,23 @@ fn propose(caller: SignedIn<Text>, request: Request, code: Code, form: DosesForm
 
 fn sign(caller: SignedIn<Text>, request: Request, code: Code, number: Int) -> Response {
   database.write(request, caller, (state, tx) => {
+    claim changes_only(code, old state, state)
+    claim (succeeds and result.status == 200)
+      == (tx.role == Role.supervisor.number
+        and (old state).lots.row(code) is some(was)
+        and 1 <= number <= was.top_ups.size
+        and was.top_ups[number - 1].signed is none
+        and was.has_room_for(was.top_ups[number - 1].dyes))
+    claim if succeeds and result.status == 200 and (old state).lots.row(code) is some(was) {
+      state.lots.row(code) is some(now) and every at, each in was.top_ups {
+        if at == number - 1 {
+          now.top_ups.get(at)?.signed is not none
+        } else {
+          now.top_ups.get(at) == each
+        }
+      }
+    }
+
     signed = access.sign_as(:supervisor, tx)
     var lot = error.found(state.lots.get(code))
     if not (1 <= number <= lot.top_ups.size) { fail error.not_found() }

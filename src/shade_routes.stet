@@ -6,7 +6,7 @@ import server/verbs { Verbs }
 import ./access
 import ./paging { Wanted }
 import ./shade { Cap, Code, Shade, ShadeDyes }
-import ./signature { Signature }
+import ./signature { Role, Signature }
 import ./state { database }
 
 pub fn add_routes(edit router: http.Router<Text>) {
@@ -46,6 +46,16 @@ data ShadeForm is Json { dyes: ShadeDyes, cap_percent_of_fabric: Cap }
 // Approves a new shade, or the next revision of one.
 fn approve(caller: SignedIn<Text>, request: Request, code: Code, form: ShadeForm) -> Response {
   database.write(request, caller, (state, tx) => {
+    claim succeeds == (tx.role == Role.supervisor.number)
+    claim state.shades.differs_only_at(old state.shades, code)
+      and identical(state.lots, old state.lots)
+    claim if succeeds {
+      result.status < 300
+        and state.shades.row(code) is some(now)
+        and now.dyes == form.dyes
+        and now.cap_percent_of_fabric == form.cap_percent_of_fabric
+    }
+
     approved = access.sign_as(:supervisor, tx)
     revision = (state.shades.get(code)?.revision else 0) + 1
     ShadeForm { dyes, cap_percent_of_fabric } = form
