@@ -8,8 +8,9 @@ import ./access
 import ./lot { Lot, Recipe }
 import ./lot_views
 import ./paging { Wanted }
-import ./recipe { Doses, FabricWeight }
-import ./shade { Code }
+import ./recipe { Doses, FabricWeight, Fault }
+import ./refusal { names_faults }
+import ./shade { Code, DyeName }
 import ./signature { Role }
 import ./state { State, database }
 
@@ -35,13 +36,33 @@ fn list(_: SignedIn<Text>, request: Request, wanted: Wanted) -> LotPage {
 }
 
 fn show(_: SignedIn<Text>, request: Request, code: Code) -> lot_views.Detail {
-  database.read(request, state => lot_views.detail(state, code, error.found(state.lots.get(code))))
+  database.read(request, state => {
+    claim succeeds == (state.lots.row(code) is not none)
+    claim if succeeds {
+      state.lots.row(code) is some(lot) and lot_views.shows_lot(result, state, code, lot)
+    }
+
+    lot_views.detail(state, code, error.found(state.lots.get(code)))
+  })
 }
 
-// Each write claims when it's accepted, that it stores what it was sent, and that it touches
-// nothing else. A refusal is a failure or a 409, and either way the store discards its edits.
+// Each write claims that it touches one lot, when it's accepted, that it then stores what it was
+// sent, and that it replies with what it stored. A refusal is a failure or a 409, and either way
+// the store discards its edits.
 spec fn changes_only(code: Code, before: State, after: State) -> Bool {
   after.lots.differs_only_at(before.lots, code) and identical(after.shades, before.shades)
+}
+
+spec fn sends_lot(reply: Response, state: State, code: Code) -> Bool {
+  state.lots.row(code) is some(lot) and reply.bytes() is some(sent) and any view: lot_views.Detail {
+    json.spells(sent, view) and lot_views.shows_lot(view, state, code, lot)
+  }
+}
+
+spec fn sends_top_up(reply: Response, lot: Lot, number: Int) -> Bool {
+  reply.bytes() is some(sent) and any view: lot_views.TopUpView {
+    json.spells(sent, view) and lot_views.shows_top_up(view, lot, number)
+  }
 }
 
 data NewLot is Json { code: Code, shade: Code, fabric_kg: FabricWeight }
@@ -58,6 +79,7 @@ fn enter(caller: SignedIn<Text>, request: Request, form: NewLot) -> Response {
         and now.shade == form.shade
         and now.fabric_kg == form.fabric_kg
         and now.recipe is none
+        and sends_lot(result, state, form.code)
     }
 
     entered = access.sign_as(:colorist, tx)
@@ -84,6 +106,7 @@ fn correct(caller: SignedIn<Text>, request: Request, code: Code, form: Correctio
         and now.shade == form.shade
         and now.fabric_kg == form.fabric_kg
         and now.recipe == (old state).lots.row(code)?.recipe
+        and sends_lot(result, state, code)
     }
 
     entered = access.sign_as(:colorist, tx)
@@ -115,6 +138,7 @@ fn draft(caller: SignedIn<Text>, request: Request, code: Code, form: DosesForm) 
         and now.recipe?.dyes == form.dyes
         and now.shade == was.shade
         and now.fabric_kg == was.fabric_kg
+        and sends_lot(result, state, code)
     }
 
     drafted = access.sign_as(:colorist, tx)
@@ -138,7 +162,24 @@ fn release(caller: SignedIn<Text>, request: Request, code: Code, seen: Seen) -> 
         and state.shades.row(was.shade) is some(latest)
         and was.is_match(latest))
     claim if succeeds and result.status == 200 {
-      state.lots.row(code) is some(now) and now.released is not none and now.version == seen.version
+      state.lots.row(code) is some(now)
+        and now.released is not none
+        and now.version == seen.version
+        and sends_lot(result, state, code)
+    }
+
+    // When the recipe is all that stands in the way, the reply names every dye at fault.
+    claim if tx.role == Role.supervisor.number
+        and (old state).lots.row(code) is some(was)
+        and was.released is none
+        and was.version == seen.version
+        and was.recipe is some(drafted)
+        and state.shades.row(was.shade) is some(latest)
+        and not was.is_match(latest) {
+      succeeds and any faults: Map<DyeName, Fault> {
+        recipe.are_faults(faults, drafted.dyes, latest.dyes, was.fabric_kg)
+          and names_faults(result, faults)
+      }
     }
 
     signed = access.sign_as(:supervisor, tx)
@@ -161,6 +202,7 @@ fn propose(caller: SignedIn<Text>, request: Request, code: Code, form: DosesForm
       state.lots.row(code) is some(now)
         and now.top_ups.size == was.top_ups.size + 1
         and now.top_ups.last()?.dyes == form.dyes
+        and sends_top_up(result, now, now.top_ups.size)
     }
 
     proposed = access.sign_as(:colorist, tx)
@@ -181,13 +223,15 @@ fn sign(caller: SignedIn<Text>, request: Request, code: Code, number: Int) -> Re
         and was.top_ups[number - 1].signed is none
         and was.has_room_for(was.top_ups[number - 1].dyes))
     claim if succeeds and result.status == 200 and (old state).lots.row(code) is some(was) {
-      state.lots.row(code) is some(now) and every at, each in was.top_ups {
-        if at == number - 1 {
-          now.top_ups.get(at)?.signed is not none
-        } else {
-          now.top_ups.get(at) == each
+      state.lots.row(code) is some(now)
+        and sends_top_up(result, now, number)
+        and every at, each in was.top_ups {
+          if at == number - 1 {
+            now.top_ups.get(at)?.signed is not none
+          } else {
+            now.top_ups.get(at) == each
+          }
         }
-      }
     }
 
     signed = access.sign_as(:supervisor, tx)

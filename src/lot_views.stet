@@ -66,14 +66,7 @@ pub data Detail is Json {
 }
 
 pub fn detail(state: State, code: Str, lot: Lot) -> Detail {
-  claim result.code == code and shows_record(result, lot)
-
-  // A released lot is held to the shade that it was released for, and any other to the latest.
-  claim if lot.released is some(release) {
-    shows_limits(result, lot, release.shade)
-  } else {
-    state.shades.row(lot.shade) is some(latest) and shows_limits(result, lot, latest)
-  }
+  claim shows_lot(result, state, code, lot)
 
   // Nobody is shown room that the lot doesn't have, or a lot that's over its cap.
   claim result.topped_up_grams <= result.cap_grams
@@ -100,6 +93,17 @@ pub fn detail(state: State, code: Str, lot: Lot) -> Detail {
     topped_up_grams: lot.topped_up(),
     top_ups: List.filled_by(lot.top_ups.size, index => top_up(lot, index + 1)),
   }
+}
+
+// A released lot is held to the shade that it was released for, and any other to the latest.
+pub spec fn shows_lot(view: Detail, state: State, code: Str, lot: Lot) -> Bool {
+  view.code == code
+    and shows_record(view, lot)
+    and if lot.released is some(release) {
+      shows_limits(view, lot, release.shade)
+    } else {
+      state.shades.row(lot.shade) is some(latest) and shows_limits(view, lot, latest)
+    }
 }
 
 spec fn shows_record(view: Detail, lot: Lot) -> Bool {

@@ -25,15 +25,7 @@ data Body is Json {
 
 pub fn Refusal.response(self) -> Response {
   claim result.status == 409
-  claim if self is :recipe_mismatch(faults) {
-    result.bytes() is some(sent) and any body: Body {
-      json.spells(sent, body)
-        and body.error == "recipe_mismatch"
-        and body.dyes == faults
-        and every name, _ in faults { body.message.contains(name) }
-    }
-  }
-
+  claim if self is :recipe_mismatch(faults) { names_faults(result, faults) }
   claim if self is :over_cap(room) {
     result.bytes() is some(sent) and any body: Body {
       json.spells(sent, body) and body.error == "over_cap" and body.room_grams == room
@@ -70,6 +62,16 @@ pub fn Refusal.response(self) -> Response {
   }
 
   http.json(409, json.encode(body))
+}
+
+// Whether this reply has just these dyes at fault, and its message names each of them.
+pub spec fn names_faults(reply: Response, faults: Map<DyeName, Fault>) -> Bool {
+  reply.status == 409 and reply.bytes() is some(sent) and any body: Body {
+    json.spells(sent, body)
+      and body.error == "recipe_mismatch"
+      and body.dyes == faults
+      and every name, _ in faults { body.message.contains(name) }
+  }
 }
 
 fn describe(dye: Str, fault: Fault) -> Text {
