@@ -1,0 +1,316 @@
+// The server against a plain ledger, which is written from SPEC.md and NOTES.md. It imports none of
+// the server's types or sums, and works in decimals where the server and its claims count
+// micrograms, so it also checks the units, and the names in the JSON.
+import json { Json }
+import random { Rng }
+import server/scenarios { Reply, power_loss, start }
+import ./dyehouse { person, refusal, with_server }
+
+type Kilograms = Decimal(3)
+type Grams = Decimal(6)
+type Percent = Decimal(4)
+type Tolerance = Decimal(2)
+type Doses = Map<Text, Grams>
+
+data Dye is Json { percent_of_fabric: Percent, tolerance_percent: Tolerance }
+data ShadeForm is Json { dyes: Map<Text, Dye>, cap_percent_of_fabric: Percent }
+data Shade { revision: Int, form: ShadeForm }
+data Signer is Json { by: Text }
+data Target is Json { grams: Grams, min_grams: Grams, max_grams: Grams }
+data Fault is Json { problem: Text, grams: Grams? = none, target: Target? = none }
+data Recipe is Json { dyes: Doses, drafted: Signer }
+data TopUp is Json { number: Int, dyes: Doses, proposed: Signer, signed: Signer? = none }
+
+// A lot just as a client should see it, apart from the times of its signatures.
+data Lot is Json {
+  code: Text,
+  status: Text = "entered",
+  version: Int = 1,
+  shade: Text,
+  shade_revision: Int = 0,
+  fabric_kg: Kilograms,
+  entered: Signer,
+  targets: Map<Text, Target> = Map(),
+  recipe: Recipe? = none,
+  released: Signer? = none,
+  cap_grams: Grams = 0,
+  topped_up_grams: Grams = 0,
+  top_ups: List<TopUp> = [],
+}
+
+fn share_of(fabric: Kilograms, percent: Percent) -> Grams {
+  one_percent = Grams.from_decimal(fabric * 10, :down) else panic("it fits")
+  one_percent.mul(percent, :down) else panic("it fits")
+}
+
+// Works out the targets and the cap again, unless the lot has been released.
+fn Lot.follow(edit self, shade: Shade) {
+  if @released is not none { return }
+  @shade_revision = shade.revision
+  @cap_grams = share_of(@fabric_kg, shade.form.cap_percent_of_fabric)
+  @targets = Map()
+  for name, dye in shade.form.dyes {
+    grams = share_of(@fabric_kg, dye.percent_of_fabric)
+    slack =
+      grams.mul_div_decimal(dye.tolerance_percent, Tolerance(100), :down) else panic("it fits")
+    @targets[name] = Target { grams, min_grams: grams - slack, max_grams: grams + slack }
+  }
+}
+
+fn Lot.faults(self, doses: Doses) -> Map<Text, Fault> {
+  var faults = Map<Text, Fault>()
+  for name in dye_names {
+    (grams, target) = (doses.get(name), @targets.get(name))
+    problem = match (grams, target) {
+      (none, none) => continue
+      (none, some(_)) => "missing"
+      (some(_), none) => "extra"
+      (some(dose), some(limits)) if limits.min_grams <= dose <= limits.max_grams => continue
+      else => "outside_tolerance"
+    }
+
+    faults[name] = Fault { problem, grams, target }
+  }
+
+  faults
+}
+
+fn Lot.room(self) -> Grams { @cap_grams - @topped_up_grams }
+
+fn total(doses: Doses) -> Grams { doses.values().sum() }
+
+// Each of the next methods sends one random request, checks the reply and updates the model.
+type Ledger {
+  rng: Rng,
+  shades: Map<Text, Shade> = Map(),
+  lots: Map<Text, Lot> = Map(),
+  refusals: Set<Text> = Set(),  // those that have come up
+}
+
+// With so few of each, requests often meet.
+const shade_codes: List<Text> = ["NAVY", "INK"]
+const lot_codes: List<Text> = ["L-1", "L-10", "L-2", "M"]
+const dye_names: List<Text> = ["Blue", "blue", `Red "R"`, "Écru"]
+
+fn Ledger.approve(edit self, code: Str) {
+  var dyes = Map<Text, Dye>()
+  for name in @rng.sample(dye_names, @rng.between(1, dye_names.size)) {
+    dyes[name] = Dye {
+      percent_of_fabric: Percent.units(@number(1, 1_000_000)),
+      tolerance_percent: Tolerance.units(@number(0, 10_000)),
+    }
+  }
+
+  form = ShadeForm { dyes, cap_percent_of_fabric: Percent.units(@number(0, 1_000_000)) }
+  shade = Shade { revision: (@shades.get(code)?.revision else 0) + 1, form }
+  reply = person(@supervisor()).put("/shades/{code}", json.encode(form))
+  expect reply.int_at("revision") == shade.revision and json.decode<ShadeForm>(reply.body) == form
+  @shades[code] = shade
+  for _, edit lot in @lots {
+    if lot.shade == code { lot.follow(shade) }
+  }
+}
+
+data Entry is Json { code: Text? = none, shade: Text, fabric_kg: Kilograms }
+
+// Enters the lot, or corrects it if it's there already.
+fn Ledger.weigh(edit self, code: Str) {
+  (by, shade) = (@colorist(), @pick(shade_codes))
+  fabric_kg = Kilograms.units(@number(1, 100_000_000))
+  entered = Signer { by }
+  var lot = Lot { code, shade, fabric_kg, entered }
+  reply = if @lots.get(code) is some(was) {
+    lot = Lot { ..was, shade, fabric_kg, entered, version: was.version + 1 }
+    person(by).put("/lots/{code}", json.encode(Entry { shade, fabric_kg }))
+  } else {
+    person(by).post("/lots", json.encode(Entry { code, shade, fabric_kg }))
+  }
+
+  if lot.released is not none { return @refused(reply, "already_released") }
+  lot.follow(@shades[shade])
+  @saved(reply, lot)
+}
+
+data DosesForm is Json { dyes: Doses }
+
+// Half of the drafts match, often at a limit. The others miss by a microgram or by a whole dye.
+fn Ledger.draft(edit self, take lot: Lot) {
+  var dyes = Doses()
+  for name, target in lot.targets {
+    dyes[name] = Grams.units(max(1, @number(target.min_grams.units, target.max_grams.units)))
+  }
+
+  for name in if @rng.chance(0.5) { @rng.sample(dye_names, @rng.between(1, 4)) } else { [] } {
+    match (lot.targets.get(name), @rng.below(3)) {
+      (none, _) => dyes[name] = microgram
+      (some(target), 0) => dyes[name] = max(microgram, target.min_grams - microgram)
+      (some(target), 1) => dyes[name] = min(heaviest_dose, target.max_grams + microgram)
+      else => if dyes.size > 1 { _ = dyes.swap_remove(name) }
+    }
+  }
+
+  by = @colorist()
+  reply = person(by).put("/lots/{lot.code}/recipe", json.encode(DosesForm { dyes }))
+  if lot.released is not none { return @refused(reply, "already_released") }
+  recipe = Recipe { dyes, drafted: Signer { by } }
+  @saved(reply, Lot { ..lot, recipe, status: "drafted", version: lot.version + 1 })
+}
+
+const microgram: Grams = 0.000001
+const heaviest_dose: Grams = 200_000_000
+
+fn Ledger.release(edit self, take lot: Lot) {
+  (by, version) = (@supervisor(), lot.version + @pick([0, 0, 0, 0, -1, 1]))
+  reply =
+    person(by).post("/lots/{lot.code}/release", json.object().put("version", version).finish())
+  if lot.released is not none { return @refused(reply, "already_released") }
+  recipe = lot.recipe else return @refused(reply, "no_recipe")
+  if version != lot.version { return @refused(reply, "lot_changed") }
+
+  faults = lot.faults(recipe.dyes)
+  if not faults.is_empty() {
+    @refused(reply, "recipe_mismatch")
+    expect json.decode<Map<Text, Fault>>(reply.json_at("dyes")) == faults
+    for name in dye_names {
+      expect reply.text_at("message").contains(name) == faults.has(name)
+    }
+
+    return
+  }
+
+  @saved(reply, Lot { ..lot, status: "released", released: Signer { by } })
+}
+
+// A proposal takes some or all of the room that's left, or a microgram more.
+fn Ledger.propose(edit self, take lot: Lot) {
+  names = if @rng.chance(0.8) { lot.targets.keys() } else { copy dye_names }
+  room = lot.room().units
+  var dyes = Doses(), left = @pick([room / 5, room / 3, room / 2, room, room + 1])
+  for name in @rng.sample(names, min(2, names.size)) {
+    grams = max(1, if dyes.is_empty() and names.size > 1 { left / 3 } else { left })
+    dyes[name] = Grams.units(grams)
+    left -= grams
+  }
+
+  by = @colorist()
+  reply = person(by).post("/lots/{lot.code}/top-ups", json.encode(DosesForm { dyes }))
+  if lot.released is none { return @refused(reply, "not_released") }
+  if dyes.any((name, _) => not lot.targets.has(name)) { return @refused(reply, "not_in_recipe") }
+  if total(dyes) > lot.room() { return @over_cap(reply, lot) }
+
+  top_up = TopUp { number: lot.top_ups.size + 1, dyes, proposed: Signer { by } }
+  expect reply.status() == 201 and json.decode<TopUp>(reply.body) == top_up
+  @lots[lot.code].top_ups.push(top_up)
+}
+
+fn Ledger.sign(edit self, take lot: Lot) {
+  (by, number) = (@supervisor(), @rng.between(1, lot.top_ups.size + 1))
+  reply = person(by).post("/lots/{lot.code}/top-ups/{number}/sign", "")
+  top_up = lot.top_ups.get(number - 1) else {
+    expect reply.status() == 404
+    return
+  }
+
+  if top_up.signed is not none { return @refused(reply, "already_signed") }
+  if total(top_up.dyes) > lot.room() { return @over_cap(reply, lot) }
+
+  signed = TopUp { ..top_up, signed: Signer { by } }
+  expect reply.status() == 200 and json.decode<TopUp>(reply.body) == signed
+  @lots[lot.code].top_ups[number - 1] = signed
+  @lots[lot.code].topped_up_grams += total(signed.dyes)
+}
+
+fn Ledger.saved(edit self, reply: Reply, take lot: Lot) {
+  expect reply.status() == if @lots.has(lot.code) { 200 } else { 201 }
+  expect json.decode<Lot>(reply.body) == lot
+  @lots[lot.code] = lot
+}
+
+fn Ledger.refused(edit self, reply: Reply, code: Str) {
+  expect refusal(reply) == "409 {code}"
+  @refusals.add(code)
+}
+
+fn Ledger.over_cap(edit self, reply: Reply, lot: Lot) {
+  @refused(reply, "over_cap")
+  expect json.decode<Grams>(reply.json_at("room_grams")) == lot.room()
+}
+
+fn Ledger.pick<T: Copy>(edit self, items: [T]) -> T {
+  @rng.choice(items) else panic("none to pick")
+}
+
+// It's often at one end of the range.
+fn Ledger.number(edit self, low: Int, high: Int) -> Int {
+  if @rng.chance(0.7) { @rng.between(low, high) } else { @pick([low, high]) }
+}
+
+fn Ledger.colorist(edit self) -> Text {
+  if @rng.chance(0.5) { "cora" } else { "colin" }
+}
+
+fn Ledger.supervisor(edit self) -> Text {
+  if @rng.chance(0.5) { "sue" } else { "sam" }
+}
+
+fn Ledger.take_step(edit self) {
+  code = @pick(lot_codes)
+  lot = @lots.get(code) else return @weigh(code)
+  match @rng.below(20) {
+    0 => @approve(@pick(shade_codes))
+    1 => @weigh(code)
+    2 => @draft(lot)
+    3 => @release(lot)
+    4 => @propose(lot)
+
+    // The rest suit the stage that the lot has reached, so that it gets somewhere.
+    5..=12 => if lot.released is none { @draft(lot) } else { @propose(lot) }
+    else => if lot.released is none { @release(lot) } else { @sign(lot) }
+  }
+}
+
+fn Ledger.check_every_lot(self) {
+  listed = person("sam").get("/lots")
+  expect listed.int_at("lots.size") == @lots.size
+  for at, code in @lots.keys().sorted() {
+    lot = @lots[code]
+    expect json.decode<Lot>(person("colin").get("/lots/{code}").body) == lot
+    expect json.decode<Entry>(listed.json_at("lots.{at}"))
+      == Entry { code, shade: lot.shade, fabric_kg: lot.fabric_kg }
+    expect listed.text_at("lots.{at}.status") == lot.status
+    expect listed.int_at("lots.{at}.unsigned_top_ups")
+      == lot.top_ups.count(each => each.signed is none)
+  }
+}
+
+// Returns the kinds of refusal that came up.
+fn compare_with_server(seed: u64) -> Set<Text> {
+  var ledger = Ledger { rng: random.new(seed) }
+  with_server(() => {
+    for code in shade_codes { ledger.approve(code) }
+    for step in 1..=200 {
+      ledger.take_step()
+      if step % 100 == 0 {
+        power_loss()
+        start([])
+      }
+
+      if step % 10 == 0 { ledger.check_every_lot() }
+    }
+  })
+
+  ledger.refusals
+}
+
+test "the server agrees with a plain ledger" (seed: u64) with scenarios {
+  set_time_limit(5m)
+  _ = compare_with_server(seed)
+}
+
+// A lot with too many top-ups takes more steps than a run has, so top_ups.tests has that one.
+test "one run of the plain ledger meets each kind of refusal" with scenarios {
+  expect compare_with_server(1).keys().sorted() == [
+    "already_released", "already_signed", "lot_changed", "no_recipe", "not_in_recipe",
+    "not_released", "over_cap", "recipe_mismatch",
+  ]
+}
