@@ -153,3 +153,44 @@ test "of a release and a new draft at the same time, just one goes through" with
     }
   })
 }
+
+test "a release at the same time as a revision is judged by one shade, and keeps it"
+    with scenarios {
+  with_drafted_lot(() => {
+    (released, revised) = simulate(only: [], () => {
+      tasks.all(() => release_lot(2), () => approve_navy(deeper_navy))
+    })
+
+    expect revised.status() == 200
+    lot = read_lot()
+    if released.status() == 200 {
+      expect lot.body == released.body and lot.json_at("cap_grams") == "300.000000"
+      expect lot.int_at("shade_revision") == 1
+    } else {
+      expect released.text_at("message") == "Blue is outside tolerance; Red isn't in the shade"
+      expect lot.text_at("status") == "drafted" and lot.int_at("shade_revision") == 2
+    }
+  })
+}
+
+test "a dye that's given twice is refused, however it's escaped" with scenarios {
+  with_drafted_lot(() => {
+    expect draft_recipe(`{"dyes":{"Blue":9000,"\u0042lue":2000,"Red":500}}`).status() == 400
+  })
+}
+
+test "a request can't say who signed it" with scenarios {
+  with_drafted_lot(() => {
+    before = read_lot().body
+    forged = `{"by":"sam","at":"2020-01-01T00:00:00Z"}`
+    expect person("sue")
+        .post("/lots/L-1/release", `{"version":2,"released":` + forged + "}")
+        .status()
+      == 400
+    expect draft_recipe(`{"dyes":{"Blue":1},"drafted":` + forged + "}").status() == 400
+    expect read_lot().body == before
+
+    scenarios.wait(3h)
+    expect release_lot(2).is_time_near("released.at", 0s)
+  })
+}

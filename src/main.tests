@@ -5,8 +5,8 @@ import server/access_test { Customer }
 import server/request_search
 import server/scenarios { Reply, power_loss, start }
 import ./dyehouse {
-  good_recipe, navy, person, propose_top_up, read_lot, release_lot, sign_top_up, token,
-  with_drafted_lot, with_released_lot, with_server,
+  draft_recipe, good_recipe, navy, person, propose_top_up, read_lot, refusal, release_lot,
+  sign_top_up, token, with_drafted_lot, with_released_lot, with_server,
 }
 
 test "whatever fails, an acknowledged release is kept" with scenarios {
@@ -18,6 +18,24 @@ test "whatever fails, an acknowledged release is kept" with scenarios {
     power_loss()
     start([])
     expect read_lot().text_at("released.by") == "sue"
+  })
+}
+
+// If a read could show a draft that's then lost, the next draft would be given the same version.
+test "whatever fails, a version that a supervisor has read never means another draft"
+    with scenarios {
+  set_time_limit(120s)
+  with_drafted_lot(() => {
+    (_, seen) = simulate(() => {
+      tasks.all(() => draft_recipe(good_recipe.replace("2000", "2001")), () => read_lot())
+    })
+
+    power_loss()
+    start([])
+    expect draft_recipe(good_recipe.replace("2000", "2002")).status() == 200
+    if seen.end is :status(200) {
+      expect refusal(release_lot(seen.int_at("version"))) == "409 lot_changed"
+    }
   })
 }
 
