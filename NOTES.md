@@ -9,6 +9,9 @@ Each has the answer that the program takes for now.
   lot's top-ups and dyes together.
 - **Which revision of a shade counts?** The one that's approved at the moment of release, and not
   the one that the colorist drafted from. A later revision changes neither the recipe nor the cap.
+- **Should a revision make a supervisor read the lot again?** It doesn't, since it leaves the lot's
+  version alone. If the draft still matches, the lot is released with the new revision's cap, which
+  the supervisor may not have seen. The reply shows it.
 - **May a top-up bring in a new dye?** No. It's for a weak color, and a new dye would get around
   the refusal of extra dyes.
 - **Who approves shades, and may a supervisor draft?** Supervisors approve shades. They don't enter

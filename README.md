@@ -54,8 +54,8 @@ and saves in the folder `DATA` (./data). When you deploy it, list its host names
   `lot_exists`, `no_recipe`, `lot_changed`, `recipe_mismatch`, `already_released`, `not_released`,
   `not_in_recipe`, `over_cap`, `too_many_top_ups` or `already_signed`. A `recipe_mismatch` has
   `dyes`, with what's wrong with each, and an `over_cap` has `room_grams`.
-- **To retry a write safely,** send an `Idempotency-Key` header. Without one, a repeated proposal is
-  a second top-up.
+- **To retry a write safely,** send an `Idempotency-Key` header. It's remembered for a day. Without
+  one, a repeated proposal is a second top-up.
 
 ## What's proved
 
@@ -64,20 +64,53 @@ These hold for every change that any route makes, taking the server library's st
   latest revision of its shade.
 - Once a lot is released, its recipe, weight, cap and release signature never change.
 - A lot's signed top-ups together never exceed its cap.
+- A top-up has only dyes of the released recipe.
 - No lot or top-up is removed, no top-up is rewritten, and its signer is never replaced.
 - Approvals, releases and sign-offs bear the name of the supervisor who made the request, and lots,
   drafts and proposals that of the colorist.
 - A lot's version goes up whenever its shade code, weight or recipe changes.
 
-These are proved of the functions that the routes call.
-- The check of a recipe finds exactly the dyes that are at fault, and what's wrong with each.
-- An unreleased lot is released exactly when its recipe matches and the version given is its latest.
-- An unsigned top-up is signed exactly when it fits under the cap.
-- A top-up has only dyes of the shade that the lot was released for.
+These are proved of today's routes, from the request as it has been read to the reply that's made. A
+new route needs claims of its own.
+- **A valid request is accepted, and no other.** A lot is entered exactly when its code is new and
+  its shade exists. Until it's released, any draft is taken, and any correction to a shade that
+  exists. It's released exactly when its recipe matches and the version given is its latest. A
+  proposal is taken exactly when the lot is released and has fewer than 100, and the top-up has only
+  the recipe's dyes and fits under the cap. An unsigned top-up is signed exactly when it fits. Each
+  of those needs the right role, which is all that approving a shade needs.
+- **A write stores what it was sent,** and touches no other lot or shade. A draft keeps the lot's
+  shade and weight, a correction keeps its draft, and a sign-off signs just the top-up that it names.
+- **A release that's refused for its recipe names every dye at fault,** in `message` and in `dyes`.
+  `dyes` has no others, and has each one's problem, weight and target.
+- **A reply that shows one lot or top-up shows what's stored.** A lot's targets let through just the
+  weights that a release does, and its cap and topped-up total leave just the room that a signature
+  gets. They come from the shade that it was released for, or until then from the latest.
+
+Of the lot's own methods, it's also proved that each changes nothing else about the lot, and nothing
+at all if it refuses.
+
+### Where the proofs stop
+
+- A route's claims are about its one read or change of the store. That the path and the body reach
+  that change as they were sent, and that the library sends its reply as it is, is only tested.
+- They're about calls that return. They don't rule out a panic, a time limit or a failing disk.
+- They count in micrograms. That those come to the right grams for a weight in kilograms and a
+  percentage is only tested, and so are the names of the fields in the JSON.
+- The room in an `over_cap` is proved where it's worked out and where it's written. That the routes
+  pass it from one to the other is only tested.
+
+## What's checked as it runs
+
+`State.rules` tests each change before it's saved, though it's proved to pass. That covers the first
+list above, apart from the cap, which each signature checks. Sizes and ranges are checked as a
+request is read.
 
 ## What's only tested
 
-Signing in and who has which role; that routes pass on the numbers they were sent; the replies,
-including the wording that names each dye; requests at the same time; and that what was acknowledged
-survives a crash, a power loss or a full disk. test/run.py takes the largest lot through the built
-program.
+Signing in and who has which role; the replies about shades, and the two lists; which error code
+each other refusal gets, and its wording; retries; requests at the same time; and that what was
+acknowledged survives a crash, a power loss or a full disk.
+
+src/model.tests compares random runs of the server with a plain ledger that shares none of its code.
+src/state.tests breaks each of the store's rules on purpose. test/run.py takes the largest lot
+through the built program.
