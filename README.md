@@ -75,11 +75,11 @@ new route needs claims of its own.
 - **A valid request is accepted, and no other.** A lot is entered exactly when its code is new and
   its shade exists. Until it's released, any draft is taken, and any correction to a shade that
   exists. It's released exactly when its recipe matches and the version given is its latest. A
-  proposal is taken exactly when the lot is released and has fewer than 100, and the top-up has only
-  the recipe's dyes and fits under the cap. An unsigned top-up is signed exactly when it fits. Each
-  of those needs the right role, which is all that approving a shade needs.
+  proposal is taken exactly when it has only the recipe's dyes and fits under the cap, and the lot
+  is released and has fewer than 100 top-ups. An unsigned top-up is signed exactly when it fits.
+  Each of those needs the right role, which is all that approving a shade needs.
 - **A write stores what it was sent,** and touches no other lot or shade. A draft keeps the lot's
-  shade and weight, a correction keeps its draft, and a sign-off signs just the top-up that it names.
+  shade and weight, a correction keeps its draft, and a sign-off signs only its own top-up.
 - **A release that's refused for its recipe names every dye at fault,** in `message` and in `dyes`.
   `dyes` has no others, and has each one's problem, weight and target.
 - **A reply that shows one lot or top-up shows what's stored.** A lot's targets let through just the

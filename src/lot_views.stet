@@ -114,6 +114,7 @@ spec fn shows_record(view: Detail, lot: Lot) -> Bool {
     and view.recipe == lot.recipe
     and view.released == lot.released?.signed
     and (view.status == :released) == (lot.released is not none)
+    and (view.status == :entered) == (lot.released is none and lot.recipe is none)
     and view.topped_up_grams.units == lot.signed_micrograms()
     and view.top_ups.size == lot.top_ups.size
     and every at, each in view.top_ups { shows_top_up(each, lot, at + 1) }
