@@ -52,8 +52,14 @@ def doses(grams):
 
 
 def check_that_nobody_holds_both_roles():
-    for supervisors in [f"cora:{SUPERVISOR}", f"sue:{COLORIST}"]:
-        settings = dict(SETTINGS, SUPERVISOR_TOKENS=supervisors)
+    for colorists, supervisors in [
+        (f"cora:{COLORIST}", f"cora:{SUPERVISOR}"),
+        (f"cora:{COLORIST}", f"sue:{COLORIST}"),
+        (f"cora:{COLORIST}", f"Cora:{SUPERVISOR}"),
+        (f"CORA:{COLORIST}", f"cora:{SUPERVISOR}"),
+        (f"zo\u00eb:{COLORIST}", f"zoe\u0308:{SUPERVISOR}"),  # the two ways to type its accent
+    ]:
+        settings = dict(SETTINGS, COLORIST_TOKENS=colorists, SUPERVISOR_TOKENS=supervisors)
         run = subprocess.run([os.environ["PROGRAM"]], env=settings, capture_output=True, timeout=30)
         assert run.returncode == 2 and b"shares a name or a token" in run.stderr, run
 
