@@ -33,6 +33,7 @@ Each has the answer that the program takes for now.
 
 ## Other rules
 - The server won't start if a name or a token is listed as both a colorist's and a supervisor's.
+  Names that differ only in case, or in how an accent was typed, count as one for that.
 - The code of a shade or a lot has 1 to 40 of A to Z, 0 to 9 and -. In a path, any other gets 404.
 - A dye's name has 1 to 80 bytes, with no space at either end. Names are compared exactly, so "red"
   for "Red" is one extra dye and one missing. A name that's given twice is refused.

@@ -1,6 +1,7 @@
 // Who is calling, and what they may do. Everyone who signs in may read the whole ledger.
 import error
 import settings
+import unicode
 import server/auth
 import server/config
 import server/http
@@ -13,11 +14,16 @@ pub type People { colorists: config.Tokens, supervisors: config.Tokens }
 pub fn People.from_settings() -> People {
   colorists = config.tokens_from_env("COLORIST_TOKENS")
   supervisors = config.tokens_from_env("SUPERVISOR_TOKENS")
-  if colorists.overlaps(supervisors) or colorists.names().any(name => supervisors.has(name)) {
+  if colorists.overlaps(supervisors) or name_keys(colorists).has_any(name_keys(supervisors)) {
     fail settings.invalid("SUPERVISOR_TOKENS", "shares a name or a token with COLORIST_TOKENS")
   }
 
   People { colorists, supervisors }
+}
+
+// Someone who reads the ledger would take "cora" and "Cora" for one person.
+fn name_keys(tokens: config.Tokens) -> Set<Text> {
+  Set.of(tokens.names().map(name => unicode.name_key(name)))
 }
 
 pub fn People.sign_in(self, request: http.SignInRequest) -> auth.SignIn<Text> {
