@@ -47,8 +47,8 @@ fn show(_: SignedIn<Text>, request: Request, code: Code) -> lot_views.Detail {
 }
 
 // Each write claims that it touches one lot, when it's accepted, that it then stores what it was
-// sent, and that it replies with what it stored. A refusal is a failure or a 409, and either way
-// the store discards its edits.
+// sent, and that it replies with what it stored. Anything else is a failure or a 409, so a refusal
+// never looks like success, and the store discards its edits.
 spec fn changes_only(code: Code, before: State, after: State) -> Bool {
   after.lots.differs_only_at(before.lots, code) and identical(after.shades, before.shades)
 }
@@ -70,7 +70,8 @@ data NewLot is Json { code: Code, shade: Code, fabric_kg: FabricWeight }
 fn enter(caller: SignedIn<Text>, request: Request, form: NewLot) -> Response {
   database.write(request, caller, (state, tx) => {
     claim changes_only(form.code, old state, state)
-    claim (succeeds and result.status == 201)
+    claim if succeeds { result.status == 201 }
+    claim succeeds
       == (tx.role == Role.colorist.number
         and (old state).lots.row(form.code) is none
         and state.shades.row(form.shade) is not none)
@@ -96,6 +97,7 @@ data Correction is Json { shade: Code, fabric_kg: FabricWeight }
 fn correct(caller: SignedIn<Text>, request: Request, code: Code, form: Correction) -> Response {
   database.write(request, caller, (state, tx) => {
     claim changes_only(code, old state, state)
+    claim if succeeds { result.status is 200 | 409 }
     claim (succeeds and result.status == 200)
       == (tx.role == Role.colorist.number
         and (old state).lots.row(code) is some(was)
@@ -129,6 +131,7 @@ data DosesForm is Json { dyes: Doses }
 fn draft(caller: SignedIn<Text>, request: Request, code: Code, form: DosesForm) -> Response {
   database.write(request, caller, (state, tx) => {
     claim changes_only(code, old state, state)
+    claim if succeeds { result.status is 200 | 409 }
     claim (succeeds and result.status == 200)
       == (tx.role == Role.colorist.number
         and (old state).lots.row(code) is some(was)
@@ -154,6 +157,7 @@ data Seen is Json { version: Int }
 fn release(caller: SignedIn<Text>, request: Request, code: Code, seen: Seen) -> Response {
   database.write(request, caller, (state, tx) => {
     claim changes_only(code, old state, state)
+    claim if succeeds { result.status is 200 | 409 }
     claim (succeeds and result.status == 200)
       == (tx.role == Role.supervisor.number
         and (old state).lots.row(code) is some(was)
@@ -194,6 +198,7 @@ fn release(caller: SignedIn<Text>, request: Request, code: Code, seen: Seen) -> 
 fn propose(caller: SignedIn<Text>, request: Request, code: Code, form: DosesForm) -> Response {
   database.write(request, caller, (state, tx) => {
     claim changes_only(code, old state, state)
+    claim if succeeds { result.status is 201 | 409 }
     claim (succeeds and result.status == 201)
       == (tx.role == Role.colorist.number
         and (old state).lots.row(code) is some(was)
@@ -216,6 +221,7 @@ fn propose(caller: SignedIn<Text>, request: Request, code: Code, form: DosesForm
 fn sign(caller: SignedIn<Text>, request: Request, code: Code, number: Int) -> Response {
   database.write(request, caller, (state, tx) => {
     claim changes_only(code, old state, state)
+    claim if succeeds { result.status is 200 | 409 }
     claim (succeeds and result.status == 200)
       == (tx.role == Role.supervisor.number
         and (old state).lots.row(code) is some(was)
