@@ -7,3 +7,5 @@ limits src/main.stet
   // `including` lets an operator link a subfolder to another disk, which they name in MORE_DATA.
   may edit ($DATA or data) including $MORE_DATA
   nobody may use saved_state.Tx.skip_proof
+  // With one of these, a route could save more or less than its claims say, and keep them true.
+  nobody may use saved_state.Tx.dry_run, saved_state.Tx.rollback, saved_state.Database.change

@@ -9,7 +9,15 @@ import server/saved_state
 import ./access
 import ./lot_routes
 import ./shade_routes
-import ./state { database }
+import ./state { State, database }
+
+// A route's claims are about what it passes to `database.write`. This carries them on to its reply,
+// so no route says that a write was done when it was refused, or when the disk failed.
+claim before http.route_answers(_, _, answer) inside http.run_route {
+  if saved_state.Database.write called and answer is :passed(reply) {
+    any saved_state.Database<State>.write(_, _, _, _) returned written { identical(reply, written) }
+  }
+}
 
 fn add_routes(edit router: http.Router<Text>) {
   shade_routes.add_routes(edit router)
