@@ -177,6 +177,11 @@ pub spec fn Lot.has_room_for(self, dyes: Doses) -> Bool {
     and @signed_micrograms() + micrograms(dyes) <= @cap_micrograms(release.shade)
 }
 
+pub spec fn Lot.spare_micrograms(self) -> Int {
+  release = @released else return 0
+  @cap_micrograms(release.shade) - @signed_micrograms()
+}
+
 pub spec fn Lot.signed_micrograms(self) -> Int {
   @top_ups.sum(each => if each.signed is none { 0 } else { micrograms(each.dyes) })
 }

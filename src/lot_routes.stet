@@ -9,7 +9,7 @@ import ./lot { Lot, Recipe }
 import ./lot_views
 import ./paging { Wanted }
 import ./recipe { Doses, FabricWeight, Fault }
-import ./refusal { names_faults }
+import ./refusal { gives_room, names_faults }
 import ./shade { Code, DyeName }
 import ./signature { Role }
 import ./state { State, database }
@@ -210,6 +210,16 @@ fn propose(caller: SignedIn<Text>, request: Request, code: Code, form: DosesForm
         and sends_top_up(result, now, now.top_ups.size)
     }
 
+    // When it has only the recipe's dyes but doesn't fit, the reply says how much would.
+    claim if tx.role == Role.colorist.number
+        and (old state).lots.row(code) is some(was)
+        and was.released is not none
+        and was.recipe is some(kept)
+        and (every name, _ in form.dyes { kept.dyes.has(name) })
+        and not was.has_room_for(form.dyes) {
+      succeeds and gives_room(result, was.spare_micrograms())
+    }
+
     proposed = access.sign_as(:colorist, tx)
     var lot = error.found(state.lots.get(code))
     number = lot.propose(form.dyes, proposed) catch refusal { return refusal.response() }
@@ -238,6 +248,15 @@ fn sign(caller: SignedIn<Text>, request: Request, code: Code, number: Int) -> Re
             now.top_ups.get(at) == each
           }
         }
+    }
+
+    // When the cap is all that stands in the way, the reply says how much room there is.
+    claim if tx.role == Role.supervisor.number
+        and (old state).lots.row(code) is some(was)
+        and 1 <= number <= was.top_ups.size
+        and was.top_ups[number - 1].signed is none
+        and not was.has_room_for(was.top_ups[number - 1].dyes) {
+      succeeds and gives_room(result, was.spare_micrograms())
     }
 
     signed = access.sign_as(:supervisor, tx)

@@ -26,11 +26,7 @@ data Body is Json {
 pub fn Refusal.response(self) -> Response {
   claim result.status == 409
   claim if self is :recipe_mismatch(faults) { names_faults(result, faults) }
-  claim if self is :over_cap(room) {
-    result.bytes() is some(sent) and any body: Body {
-      json.spells(sent, body) and body.error == "over_cap" and body.room_grams == room
-    }
-  }
+  claim if self is :over_cap(room) { gives_room(result, room.units) }
 
   body = match self {
     :already_released => Body { error: "already_released", message: "the recipe has been released" }
@@ -71,6 +67,13 @@ pub spec fn names_faults(reply: Response, faults: Map<DyeName, Fault>) -> Bool {
       and body.error == "recipe_mismatch"
       and body.dyes == faults
       and every name, _ in faults { body.message.contains(name) }
+  }
+}
+
+// Whether this reply refuses a top-up for the cap, and says that there's just this much room.
+pub spec fn gives_room(reply: Response, micrograms: Int) -> Bool {
+  reply.status == 409 and reply.bytes() is some(sent) and any body: Body {
+    json.spells(sent, body) and body.error == "over_cap" and body.room_grams?.units == micrograms
   }
 }
 
