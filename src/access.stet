@@ -27,6 +27,15 @@ fn name_keys(tokens: config.Tokens) -> Set<Text> {
 }
 
 pub fn People.sign_in(self, request: http.SignInRequest) -> auth.SignIn<Text> {
+  // Nobody is given a role unless their token was found in that role's list, under their name.
+  claim if result is :known(caller) {
+    any auth.verify_token(_, list) returned some(proof) {
+      proof.id == caller.caller_id
+        and ((caller.role == Role.supervisor.number and identical(list, @supervisors))
+          or (caller.role == Role.colorist.number and identical(list, @colorists)))
+    }
+  }
+
   if auth.verify_token(request.bearer(), @supervisors) is some(proof) {
     return auth.by_proof(proof, Role.supervisor.number)
   }

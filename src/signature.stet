@@ -7,5 +7,8 @@ pub table Role | number: Int {
   supervisor   | 2
 }
 
+// The store's rules know a role only by its number, and a job or a public route has 0.
+claim every a: Role, b: Role { a.number != 0 and (a == b or a.number != b.number) }
+
 // Whose token made a change, and when. No request can supply either part.
 pub data Signature is Json { by: Text, at: Moment }
