@@ -87,6 +87,14 @@ pub spec fn is_in_tolerance(dose: Dose, dye: ShadeDye, fabric: FabricWeight) -> 
   exact * (10_000 - tolerance) <= dose.units * 10_000 <= exact * (10_000 + tolerance)
 }
 
+// The other claims count micrograms, and would all stay true if the units were out by a factor of
+// ten. They're in proportion to each number, so one example in the dyehouse's own units fixes them.
+pub proof fn units_are_right() {
+  claim cap(0.3, 100) == 300
+  claim target(ShadeDye { percent_of_fabric: 2, tolerance_percent: 5 }, 100)
+    == Target { grams: 2000, min_grams: 1900, max_grams: 2100 }
+}
+
 pub type Problem = missing | extra | outside_tolerance
 
 pub data Fault is Json { problem: Problem, grams: Grams? = none, target: Target? = none }
