@@ -7,7 +7,7 @@ import ./access
 import ./paging { Wanted }
 import ./shade { Cap, Code, Shade, ShadeDyes }
 import ./signature { Role, Signature }
-import ./state { database }
+import ./state { State, database }
 
 pub fn add_routes(edit router: http.Router<Text>) {
   router.read("GET /shades", list)
@@ -28,6 +28,15 @@ fn view(code: Str, shade: Shade) -> ShadeView {
   ShadeView { code, revision, dyes, cap_percent_of_fabric, approved }
 }
 
+spec fn shows_shade(shown: ShadeView, state: State, code: Code) -> Bool {
+  state.shades.row(code) is some(shade)
+    and shown.code == code
+    and shown.revision == shade.revision
+    and shown.dyes == shade.dyes
+    and shown.cap_percent_of_fabric == shade.cap_percent_of_fabric
+    and shown.approved == shade.approved
+}
+
 data ShadePage is Json { shades: List<ShadeView>, next: Text? }
 
 fn list(_: SignedIn<Text>, request: Request, wanted: Wanted) -> ShadePage {
@@ -38,7 +47,12 @@ fn list(_: SignedIn<Text>, request: Request, wanted: Wanted) -> ShadePage {
 }
 
 fn show(_: SignedIn<Text>, request: Request, code: Code) -> ShadeView {
-  database.read(request, state => view(code, error.found(state.shades.get(code))))
+  database.read(request, state => {
+    claim succeeds == (state.shades.row(code) is not none)
+    claim if succeeds { shows_shade(result, state, code) }
+
+    view(code, error.found(state.shades.get(code)))
+  })
 }
 
 data ShadeForm is Json { dyes: ShadeDyes, cap_percent_of_fabric: Cap }
@@ -54,6 +68,8 @@ fn approve(caller: SignedIn<Text>, request: Request, code: Code, form: ShadeForm
         and state.shades.row(code) is some(now)
         and now.dyes == form.dyes
         and now.cap_percent_of_fabric == form.cap_percent_of_fabric
+        and result.bytes() is some(sent)
+        and any shown: ShadeView { json.spells(sent, shown) and shows_shade(shown, state, code) }
     }
 
     approved = access.sign_as(:supervisor, tx)
