@@ -5,8 +5,8 @@ import server/access_test { Customer }
 import server/request_search
 import server/scenarios { Reply, power_loss, start }
 import ./dyehouse {
-  draft_recipe, good_recipe, navy, person, propose_top_up, read_lot, refusal, release_lot,
-  sign_top_up, token, with_drafted_lot, with_released_lot, with_server,
+  approve_navy, deeper_navy, draft_recipe, good_recipe, navy, person, propose_top_up, read_lot,
+  refusal, release_lot, sign_top_up, token, with_drafted_lot, with_released_lot, with_server,
 }
 
 test "whatever fails, an acknowledged release is kept" with scenarios {
@@ -54,6 +54,48 @@ test "whatever fails, an acknowledged signature is kept and the cap holds" with 
     for i, reply in replies {
       if reply.end is :status(200) { expect lot.json_at("top_ups.{i}") == reply.body }
     }
+  })
+}
+
+// A supervisor signs by number alone, so a proposal that's read and then lost would be a trap.
+test "whatever fails, a number that a supervisor has read never means another top-up"
+    with scenarios {
+  set_time_limit(120s)
+  with_released_lot(() => {
+    (_, seen) = simulate(() => tasks.all(() => propose_top_up(`"Blue":1`), () => read_lot()))
+
+    power_loss()
+    start([])
+    expect propose_top_up(`"Blue":300`).status() == 201
+    if seen.end is :status(200) and seen.int_at("top_ups.size") == 1 {
+      expect sign_top_up(1).json_at("dyes") == seen.json_at("top_ups.0.dyes")
+    }
+  })
+}
+
+// Someone who's told that it's signed already may well go and add the dye.
+test "whatever fails, a top-up that's said to be signed already stays signed" with scenarios {
+  set_time_limit(120s)
+  with_released_lot(() => {
+    _ = propose_top_up(`"Blue":1`)
+    (first, second) = simulate(() => tasks.all(() => sign_top_up(1), () => sign_top_up(1, "sam")))
+
+    power_loss()
+    start([])
+    if first.end is :status(409) { expect read_lot().text_at("top_ups.0.signed.by") == "sam" }
+    if second.end is :status(409) { expect read_lot().text_at("top_ups.0.signed.by") == "sue" }
+  })
+}
+
+test "whatever fails, no lot is released by the old shade once a revision is acknowledged"
+    with scenarios {
+  set_time_limit(120s)
+  with_drafted_lot(() => {
+    revised = simulate(() => approve_navy(deeper_navy))
+
+    power_loss()
+    start([])
+    if revised.end is :status(200) { expect refusal(release_lot(2)) == "409 recipe_mismatch" }
   })
 }
 
