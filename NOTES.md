@@ -11,14 +11,23 @@ Each has the answer that the program takes for now.
   the one that the colorist drafted from. A later revision changes neither the recipe nor the cap.
 - **Should a revision make a supervisor read the lot again?** It doesn't, since it leaves the lot's
   version alone. If the draft still matches, the lot is released with the new revision's cap, which
-  the supervisor may not have seen. The reply shows it.
+  the supervisor may not have seen, and which can't be changed afterward. The reply shows it. The
+  alternative is for a release to send the `shade_revision` that was read too, as it does `version`.
 - **May a top-up bring in a new dye?** No. It's for a weak color, and a new dye would get around
   the refusal of extra dyes.
 - **Who approves shades, and may a supervisor draft?** Supervisors approve shades. They don't enter
   lots, draft or propose, so it takes two people to put dye in a bath. The exception is a colorist
-  who is promoted, and may then sign what they drafted or proposed earlier.
+  who is promoted, and may then sign what they drafted or proposed earlier. The alternative is to
+  refuse anyone's signature on their own work.
 - **Can a proposed top-up be declined or withdrawn?** The spec has no such step, so an unwanted one
-  stays on record unsigned, and counts for nothing.
+  stays on record unsigned, and any supervisor may still sign it while it fits. It takes no room
+  under the cap, but it does take one of the lot's 100 places, a limit that isn't in the spec. So a
+  client that repeats a proposal 100 times stops all further proposals for that lot, for good. The
+  alternative is to let a supervisor decline one, which would free its place.
+- **When are two dye names the same?** Only if their bytes are. "Red" and "red" are two dyes, and so
+  are names that look alike but differ in an invisible character, or in how an accent was typed. A
+  recipe with the wrong one is refused, as one dye extra and one missing, and a shade may list both.
+  The alternative is to ignore such differences, which would need stored shades checked first.
 
 ## Rules that must always hold
 1. No recipe is released with a dye that's missing, extra or outside tolerance for the lot's weight,
@@ -35,11 +44,13 @@ Each has the answer that the program takes for now.
 - The server won't start if a name or a token is listed as both a colorist's and a supervisor's.
   Names that differ only in case, or in how an accent was typed, count as one for that.
 - The code of a shade or a lot has 1 to 40 of A to Z, 0 to 9 and -. In a path, any other gets 404.
-- A dye's name has 1 to 80 bytes, with no space at either end. Names are compared exactly, so "red"
-  for "Red" is one extra dye and one missing. A name that's given twice is refused.
+- A dye's name has 1 to 80 bytes, with no space at either end. One that's given twice is refused.
 - A lot weighs at most 100,000 kg, and a percentage is at most 100. A shade, a recipe or a top-up
   has 1 to 32 dyes, each more than zero. A lot holds 100 top-ups, signed or not.
-- A draft is saved even if it doesn't match, and correcting a lot keeps its draft.
+- A draft is saved even if it doesn't match, and correcting a lot keeps its draft. The lot's
+  `entered` is then the signature of whoever corrected it.
+- Releasing a lot that has no draft is refused as `no_recipe`, which names no dye.
+- A sign-off ignores any body that's sent with it.
 - A proposal that's already more than the cap has room for is refused. Unsigned ones hold no room.
 - Only the latest draft and the latest revision of a shade are kept, apart from the copy of its
   shade that each released lot has.

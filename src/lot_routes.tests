@@ -1,7 +1,7 @@
 import tasks
 import server/scenarios
 import ./dyehouse {
-  approve_navy, deeper_navy, draft_recipe, enter_lot, good_recipe, person, read_lot, refusal,
+  approve_navy, deeper_navy, draft_recipe, enter_lot, good_recipe, navy, person, read_lot, refusal,
   release_lot, with_drafted_lot, with_server,
 }
 
@@ -192,5 +192,16 @@ test "a request can't say who signed it" with scenarios {
 
     scenarios.wait(3h)
     expect release_lot(2).is_time_near("released.at", 0s)
+  })
+}
+
+// NOTES.md asks the owner about this.
+test "a release takes the latest revision's cap, even if the supervisor read another"
+    with scenarios {
+  with_drafted_lot(() => {
+    seen = read_lot()
+    expect seen.json_at("cap_grams") == "300.000000"
+    expect approve_navy(navy.replace("0.3", "30")).status() == 200
+    expect release_lot(seen.int_at("version")).json_at("cap_grams") == "30000.000000"
   })
 }

@@ -2,7 +2,7 @@
 import tasks
 import server/scenarios
 import ./dyehouse {
-  approve_navy, deeper_navy, person, sign_top_up, propose_top_up, read_lot, refusal,
+  approve_navy, deeper_navy, person, sign_top_up, propose_top_up, read_lot, refusal, token,
   with_drafted_lot, with_released_lot,
 }
 
@@ -117,5 +117,30 @@ test "a top-up that two supervisors sign at once counts once, with one signer" w
     lot = read_lot()
     expect lot.json_at("topped_up_grams") == "100.000000"
     expect lot.text_at("top_ups.0.signed.by") == supervisors[winner]
+  })
+}
+
+// NOTES.md asks the owner about the next two.
+test "proposals that can never be signed still count toward a lot's 100" with scenarios {
+  with_released_lot(() => {
+    for _ in 0..100 { expect propose_top_up(`"Blue":200`).status() == 201 }
+    expect sign_top_up(1).status() == 200
+    expect sign_top_up(2).json_at("room_grams") == "100.000000"
+    expect refusal(propose_top_up(`"Blue":50`)) == "409 too_many_top_ups"
+  })
+}
+
+test "a colorist who is promoted may sign what they proposed" with scenarios {
+  with_released_lot(() => {
+    _ = propose_top_up(`"Blue":1`)
+    scenarios.kill()
+    scenarios.start([
+      "COLORIST_TOKENS=colin:{token("colin")}",
+      "SUPERVISOR_TOKENS=cora:{token("cora")}",
+    ])
+
+    signed = sign_top_up(1, "cora")
+    expect signed.text_at("proposed.by") == "cora" and signed.text_at("signed.by") == "cora"
+    expect refusal(propose_top_up(`"Blue":1`)) == "403 wrong_role"
   })
 }
