@@ -11,7 +11,8 @@ NOTES.md has the questions that SPEC.md leaves open, and how each was answered.
 
 Each of those is a comma-separated list of `name:token` pairs. Use random tokens of at least 16
 bytes, and restart to add or remove someone. It listens on `HOST` and `PORT` (127.0.0.1 and 8080),
-and saves in the folder `DATA` (./data). When you deploy it, list its host names in `HOSTS`.
+and saves in the folder `DATA` (./data). When you deploy it, list its host names in `HOSTS`,
+and put it behind a proxy that has TLS, since it speaks plain HTTP and each request has a token.
 
 ## A lot from start to finish
 
@@ -54,8 +55,9 @@ and saves in the folder `DATA` (./data). When you deploy it, list its host names
   `lot_exists`, `no_recipe`, `lot_changed`, `recipe_mismatch`, `already_released`, `not_released`,
   `not_in_recipe`, `over_cap`, `too_many_top_ups` or `already_signed`. A `recipe_mismatch` has
   `dyes`, with what's wrong with each, and an `over_cap` has `room_grams`.
-- **To retry a write safely,** send an `Idempotency-Key` header. It's remembered for a day. Without
-  one, a repeated proposal is a second top-up.
+- **To retry a write safely,** send an `Idempotency-Key` header. For a day, a repeat gets the first
+  reply, even if the lot has changed since, and another request with that key gets 409 `key_reused`.
+  Without one, a repeated proposal is a second top-up.
 
 ## What's proved
 
@@ -69,6 +71,8 @@ These hold for every change that any route makes, taking the server library's st
 - Approvals, releases and sign-offs bear the name of the supervisor who made the request, and lots,
   drafts and proposals that of the colorist.
 - A lot's version goes up whenever its shade code, weight or recipe changes.
+- A route that has asked the store for a write either sends the store's answer or fails, so it can't
+  report a failed save as done.
 
 These are proved of today's routes, from the request as it has been read to the reply that's made. A
 new route needs claims of its own.
@@ -77,27 +81,28 @@ new route needs claims of its own.
   exists. It's released exactly when its recipe matches and the version given is its latest. A
   proposal is taken exactly when it has only the recipe's dyes and fits under the cap, and the lot
   is released and has fewer than 100 top-ups. An unsigned top-up is signed exactly when it fits.
-  Each of those needs the right role, which is all that approving a shade needs.
+  Each of those needs the right role, which is all that approving a shade needs. Any other request
+  gets a 409 or fails, and never a status that looks like success.
 - **A write stores what it was sent,** and touches no other lot or shade. A draft keeps the lot's
   shade and weight, a correction keeps its draft, and a sign-off signs only its own top-up.
-- **A release that's refused for its recipe names every dye at fault,** in `message` and in `dyes`.
-  `dyes` has no others, and has each one's problem, weight and target.
-- **A reply that shows one lot or top-up shows what's stored.** A lot's targets let through just the
-  weights that a release does, and its cap and topped-up total leave just the room that a signature
-  gets. They come from the shade that it was released for, or until then from the latest.
+- **A release that's refused only because its draft doesn't match names every dye at fault,** in
+  `message` and in `dyes`. `dyes` has no others, and has each one's problem, weight and target.
+- **A top-up that's refused only for the cap is told just how much room is left,** in `room_grams`.
+- **A reply that shows one shade, lot or top-up shows what's stored.** A lot's targets let through
+  just the weights that a release does, and its cap and topped-up total leave just the room that a
+  signature gets. They come from the shade that it was released for, or until then from the latest.
 
 Of the lot's own methods, it's also proved that each changes nothing else about the lot, and nothing
-at all if it refuses.
+at all if it refuses. Targets and caps come to the right grams for a weight in kilograms and a
+percentage. Sign-in gives a name and a role only for a token that it found in that role's list.
 
 ### Where the proofs stop
 
-- A route's claims are about its one read or change of the store. That the path and the body reach
-  that change as they were sent, and that the library sends its reply as it is, is only tested.
+- A route's claims are about its one read or change of the store. It's only tested that a request
+  gets there, with its path and body as they were sent, that a read's result is what's replied, and
+  that the library sends a reply as it is. A retry's reply is the library's copy of the first.
 - They're about calls that return. They don't rule out a panic, a time limit or a failing disk.
-- They count in micrograms. That those come to the right grams for a weight in kilograms and a
-  percentage is only tested, and so are the names of the fields in the JSON.
-- The room in an `over_cap` is proved where it's worked out and where it's written. That the routes
-  pass it from one to the other is only tested.
+- The names of the fields in the JSON are only tested.
 
 ## What's checked as it runs
 
@@ -107,9 +112,10 @@ request is read.
 
 ## What's only tested
 
-Signing in and who has which role; the replies about shades, and the two lists; which error code
-each other refusal gets, and its wording; retries; requests at the same time; and that what was
-acknowledged survives a crash, a power loss or a full disk.
+That each role's list comes from its setting, that nobody is on both, and that everyone on one can
+sign in; that reading needs a token; the two lists of shades and lots; which error code each other
+refusal gets, and its wording; retries; requests at the same time; and that what was acknowledged
+survives a crash, a power loss or a full disk.
 
 src/model.tests compares random runs of the server with a plain ledger that shares none of its code.
 src/state.tests breaks each of the store's rules on purpose. test/run.py takes the largest lot
