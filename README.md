@@ -72,7 +72,7 @@ These hold for every change that any route makes, taking the server library's st
   drafts and proposals that of the colorist.
 - A lot's version goes up whenever its shade code, weight or recipe changes.
 - A route that has asked the store for a write either sends the store's answer or fails, so it can't
-  report a failed save as done.
+  report a failed save as done. That wouldn't cover a streaming route, and there are none.
 
 These are proved of today's routes, from the request as it has been read to the reply that's made. A
 new route needs claims of its own.
