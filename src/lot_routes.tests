@@ -195,13 +195,13 @@ test "a request can't say who signed it" with scenarios {
   })
 }
 
-// NOTES.md asks the owner about this.
-test "a release takes the latest revision's cap, even if the supervisor read another"
-    with scenarios {
+test "a lot isn't released under a cap that its supervisor hasn't read" with scenarios {
   with_drafted_lot(() => {
-    seen = read_lot()
-    expect seen.json_at("cap_grams") == "300.000000"
-    expect approve_navy(navy.replace("0.3", "30")).status() == 200
-    expect release_lot(seen.int_at("version")).json_at("cap_grams") == "30000.000000"
+    expect read_lot().json_at("cap_grams") == "300.000000"
+    expect person("sam").put("/shades/NAVY", navy.replace("0.3", "30")).status() == 200
+
+    refused = release_lot(2)
+    expect refused.status() == 409 and refused.text_at("error") == "shade_changed"
+    expect read_lot().text_at("status") == "drafted" and read_lot().int_at("version") == 2
   })
 }
