@@ -45,8 +45,9 @@ pub fn draft_recipe(recipe: Str = good_recipe) -> Reply {
   person("cora").put("/lots/L-1/recipe", recipe)
 }
 
-pub fn release_lot(version: Int, supervisor: Str = "sue") -> Reply {
-  person(supervisor).post("/lots/L-1/release", json.object().put("version", version).finish())
+pub fn release_lot(version: Int, supervisor: Str = "sue", shade_revision: Int = 1) -> Reply {
+  seen = json.object().put("version", version).put("shade_revision", shade_revision).finish()
+  person(supervisor).post("/lots/L-1/release", seen)
 }
 
 // Starts with lot L-1 drafted to match, at version 2.

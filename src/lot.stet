@@ -80,20 +80,28 @@ pub fn Lot.draft(edit self, recipe: Recipe) {
   @version += 1
 }
 
-// `seen_version` is the version that the supervisor read, and `shade` is the latest revision.
-pub fn Lot.release(edit self, seen_version: Int, shade: Shade, signed: Signature) {
+// What a lot showed when a supervisor read it.
+pub data Seen is Json { version: Int, shade_revision: Int }
+
+// `shade` is the latest revision.
+pub fn Lot.release(edit self, seen: Seen, shade: Shade, signed: Signature) {
   claim succeeds
-    == (old @released is none and seen_version == old @version and (old self).is_match(shade))
+    == (old @released is none and seen.version == old @version and (old self).is_match(shade))
   claim if succeeds {
     identical(self, Lot { ..old self, released: Release { shade, signed } })
   }
 
   claim if fails { identical(self, old self) }
 
+  // A lot is released under no revision but the one that was read.
+  claim if old @released is none and @released is some(kept) {
+    kept.shade.revision == seen.shade_revision
+  }
+
   // When the recipe is what stands in the way, the refusal says so, and has every dye at fault.
   claim if fails
       and old @released is none
-      and seen_version == old @version
+      and seen.version == old @version
       and old @recipe is some(draft) {
     fails Refusal.recipe_mismatch(faults)
       and recipe.are_faults(faults, draft.dyes, shade.dyes, @fabric_kg)
@@ -101,7 +109,7 @@ pub fn Lot.release(edit self, seen_version: Int, shade: Shade, signed: Signature
 
   if @released is not none { fail Refusal.already_released }
   draft = @recipe else fail Refusal.no_recipe
-  if seen_version != @version { fail Refusal.lot_changed }
+  if seen.version != @version { fail Refusal.lot_changed }
   faults = recipe.faults(draft.dyes, shade.dyes, @fabric_kg)
   prove every name, _ in faults {
     recipe.problem_with(name, draft.dyes, shade.dyes, @fabric_kg) is not none

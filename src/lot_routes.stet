@@ -5,7 +5,7 @@ import json { Json }
 import server/http { Request, Response, SignedIn }
 import server/verbs { Verbs }
 import ./access
-import ./lot { Lot, Recipe }
+import ./lot { Lot, Recipe, Seen }
 import ./lot_views
 import ./paging { Wanted }
 import ./recipe { Doses, FabricWeight, Fault }
@@ -152,8 +152,6 @@ fn draft(caller: SignedIn<Text>, request: Request, code: Code, form: DosesForm) 
   })
 }
 
-data Seen is Json { version: Int }
-
 fn release(caller: SignedIn<Text>, request: Request, code: Code, seen: Seen) -> Response {
   database.write(request, caller, (state, tx) => {
     claim changes_only(code, old state, state)
@@ -170,6 +168,12 @@ fn release(caller: SignedIn<Text>, request: Request, code: Code, seen: Seen) -> 
         and now.released is not none
         and now.version == seen.version
         and sends_lot(result, state, code)
+    }
+
+    // However the request ends, it releases the lot under no revision but the one that was read.
+    claim if (old state).lots.row(code)?.released is none
+        and state.lots.row(code)?.released is some(kept) {
+      kept.shade.revision == seen.shade_revision
     }
 
     // When the recipe is all that stands in the way, the reply names every dye at fault.
@@ -189,7 +193,7 @@ fn release(caller: SignedIn<Text>, request: Request, code: Code, seen: Seen) -> 
     signed = access.sign_as(:supervisor, tx)
     var lot = error.found(state.lots.get(code))
     shade = state.latest_shade(lot)
-    lot.release(seen.version, shade, signed) catch refusal { return refusal.response() }
+    lot.release(seen, shade, signed) catch refusal { return refusal.response() }
     state.lots.put(code, lot)
     http.json_of(200, lot_views.detail(state, code, lot))
   })

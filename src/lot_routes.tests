@@ -113,9 +113,10 @@ test "a draft is judged by the shade and the weight at its release" with scenari
     expect release_lot(3).text_at("message") == "Blue is outside tolerance"
 
     _ = approve_navy(deeper_navy)
-    expect release_lot(3).text_at("message") == "Blue is outside tolerance; Red isn't in the shade"
+    expect release_lot(3, shade_revision: 2).text_at("message")
+      == "Blue is outside tolerance; Red isn't in the shade"
     _ = draft_recipe(`{"dyes":{"Blue":3090}}`)
-    expect release_lot(4).int_at("shade_revision") == 2
+    expect release_lot(4, shade_revision: 2).int_at("shade_revision") == 2
   })
 }
 
@@ -184,7 +185,7 @@ test "a request can't say who signed it" with scenarios {
     before = read_lot().body
     forged = `{"by":"sam","at":"2020-01-01T00:00:00Z"}`
     expect person("sue")
-        .post("/lots/L-1/release", `{"version":2,"released":` + forged + "}")
+        .post("/lots/L-1/release", `{"version":2,"shade_revision":1,"released":` + forged + "}")
         .status()
       == 400
     expect draft_recipe(`{"dyes":{"Blue":1},"drafted":` + forged + "}").status() == 400
@@ -203,5 +204,62 @@ test "a lot isn't released under a cap that its supervisor hasn't read" with sce
     refused = release_lot(2)
     expect refused.status() == 409 and refused.text_at("error") == "shade_changed"
     expect read_lot().text_at("status") == "drafted" and read_lot().int_at("version") == 2
+  })
+}
+
+test "a release has to say which version and which revision were read" with scenarios {
+  with_drafted_lot(() => {
+    for seen in [`{"version":2}`, `{"shade_revision":1}`, `{"version":2,"shade_revision":null}`] {
+      expect person("sue").post("/lots/L-1/release", seen).status() == 400
+    }
+
+    expect read_lot().text_at("status") == "drafted"
+  })
+}
+
+// Each of these leaves the draft a match, so nothing else stands in the way of a release.
+type Event =
+  | revise_cap
+  | revise_tolerance
+  | approve_unchanged
+  | revise_ink
+  | move_to_ink
+  | reweigh
+  | redraft
+  | read_again
+
+type Events = List<Event> where it.size <= 6
+
+test "a lot is released only if it's still just as its supervisor read it" (events: Events)
+    with scenarios {
+  with_drafted_lot(() => {
+    (sam, colin) = (person("sam"), person("colin"))
+    expect sam.put("/shades/INK", navy.replace("0.3", "5")).status() == 201
+    var seen = read_lot()
+    for event in events {
+      reply = match event {
+        :revise_cap => approve_navy(navy.replace("0.3", "30"))
+        :revise_tolerance => approve_navy(navy.replace(":5}", ":50}"))
+        :approve_unchanged => approve_navy()
+        :revise_ink => sam.put("/shades/INK", navy.replace("0.3", "7"))
+        :move_to_ink => colin.put("/lots/L-1", `{"shade":"INK","fabric_kg":100}`)
+        :reweigh => colin.put("/lots/L-1", `{"shade":"NAVY","fabric_kg":101}`)
+        :redraft => draft_recipe(good_recipe.replace("2000", "2001"))
+        :read_again => read_lot()
+      }
+
+      expect reply.status() == 200
+      if event is :read_again { seen = reply }
+    }
+
+    before = read_lot()
+    released = release_lot(seen.int_at("version"), shade_revision: seen.int_at("shade_revision"))
+    if before.body == seen.body {
+      for field in ["shade", "shade_revision", "fabric_kg", "targets", "recipe", "cap_grams"] {
+        expect released.json_at(field) == seen.json_at(field)
+      }
+    } else {
+      expect released.status() == 409 and read_lot().body == before.body
+    }
   })
 }

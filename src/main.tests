@@ -39,6 +39,25 @@ test "whatever fails, a version that a supervisor has read never means another d
   })
 }
 
+// The same goes for a revision, whose number would be given to the next one.
+test "whatever fails, a revision that a supervisor has read never means another cap"
+    with scenarios {
+  set_time_limit(120s)
+  with_drafted_lot(() => {
+    (_, seen) = simulate(() => {
+      tasks.all(() => approve_navy(navy.replace("0.3", "0.4")), () => read_lot())
+    })
+
+    power_loss()
+    start([])
+    expect approve_navy(navy.replace("0.3", "30")).status() == 200
+    if seen.end is :status(200) {
+      released = release_lot(2, shade_revision: seen.int_at("shade_revision"))
+      expect refusal(released) == "409 shade_changed"
+    }
+  })
+}
+
 test "whatever fails, an acknowledged signature is kept and the cap holds" with scenarios {
   set_time_limit(120s)
   with_released_lot(() => {
@@ -95,7 +114,10 @@ test "whatever fails, no lot is released by the old shade once a revision is ack
 
     power_loss()
     start([])
-    if revised.end is :status(200) { expect refusal(release_lot(2)) == "409 recipe_mismatch" }
+    if revised.end is :status(200) {
+      expect refusal(release_lot(2)) == "409 shade_changed"
+      expect refusal(release_lot(2, shade_revision: 2)) == "409 recipe_mismatch"
+    }
   })
 }
 
@@ -134,7 +156,7 @@ fn set_up_dyehouse(name: Str) -> Customer {
   lot = json.object().put("code", code).put("shade", code).put("fabric_kg", 100).finish()
   expect cora.post("/lots", lot).status() == 201
   expect cora.put("/lots/{code}/recipe", good_recipe).status() == 200
-  expect sue.post("/lots/{code}/release", `{"version":2}`).status() == 200
+  expect sue.post("/lots/{code}/release", `{"version":2,"shade_revision":1}`).status() == 200
   for _ in 0..2 {
     expect cora.post("/lots/{code}/top-ups", `{"dyes":{"Blue":200}}`).status() == 201
   }

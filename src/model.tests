@@ -161,11 +161,13 @@ const heaviest_dose: Grams = 200_000_000
 
 fn Ledger.release(edit self, take lot: Lot) {
   (by, version) = (@supervisor(), lot.version + @pick([0, 0, 0, 0, -1, 1]))
-  reply =
-    person(by).post("/lots/{lot.code}/release", json.object().put("version", version).finish())
+  revision = lot.shade_revision + @pick([0, 0, 0, 0, -1, 1])
+  seen = json.object().put("version", version).put("shade_revision", revision).finish()
+  reply = person(by).post("/lots/{lot.code}/release", seen)
   if lot.released is not none { return @refused(reply, "already_released") }
   recipe = lot.recipe else return @refused(reply, "no_recipe")
   if version != lot.version { return @refused(reply, "lot_changed") }
+  if revision != lot.shade_revision { return @refused(reply, "shade_changed") }
 
   faults = lot.faults(recipe.dyes)
   if not faults.is_empty() {
@@ -311,6 +313,6 @@ test "the server agrees with a plain ledger" (seed: u64) with scenarios {
 test "one run of the plain ledger meets each kind of refusal" with scenarios {
   expect compare_with_server(1).keys().sorted() == [
     "already_released", "already_signed", "lot_changed", "no_recipe", "not_in_recipe",
-    "not_released", "over_cap", "recipe_mismatch",
+    "not_released", "over_cap", "recipe_mismatch", "shade_changed",
   ]
 }

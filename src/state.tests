@@ -2,7 +2,7 @@
 // would notice if a rule were weakened or removed.
 import json
 import ./lot {
-  Recipe, Release, force_recipe, force_release, force_rewrite, force_shade, force_top_up,
+  Recipe, Release, Seen, force_recipe, force_release, force_rewrite, force_shade, force_top_up,
   force_version,
 }
 import ./recipe { Dose, Doses, FabricWeight, Grams, Kilograms }
@@ -114,9 +114,11 @@ fn other_lot(fabric_kg: FabricWeight, dyes: Doses, drafts: Int = 1) -> Lot {
   lot
 }
 
+fn seen(version: Int, shade_revision: Int = 1) -> Seen { Seen { version, shade_revision } }
+
 fn with_release() -> State {
   var state = with_draft()
-  change_lot(edit state, lot => lot.release(2, navy(1, "sue"), signed("sue")))
+  change_lot(edit state, lot => lot.release(seen(2), navy(1, "sue"), signed("sue")))
   state
 }
 
@@ -146,7 +148,10 @@ test "a supervisor releases only what matches the latest shade" {
     ("sam", "sam", 2, rule),
   ] {
     expect broken_by(caller, with_draft(), state => {
-      change_lot(edit state, lot => lot.release(2, navy(revision, "sue"), signed(signer)))
+      change_lot(
+        edit state,
+        lot => lot.release(seen(2, revision), navy(revision, "sue"), signed(signer)),
+      )
     }) == expected
   }
 }
@@ -190,7 +195,7 @@ test "a released recipe never changes" {
 
   for (fabric_kg, grams, signer) in [(101, 2000, "sue"), (100, 2001, "sue"), (100, 2000, "sam")] {
     var lot = other_lot(Kilograms(fabric_kg), blue(Grams(grams)), drafts: 2)
-    lot.release(3, navy(1, "sue"), signed(signer))
+    lot.release(seen(3), navy(1, "sue"), signed(signer))
     expect broken_by("cora", with_release(), state => state.lots.put("L-1", lot)) == rule
   }
 }

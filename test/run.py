@@ -85,10 +85,11 @@ def release_the_largest_lot():
 
     all_wrong = {"dyes": {dye.replace('"', "\\"): 1 for dye in DYES}}
     expect(200, COLORIST, "PUT", f"{LOT}/recipe", all_wrong)
-    assert len(expect(409, SUPERVISOR, "POST", f"{LOT}/release", {"version": 2})["dyes"]) == 64
+    seen = {"version": 2, "shade_revision": 1}
+    assert len(expect(409, SUPERVISOR, "POST", f"{LOT}/release", seen)["dyes"]) == 64
 
     expect(200, COLORIST, "PUT", f"{LOT}/recipe", doses(200_000_000))
-    expect(200, SUPERVISOR, "POST", f"{LOT}/release", {"version": 3})
+    expect(200, SUPERVISOR, "POST", f"{LOT}/release", {"version": 3, "shade_revision": 1})
 
 
 def race_for_the_cap():
