@@ -9,10 +9,6 @@ Each has the answer that the program takes for now.
   lot's top-ups and dyes together.
 - **Which revision of a shade counts?** The one that's approved at the moment of release, and not
   the one that the colorist drafted from. A later revision changes neither the recipe nor the cap.
-- **Should a revision make a supervisor read the lot again?** It doesn't, since it leaves the lot's
-  version alone. If the draft still matches, the lot is released with the new revision's cap, which
-  the supervisor may not have seen, and which can't be changed afterward. The reply shows it. The
-  alternative is for a release to send the `shade_revision` that was read too, as it does `version`.
 - **May a top-up bring in a new dye?** No. It's for a weak color, and a new dye would get around
   the refusal of extra dyes.
 - **Who approves shades, and may a supervisor draft?** Supervisors approve shades. They don't enter
@@ -39,6 +35,7 @@ Each has the answer that the program takes for now.
    name. Only a colorist drafts or proposes.
 6. A supervisor never releases a recipe that changed after they read it.
 7. A top-up has only dyes of the released recipe.
+8. A lot is only ever released under the revision of its shade that the supervisor says they read.
 
 ## Other rules
 - The server won't start if a name or a token is listed as both a colorist's and a supervisor's.
@@ -50,6 +47,9 @@ Each has the answer that the program takes for now.
 - A draft is saved even if it doesn't match, and correcting a lot keeps its draft. The lot's
   `entered` is then the signature of whoever corrected it.
 - Releasing a lot that has no draft is refused as `no_recipe`, which names no dye.
+- A release without `version` or `shade_revision` gets 400. Any revision but the latest is refused
+  as `shade_changed`, whatever was altered, after `lot_changed` and before `recipe_mismatch`.
+  Revising a shade leaves each lot's `version` alone.
 - A sign-off ignores any body that's sent with it.
 - A proposal that's already more than the cap has room for is refused. Unsigned ones hold no room.
 - Only the latest draft and the latest revision of a shade are kept, apart from the copy of its

@@ -24,9 +24,10 @@ and put it behind a proxy that has TLS, since it speaks plain HTTP and each requ
       "Red": {"percent_of_fabric": 0.5, "tolerance_percent": 5}}}'
     cora /lots --json '{"code": "L-1", "shade": "NAVY", "fabric_kg": 100}'
     cora /lots/L-1/recipe -X PUT --json '{"dyes": {"Blue": 2100}}'
-    sue /lots/L-1/release --json '{"version": 2}'   # 409: Blue is outside tolerance; Red is missing
+    # This gets a 409: Blue is outside tolerance; Red is missing
+    sue /lots/L-1/release --json '{"version": 2, "shade_revision": 1}'
     cora /lots/L-1/recipe -X PUT --json '{"dyes": {"Blue": 2010, "Red": 500}}'
-    sue /lots/L-1/release --json '{"version": 3}'
+    sue /lots/L-1/release --json '{"version": 3, "shade_revision": 1}'
     cora /lots/L-1/top-ups --json '{"dyes": {"Blue": 160, "Red": 40}}'
     sue /lots/L-1/top-ups/1/sign -X POST
     cora /lots/L-1                                  # 200 g topped up, of a cap of 300 g
@@ -39,7 +40,7 @@ and put it behind a proxy that has TLS, since it speaks plain HTTP and each requ
 | `POST /lots` | colorist | Enters a lot |
 | `PUT /lots/:code` | colorist | Corrects its `shade` and `fabric_kg`, until it's released |
 | `PUT /lots/:code/recipe` | colorist | Drafts or replaces its recipe, until it's released |
-| `POST /lots/:code/release` | supervisor | Releases it, given the `version` of the lot that they read |
+| `POST /lots/:code/release` | supervisor | Releases it, given the `version` and `shade_revision` that it showed when they read it |
 | `POST /lots/:code/top-ups` | colorist | Proposes a top-up to a released lot |
 | `POST /lots/:code/top-ups/:number/sign` | supervisor | Signs it off |
 | `GET /shades/:code`, `GET /lots/:code` | either | Shows one. A lot has each dye's target and limits, its cap and all of its top-ups |
@@ -52,9 +53,9 @@ and put it behind a proxy that has TLS, since it speaks plain HTTP and each requ
 - **A signature** is `{"by", "at"}`: the name that the caller's token belongs to, and the server's
   time. It isn't cryptographic, so it's as trustworthy as the tokens and the data folder.
 - **A refusal** is `{"error", "message"}`. It's a 403 `wrong_role`, a 422 `unknown_shade`, or a 409:
-  `lot_exists`, `no_recipe`, `lot_changed`, `recipe_mismatch`, `already_released`, `not_released`,
-  `not_in_recipe`, `over_cap`, `too_many_top_ups` or `already_signed`. A `recipe_mismatch` has
-  `dyes`, with what's wrong with each, and an `over_cap` has `room_grams`.
+  `lot_exists`, `no_recipe`, `lot_changed`, `shade_changed`, `recipe_mismatch`, `already_released`,
+  `not_released`, `not_in_recipe`, `over_cap`, `too_many_top_ups` or `already_signed`. A
+  `recipe_mismatch` has `dyes`, with what's wrong with each, and an `over_cap` has `room_grams`.
 - **To retry a write safely,** send an `Idempotency-Key` header. For a day, a repeat gets the first
   reply, even if the lot has changed since, and another request with that key gets 409 `key_reused`.
   Without one, a repeated proposal is a second top-up.
@@ -78,11 +79,12 @@ These are proved of today's routes, from the request as it has been read to the 
 new route needs claims of its own.
 - **A valid request is accepted, and no other.** A lot is entered exactly when its code is new and
   its shade exists. Until it's released, any draft is taken, and any correction to a shade that
-  exists. It's released exactly when its recipe matches and the version given is its latest. A
-  proposal is taken exactly when it has only the recipe's dyes and fits under the cap, and the lot
-  is released and has fewer than 100 top-ups. An unsigned top-up is signed exactly when it fits.
-  Each of those needs the right role, which is all that approving a shade needs. Any other request
-  gets a 409 or fails, and never a status that looks like success.
+  exists. It's released exactly when its recipe matches, and the version and shade revision given
+  are the latest. A proposal is taken exactly when it has only the recipe's dyes and fits under the
+  cap, and the lot is released and has fewer than 100 top-ups. An unsigned top-up is signed exactly
+  when it fits. Each of those needs the right role, which is all that approving a shade needs. Any
+  other request gets a 409 or fails, and never a status that looks like success.
+- **A lot is released only under the revision of its shade that the supervisor says they read.**
 - **A write stores what it was sent,** and touches no other lot or shade. A draft keeps the lot's
   shade and weight, a correction keeps its draft, and a sign-off signs only its own top-up.
 - **A release that's refused only because its draft doesn't match names every dye at fault,** in

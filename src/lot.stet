@@ -86,7 +86,10 @@ pub data Seen is Json { version: Int, shade_revision: Int }
 // `shade` is the latest revision.
 pub fn Lot.release(edit self, seen: Seen, shade: Shade, signed: Signature) {
   claim succeeds
-    == (old @released is none and seen.version == old @version and (old self).is_match(shade))
+    == (old @released is none
+      and seen.version == old @version
+      and seen.shade_revision == shade.revision
+      and (old self).is_match(shade))
   claim if succeeds {
     identical(self, Lot { ..old self, released: Release { shade, signed } })
   }
@@ -102,6 +105,7 @@ pub fn Lot.release(edit self, seen: Seen, shade: Shade, signed: Signature) {
   claim if fails
       and old @released is none
       and seen.version == old @version
+      and seen.shade_revision == shade.revision
       and old @recipe is some(draft) {
     fails Refusal.recipe_mismatch(faults)
       and recipe.are_faults(faults, draft.dyes, shade.dyes, @fabric_kg)
@@ -110,6 +114,7 @@ pub fn Lot.release(edit self, seen: Seen, shade: Shade, signed: Signature) {
   if @released is not none { fail Refusal.already_released }
   draft = @recipe else fail Refusal.no_recipe
   if seen.version != @version { fail Refusal.lot_changed }
+  if seen.shade_revision != shade.revision { fail Refusal.shade_changed }
   faults = recipe.faults(draft.dyes, shade.dyes, @fabric_kg)
   prove every name, _ in faults {
     recipe.problem_with(name, draft.dyes, shade.dyes, @fabric_kg) is not none

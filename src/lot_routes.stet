@@ -162,6 +162,7 @@ fn release(caller: SignedIn<Text>, request: Request, code: Code, seen: Seen) -> 
         and was.released is none
         and was.version == seen.version
         and state.shades.row(was.shade) is some(latest)
+        and latest.revision == seen.shade_revision
         and was.is_match(latest))
     claim if succeeds and result.status == 200 {
       state.lots.row(code) is some(now)
@@ -183,6 +184,7 @@ fn release(caller: SignedIn<Text>, request: Request, code: Code, seen: Seen) -> 
         and was.version == seen.version
         and was.recipe is some(drafted)
         and state.shades.row(was.shade) is some(latest)
+        and latest.revision == seen.shade_revision
         and not was.is_match(latest) {
       succeeds and any faults: Map<DyeName, Fault> {
         recipe.are_faults(faults, drafted.dyes, latest.dyes, was.fabric_kg)

@@ -168,7 +168,7 @@ test "a release at the same time as a revision is judged by one shade, and keeps
       expect lot.body == released.body and lot.json_at("cap_grams") == "300.000000"
       expect lot.int_at("shade_revision") == 1
     } else {
-      expect released.text_at("message") == "Blue is outside tolerance; Red isn't in the shade"
+      expect refusal(released) == "409 shade_changed"
       expect lot.text_at("status") == "drafted" and lot.int_at("shade_revision") == 2
     }
   })
@@ -202,8 +202,25 @@ test "a lot isn't released under a cap that its supervisor hasn't read" with sce
     expect person("sam").put("/shades/NAVY", navy.replace("0.3", "30")).status() == 200
 
     refused = release_lot(2)
-    expect refused.status() == 409 and refused.text_at("error") == "shade_changed"
+    expect refusal(refused) == "409 shade_changed"
+    expect refused.text_at("message").ends_with("read the lot again")
+    expect refusal(release_lot(2, shade_revision: 3)) == "409 shade_changed"
     expect read_lot().text_at("status") == "drafted" and read_lot().int_at("version") == 2
+
+    expect release_lot(2, shade_revision: 2).json_at("cap_grams") == "30000.000000"
+  })
+}
+
+test "a release is refused for its version, then for its revision, then for its dyes"
+    with scenarios {
+  with_drafted_lot(() => {
+    expect approve_navy(navy.replace(`fabric":2`, `fabric":3`)).status() == 200
+    expect refusal(release_lot(1)) == "409 lot_changed"
+    expect refusal(release_lot(2)) == "409 shade_changed"
+
+    refused = release_lot(2, shade_revision: 2)
+    expect refusal(refused) == "409 recipe_mismatch"
+    expect refused.text_at("message") == "Blue is outside tolerance" and not refused.contains("Red")
   })
 }
 

@@ -311,7 +311,7 @@ test "the server agrees with a plain ledger" (seed: u64) with scenarios {
 
 // A lot with too many top-ups takes more steps than a run has, so top_ups.tests has that one.
 test "one run of the plain ledger meets each kind of refusal" with scenarios {
-  expect compare_with_server(1).keys().sorted() == [
+  expect compare_with_server(3).keys().sorted() == [
     "already_released", "already_signed", "lot_changed", "no_recipe", "not_in_recipe",
     "not_released", "over_cap", "recipe_mismatch", "shade_changed",
   ]

@@ -8,6 +8,7 @@ pub type Refusal =
   | already_released
   | no_recipe
   | lot_changed
+  | shade_changed
   | recipe_mismatch(Map<DyeName, Fault>)
   | not_released
   | not_in_recipe(DyeName)
@@ -34,6 +35,10 @@ pub fn Refusal.response(self) -> Response {
     :lot_changed => Body {
       error: "lot_changed",
       message: "that isn't the lot's latest version, so read it again",
+    }
+    :shade_changed => Body {
+      error: "shade_changed",
+      message: "that isn't the latest revision of the lot's shade, so read the lot again",
     }
     :recipe_mismatch(dyes) => Body {
       error: "recipe_mismatch",
