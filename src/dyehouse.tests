@@ -15,6 +15,14 @@ pub fn with_server(scene: fn()) {
   )
 }
 
+// Restarts the server with Cora as a supervisor, who is listed under this name.
+pub fn promote_cora(listed_as: Str = "cora") {
+  scenarios.start([
+    "COLORIST_TOKENS=colin:{token("colin")}",
+    "SUPERVISOR_TOKENS=sue:{token("sue")},sam:{token("sam")},{listed_as}:{token("cora")}",
+  ])
+}
+
 pub fn token(name: Str) -> Text { "{name}-0123456789abcdef" }
 
 pub fn person(name: Str) -> TestClient {

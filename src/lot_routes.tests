@@ -1,8 +1,8 @@
 import tasks
 import server/scenarios
 import ./dyehouse {
-  approve_navy, deeper_navy, draft_recipe, enter_lot, good_recipe, navy, person, read_lot, refusal,
-  release_lot, with_drafted_lot, with_server,
+  approve_navy, deeper_navy, draft_recipe, enter_lot, good_recipe, navy, person, promote_cora,
+  read_lot, refusal, release_lot, with_drafted_lot, with_server,
 }
 
 test "a new lot shows what its shade comes to for its weight" with scenarios {
@@ -278,5 +278,29 @@ test "a lot is released only if it's still just as its supervisor read it" (even
     } else {
       expect released.status() == 409 and read_lot().body == before.body
     }
+  })
+}
+
+const same_entry = `{"shade":"NAVY","fabric_kg":100}`
+
+test "a colorist who is promoted can't release a lot while it bears her name" with scenarios {
+  with_drafted_lot(() => {
+    promote_cora("Cora")
+    expect refusal(release_lot(2, "cora")) == "409 own_work"
+
+    expect person("colin").put("/lots/L-1/recipe", good_recipe).status() == 200
+    expect refusal(release_lot(3, "cora")) == "409 own_work"
+
+    expect person("colin").put("/lots/L-1", same_entry).status() == 200
+    expect release_lot(4, "cora").text_at("released.by") == "Cora"
+  })
+}
+
+test "nor can she release her own draft for a lot that another has corrected" with scenarios {
+  with_drafted_lot(() => {
+    expect person("colin").put("/lots/L-1", same_entry).status() == 200
+    promote_cora()
+    expect refusal(release_lot(3, "cora")) == "409 own_work"
+    expect release_lot(3).status() == 200
   })
 }

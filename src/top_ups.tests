@@ -2,7 +2,7 @@
 import tasks
 import server/scenarios
 import ./dyehouse {
-  approve_navy, deeper_navy, person, sign_top_up, propose_top_up, read_lot, refusal, token,
+  approve_navy, deeper_navy, person, sign_top_up, propose_top_up, read_lot, refusal, promote_cora,
   with_drafted_lot, with_released_lot,
 }
 
@@ -120,7 +120,7 @@ test "a top-up that two supervisors sign at once counts once, with one signer" w
   })
 }
 
-// NOTES.md asks the owner about the next two.
+// NOTES.md asks the owner about this.
 test "proposals that can never be signed still count toward a lot's 100" with scenarios {
   with_released_lot(() => {
     for _ in 0..100 { expect propose_top_up(`"Blue":200`).status() == 201 }
@@ -130,17 +130,16 @@ test "proposals that can never be signed still count toward a lot's 100" with sc
   })
 }
 
-test "a colorist who is promoted may sign what they proposed" with scenarios {
+test "a colorist who is promoted signs other people's top-ups, and not her own" with scenarios {
   with_released_lot(() => {
-    _ = propose_top_up(`"Blue":1`)
-    scenarios.kill()
-    scenarios.start([
-      "COLORIST_TOKENS=colin:{token("colin")}",
-      "SUPERVISOR_TOKENS=cora:{token("cora")}",
-    ])
-
-    signed = sign_top_up(1, "cora")
-    expect signed.text_at("proposed.by") == "cora" and signed.text_at("signed.by") == "cora"
+    expect propose_top_up(`"Blue":100`).int_at("number") == 1
+    expect person("colin").post("/lots/L-1/top-ups", `{"dyes":{"Red":40}}`).int_at("number") == 2
+    promote_cora(each("cora", "Cora"))
     expect refusal(propose_top_up(`"Blue":1`)) == "403 wrong_role"
+
+    expect refusal(sign_top_up(1, "cora")) == "409 own_work"
+    expect sign_top_up(2, "cora").status() == 200 and sign_top_up(1).status() == 200
+    expect read_lot().json_at("topped_up_grams") == "140.000000"
+    expect refusal(sign_top_up(1, "cora")) == "409 already_signed"
   })
 }
