@@ -1,16 +1,15 @@
 // Who is calling, and what they may do. Everyone who signs in may read the whole ledger.
 import error
 import settings
-import unicode
 import server/auth
 import server/config
 import server/http
 import server/saved_state { Tx }
-import ./signature { Role, Signature }
+import ./signature { Role, Signature, person_key }
 
 pub type People { colorists: config.Tokens, supervisors: config.Tokens }
 
-// Nobody may hold both roles, or one person could sign their own work.
+// Nobody may hold both roles at once.
 pub fn People.from_settings() -> People {
   colorists = config.tokens_from_env("COLORIST_TOKENS")
   supervisors = config.tokens_from_env("SUPERVISOR_TOKENS")
@@ -21,9 +20,8 @@ pub fn People.from_settings() -> People {
   People { colorists, supervisors }
 }
 
-// Someone who reads the ledger would take "cora" and "Cora" for one person.
 fn name_keys(tokens: config.Tokens) -> Set<Text> {
-  Set.of(tokens.names().map(name => unicode.name_key(name)))
+  Set.of(tokens.names().map(name => person_key(name)))
 }
 
 pub fn People.sign_in(self, request: http.SignInRequest) -> auth.SignIn<Text> {

@@ -3,8 +3,8 @@
 // micrograms, so it also checks the units, and the names in the JSON.
 import json { Json }
 import random { Rng }
-import server/scenarios { Reply, power_loss, start }
-import ./dyehouse { person, refusal, with_server }
+import server/scenarios { Reply, TestClient, power_loss, start }
+import ./dyehouse { refusal, token, with_server }
 
 type Kilograms = Decimal(3)
 type Grams = Decimal(6)
@@ -79,9 +79,19 @@ fn Lot.room(self) -> Grams { @cap_grams - @topped_up_grams }
 
 fn total(doses: Doses) -> Grams { doses.values().sum() }
 
+// A name may be listed in either case, and has the same token in both.
+fn person(name: Str) -> TestClient { dyehouse.person(name.lower_ascii()) }
+
+fn Signer.is_named(self, name: Str) -> Bool { @by.lower_ascii() == name.lower_ascii() }
+
+fn tokens(names: [Text]) -> Text {
+  names.map(name => "{name}:{token(name.lower_ascii())}").join(",")
+}
+
 // Each of the next methods sends one random request, checks the reply and updates the model.
 type Ledger {
   rng: Rng,
+  staff: List<Text> = ["cora", "colin", "sue", "sam"],  // two colorists, and then two supervisors
   shades: Map<Text, Shade> = Map(),
   lots: Map<Text, Lot> = Map(),
   refusals: Set<Text> = Set(),  // those that have come up
@@ -180,6 +190,7 @@ fn Ledger.release(edit self, take lot: Lot) {
     return
   }
 
+  if lot.entered.is_named(by) or recipe.drafted.is_named(by) { return @refused(reply, "own_work") }
   @saved(reply, Lot { ..lot, status: "released", released: Signer { by } })
 }
 
@@ -215,6 +226,7 @@ fn Ledger.sign(edit self, take lot: Lot) {
 
   if top_up.signed is not none { return @refused(reply, "already_signed") }
   if total(top_up.dyes) > lot.room() { return @over_cap(reply, lot) }
+  if top_up.proposed.is_named(by) { return @refused(reply, "own_work") }
 
   signed = TopUp { ..top_up, signed: Signer { by } }
   expect reply.status() == 200 and json.decode<TopUp>(reply.body) == signed
@@ -247,12 +259,18 @@ fn Ledger.number(edit self, low: Int, high: Int) -> Int {
   if @rng.chance(0.7) { @rng.between(low, high) } else { @pick([low, high]) }
 }
 
-fn Ledger.colorist(edit self) -> Text {
-  if @rng.chance(0.5) { "cora" } else { "colin" }
-}
+fn Ledger.colorist(edit self) -> Text { @staff[@rng.between(0, 1)] }
 
-fn Ledger.supervisor(edit self) -> Text {
-  if @rng.chance(0.5) { "sue" } else { "sam" }
+fn Ledger.supervisor(edit self) -> Text { @staff[@rng.between(2, 3)] }
+
+// Restarts the server with the roles dealt afresh.
+fn Ledger.change_roles(edit self) {
+  @rng.shuffle(edit @staff)
+  for edit name in @staff {
+    name = if @rng.chance(0.5) { name.upper_ascii() } else { name.lower_ascii() }
+  }
+
+  start(["COLORIST_TOKENS={tokens(@staff[..2])}", "SUPERVISOR_TOKENS={tokens(@staff[2..])}"])
 }
 
 fn Ledger.take_step(edit self) {
@@ -297,6 +315,7 @@ fn compare_with_server(seed: u64) -> Set<Text> {
         start([])
       }
 
+      if step % 25 == 0 { ledger.change_roles() }
       if step % 10 == 0 { ledger.check_every_lot() }
     }
   })
@@ -313,6 +332,6 @@ test "the server agrees with a plain ledger" (seed: u64) with scenarios {
 test "one run of the plain ledger meets each kind of refusal" with scenarios {
   expect compare_with_server(3).keys().sorted() == [
     "already_released", "already_signed", "lot_changed", "no_recipe", "not_in_recipe",
-    "not_released", "over_cap", "recipe_mismatch", "shade_changed",
+    "not_released", "over_cap", "own_work", "recipe_mismatch", "shade_changed",
   ]
 }

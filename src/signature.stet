@@ -1,5 +1,6 @@
 // The people who use the ledger, and the mark that they leave on what they do.
 import json { Json }
+import unicode
 
 // `number` is what sign-in gives the server library as the caller's role.
 pub table Role | number: Int {
@@ -12,3 +13,12 @@ claim every a: Role, b: Role { a.number != 0 and (a == b or a.number != b.number
 
 // Whose token made a change, and when. No request can supply either part.
 pub data Signature is Json { by: Text, at: Moment }
+
+// Someone who reads the ledger would take "cora" and "Cora" for one person.
+pub fn person_key(name: Str) -> Text { unicode.name_key(name) }
+
+pub fn Signature.is_by(self, name: Str) -> Bool {
+  claim if @by == name { result }
+
+  person_key(@by) == person_key(name)
+}

@@ -79,6 +79,15 @@ pub State is saved_state.Stored {
       lots.all_changes(before.lots, (_, was, now) => adds_no_dye(was, now)),
     )
     proved require no_new_dyes
+
+    takes_two_people = tx.keeps_rule(
+      "nobody releases or signs their own work",
+      lots.all_changes(
+        before.lots,
+        (_, was, now) => releases_others_work(was, now) and signs_others_top_ups(was, now),
+      ),
+    )
+    proved require takes_two_people
   }
 }
 
@@ -149,6 +158,24 @@ fn adds_no_dye(was: Lot?, now: Lot?) -> Bool {
   every at in (was?.top_ups.size else 0)..lot.top_ups.size {
     lot.recipe is some(released)
       and every name, _ in lot.top_ups[at].dyes { released.dyes.has(name) }
+  }
+}
+
+// The next two look at new signatures alone, since one that's already stored stands.
+fn releases_others_work(was: Lot?, now: Lot?) -> Bool {
+  if was?.released is not none { return true }
+  lot = now else return true
+  release = lot.released else return true
+  not lot.entered.is_by(release.signed.by)
+    and not (lot.recipe is some(draft) and draft.drafted.is_by(release.signed.by))
+}
+
+fn signs_others_top_ups(was: Lot?, now: Lot?) -> Bool {
+  lot = now else return true
+  earlier = was?.top_ups else []
+  every at, top_up in lot.top_ups {
+    earlier.get(at)?.signed is not none
+      or not (top_up.signed is some(signature) and top_up.proposed.is_by(signature.by))
   }
 }
 

@@ -278,3 +278,45 @@ test "a top-up has only dyes of the released recipe" {
     expect broken_by_edit("cora", before, lot => force_top_up(edit lot, top_up)) == expected
   }
 }
+
+const own_work_rule = "nobody releases or signs their own work"
+
+test "nobody releases a lot that they entered or drafted" {
+  release = Release { shade: navy(1, "sue"), signed: signed("sam") }
+  for (entered_by, drafted_by, expected) in [
+    ("cora", "colin", ""),
+    ("sam", "colin", own_work_rule),
+    ("cora", "sam", own_work_rule),
+    ("SAM", "colin", own_work_rule),
+    ("cora", "Sam", own_work_rule),
+  ] {
+    var before = with_navy(), draft = Lot("NAVY", 100, signed(entered_by))
+    draft.draft(Recipe { dyes: blue(2000), drafted: signed(drafted_by) })
+    before.lots.insert("L-1", draft)
+    expect broken_by_edit("sam", before, lot => force_release(edit lot, release)) == expected
+  }
+}
+
+test "nobody signs a top-up that they proposed" {
+  for (proposer, expected) in [("cora", ""), ("sam", own_work_rule), ("Sam", own_work_rule)] {
+    top_up = TopUp { dyes: blue(1), proposed: signed(proposer) }
+    var before = with_proposal()
+    change_lot(edit before, lot => force_top_up(edit lot, top_up))
+    expect broken_by_edit("sam", before, lot => {
+      force_rewrite(edit lot, 2, TopUp { ..top_up, signed: signed("sam") })
+    }) == expected
+  }
+}
+
+test "stored signatures on one's own work don't stop a lot from being topped up" {
+  own = TopUp { dyes: blue(1), proposed: signed("cora"), signed: signed("cora") }
+  var before = with_draft()
+  change_lot(edit before, lot => {
+    force_release(edit lot, Release { shade: navy(1, "sue"), signed: signed("cora") })
+    force_top_up(edit lot, own)
+    _ = lot.propose(blue(2), signed("cora"))
+  })
+
+  expect broken_by_edit("cora", before, lot => { _ = lot.propose(blue(3), signed("cora")) }) == ""
+  expect broken_by_edit("sue", before, lot => lot.sign(2, signed("sue"))) == ""
+}
