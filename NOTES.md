@@ -12,9 +12,7 @@ Each has the answer that the program takes for now.
 - **May a top-up bring in a new dye?** No. It's for a weak color, and a new dye would get around
   the refusal of extra dyes.
 - **Who approves shades, and may a supervisor draft?** Supervisors approve shades. They don't enter
-  lots, draft or propose, so it takes two people to put dye in a bath. The exception is a colorist
-  who is promoted, and may then sign what they drafted or proposed earlier. The alternative is to
-  refuse anyone's signature on their own work.
+  lots, draft or propose, so it takes two people to put dye in a bath.
 - **Can a proposed top-up be declined or withdrawn?** The spec has no such step, so an unwanted one
   stays on record unsigned, and any supervisor may still sign it while it fits. It takes no room
   under the cap, but it does take one of the lot's 100 places, a limit that isn't in the spec. So a
@@ -36,10 +34,13 @@ Each has the answer that the program takes for now.
 6. A supervisor never releases a recipe that changed after they read it.
 7. A top-up has only dyes of the released recipe.
 8. A lot is only ever released under the revision of its shade that the supervisor says they read.
+9. Nobody releases a lot that bears their name as entered or drafted, or signs a top-up that they
+   proposed. Such a signature that's already stored stands.
 
 ## Other rules
 - The server won't start if a name or a token is listed as both a colorist's and a supervisor's.
-  Names that differ only in case, or in how an accent was typed, count as one for that.
+  Names that differ only in case, or in how an accent was typed, count as one, there and
+  wherever else people are compared.
 - The code of a shade or a lot has 1 to 40 of A to Z, 0 to 9 and -. In a path, any other gets 404.
 - A dye's name has 1 to 80 bytes, with no space at either end. One that's given twice is refused.
 - A lot weighs at most 100,000 kg, and a percentage is at most 100. A shade, a recipe or a top-up
@@ -50,6 +51,8 @@ Each has the answer that the program takes for now.
 - A release without `version` or `shade_revision` gets 400. Any revision but the latest is refused
   as `shade_changed`, whatever was altered, after `lot_changed` and before `recipe_mismatch`.
   Revising a shade leaves each lot's `version` alone.
+- A release or a sign-off of one's own work is refused as `own_work` only where no other refusal
+  applies. Whoever entered or drafted a lot may still sign another person's top-up on it.
 - A sign-off ignores any body that's sent with it.
 - A proposal that's already more than the cap has room for is refused. Unsigned ones hold no room.
 - Only the latest draft and the latest revision of a shade are kept, apart from the copy of its

@@ -54,7 +54,7 @@ and put it behind a proxy that has TLS, since it speaks plain HTTP and each requ
   time. It isn't cryptographic, so it's as trustworthy as the tokens and the data folder.
 - **A refusal** is `{"error", "message"}`. It's a 403 `wrong_role`, a 422 `unknown_shade`, or a 409:
   `lot_exists`, `no_recipe`, `lot_changed`, `shade_changed`, `recipe_mismatch`, `already_released`,
-  `not_released`, `not_in_recipe`, `over_cap`, `too_many_top_ups` or `already_signed`. A
+  `not_released`, `not_in_recipe`, `over_cap`, `too_many_top_ups`, `already_signed` or `own_work`. A
   `recipe_mismatch` has `dyes`, with what's wrong with each, and an `over_cap` has `room_grams`.
 - **To retry a write safely,** send an `Idempotency-Key` header. For a day, a repeat gets the first
   reply, even if the lot has changed since, and another request with that key gets 409 `key_reused`.
@@ -71,6 +71,8 @@ These hold for every change that any route makes, taking the server library's st
 - No lot or top-up is removed, no top-up is rewritten, and its signer is never replaced.
 - Approvals, releases and sign-offs bear the name of the supervisor who made the request, and lots,
   drafts and proposals that of the colorist.
+- Nobody releases a lot that bears their name as entered or drafted, or signs a top-up that they
+  proposed. That another spelling of a name counts as the same person is only tested.
 - A lot's version goes up whenever its shade code, weight or recipe changes.
 - A route that has asked the store for a write either sends the store's answer or fails, so it can't
   report a failed save as done. That wouldn't cover a streaming route, and there are none.
@@ -79,11 +81,12 @@ These are proved of today's routes, from the request as it has been read to the 
 new route needs claims of its own.
 - **A valid request is accepted, and no other.** A lot is entered exactly when its code is new and
   its shade exists. Until it's released, any draft is taken, and any correction to a shade that
-  exists. It's released exactly when its recipe matches, and the version and shade revision given
-  are the latest. A proposal is taken exactly when it has only the recipe's dyes and fits under the
-  cap, and the lot is released and has fewer than 100 top-ups. An unsigned top-up is signed exactly
-  when it fits. Each of those needs the right role, which is all that approving a shade needs. Any
-  other request gets a 409 or fails, and never a status that looks like success.
+  exists. It's released exactly when its recipe matches, the version and shade revision given are
+  the latest, and it isn't the caller's own work. A proposal is taken exactly when it has only the
+  recipe's dyes and fits under the cap, and the lot is released and has fewer than 100 top-ups. An
+  unsigned top-up is signed exactly when it fits and someone else proposed it. Each of those needs
+  the right role, which is all that approving a shade needs. Any other request gets a 409 or fails,
+  and never a status that looks like success.
 - **A lot is released only under the revision of its shade that the supervisor says they read.**
 - **A write stores what it was sent,** and touches no other lot or shade. A draft keeps the lot's
   shade and weight, a correction keeps its draft, and a sign-off signs only its own top-up.
@@ -115,9 +118,10 @@ request is read.
 ## What's only tested
 
 That each role's list comes from its setting, that nobody is on both, and that everyone on one can
-sign in; that reading needs a token; the two lists of shades and lots; which error code each other
-refusal gets, and its wording; retries; requests at the same time; and that what was acknowledged
-survives a crash, a power loss or a full disk.
+sign in; which names count as one person, and which as two; that reading needs a token; the two
+lists of shades and lots; which error code each other refusal gets, and its wording; retries;
+requests at the same time; and that what was acknowledged survives a crash, a power loss or a full
+disk.
 
 src/model.tests compares random runs of the server with a plain ledger that shares none of its code.
 src/state.tests breaks each of the store's rules on purpose. test/run.py takes the largest lot

@@ -89,7 +89,8 @@ pub fn Lot.release(edit self, seen: Seen, shade: Shade, signed: Signature) {
     == (old @released is none
       and seen.version == old @version
       and seen.shade_revision == shade.revision
-      and (old self).is_match(shade))
+      and (old self).is_match(shade)
+      and not (old self).bears_name(signed.by))
   claim if succeeds {
     identical(self, Lot { ..old self, released: Release { shade, signed } })
   }
@@ -106,6 +107,7 @@ pub fn Lot.release(edit self, seen: Seen, shade: Shade, signed: Signature) {
       and old @released is none
       and seen.version == old @version
       and seen.shade_revision == shade.revision
+      and not (old self).is_match(shade)
       and old @recipe is some(draft) {
     fails Refusal.recipe_mismatch(faults)
       and recipe.are_faults(faults, draft.dyes, shade.dyes, @fabric_kg)
@@ -121,7 +123,12 @@ pub fn Lot.release(edit self, seen: Seen, shade: Shade, signed: Signature) {
   }
 
   if not faults.is_empty() { fail Refusal.recipe_mismatch(faults) }
+  if @entered.is_by(signed.by) or draft.drafted.is_by(signed.by) { fail Refusal.own_work }
   @released = Release { shade, signed }
+}
+
+pub spec fn Lot.bears_name(self, name: Str) -> Bool {
+  @entered.is_by(name) or (@recipe is some(draft) and draft.drafted.is_by(name))
 }
 
 pub spec fn Lot.is_match(self, shade: Shade) -> Bool {
@@ -163,10 +170,11 @@ pub spec fn Lot.is_valid_proposal(self, dyes: Doses) -> Bool {
 pub fn Lot.sign(edit self, number: Int, signed: Signature) {
   require 1 <= number <= @top_ups.size
 
-  // No top-up that fits is turned away.
+  // No top-up that fits is turned away, unless it's the signer's own.
   claim succeeds
     == (old @top_ups[number - 1].signed is none
-      and (old self).has_room_for(old @top_ups[number - 1].dyes))
+      and (old self).has_room_for(old @top_ups[number - 1].dyes)
+      and not (old self).top_ups[number - 1].proposed.is_by(signed.by))
   claim if succeeds {
     identical(@top_ups[number - 1], TopUp { ..old @top_ups[number - 1], signed })
   }
@@ -182,6 +190,7 @@ pub fn Lot.sign(edit self, number: Int, signed: Signature) {
   top_up = @top_ups[number - 1]
   if top_up.signed is not none { fail Refusal.already_signed }
   @check_room(top_up.dyes)
+  if top_up.proposed.is_by(signed.by) { fail Refusal.own_work }
   @top_ups[number - 1].signed = signed
 }
 

@@ -163,7 +163,8 @@ fn release(caller: SignedIn<Text>, request: Request, code: Code, seen: Seen) -> 
         and was.version == seen.version
         and state.shades.row(was.shade) is some(latest)
         and latest.revision == seen.shade_revision
-        and was.is_match(latest))
+        and was.is_match(latest)
+        and not was.bears_name(tx.user_id))
     claim if succeeds and result.status == 200 {
       state.lots.row(code) is some(now)
         and now.released is not none
@@ -243,7 +244,8 @@ fn sign(caller: SignedIn<Text>, request: Request, code: Code, number: Int) -> Re
         and (old state).lots.row(code) is some(was)
         and 1 <= number <= was.top_ups.size
         and was.top_ups[number - 1].signed is none
-        and was.has_room_for(was.top_ups[number - 1].dyes))
+        and was.has_room_for(was.top_ups[number - 1].dyes)
+        and not was.top_ups[number - 1].proposed.is_by(tx.user_id))
     claim if succeeds and result.status == 200 and (old state).lots.row(code) is some(was) {
       state.lots.row(code) is some(now)
         and sends_top_up(result, now, number)

@@ -304,3 +304,16 @@ test "nor can she release her own draft for a lot that another has corrected" wi
     expect release_lot(3).status() == 200
   })
 }
+
+test "a release is refused as one's own work only where nothing else is wrong" with scenarios {
+  with_drafted_lot(() => {
+    promote_cora()
+    expect refusal(release_lot(1, "cora")) == "409 lot_changed"
+    expect approve_navy(deeper_navy).status() == 200
+    expect refusal(release_lot(2, "cora")) == "409 shade_changed"
+    expect refusal(release_lot(2, "cora", shade_revision: 2)) == "409 recipe_mismatch"
+
+    expect approve_navy().status() == 200 and release_lot(2, shade_revision: 3).status() == 200
+    expect refusal(release_lot(2, "cora", shade_revision: 3)) == "409 already_released"
+  })
+}

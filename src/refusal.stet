@@ -15,6 +15,7 @@ pub type Refusal =
   | over_cap(room: Grams)
   | too_many_top_ups
   | already_signed
+  | own_work
 
 // It has the fields of the library's errors, which can't hold a dye's name, and then the details.
 data Body is Json {
@@ -60,6 +61,10 @@ pub fn Refusal.response(self) -> Response {
       message: "the lot has as many top-ups as it can hold",
     }
     :already_signed => Body { error: "already_signed", message: "the top-up has been signed" }
+    :own_work => Body {
+      error: "own_work",
+      message: "that's your own work, so another supervisor has to sign it",
+    }
   }
 
   http.json(409, json.encode(body))

@@ -144,7 +144,7 @@ test "a supervisor releases only what matches the latest shade" {
   for (caller, signer, revision, expected) in [
     ("sam", "sam", 1, ""),
     ("sam", "sue", 1, rule),
-    ("cora", "cora", 1, rule),
+    ("colin", "colin", 1, rule),
     ("sam", "sam", 2, rule),
   ] {
     expect broken_by(caller, with_draft(), state => {
@@ -237,7 +237,7 @@ test "a top-up is signed by a supervisor, in their own name, just as it was prop
   for (caller, signer, expected) in [
     ("sam", "sam", ""),
     ("sam", "sue", top_up_rule),
-    ("cora", "cora", top_up_rule),
+    ("colin", "colin", top_up_rule),
   ] {
     expect broken_by(caller, with_proposal(), state => { state.lots = with_sign_off(signer).lots })
       == expected

@@ -143,3 +143,12 @@ test "a colorist who is promoted signs other people's top-ups, and not her own" 
     expect refusal(sign_top_up(1, "cora")) == "409 already_signed"
   })
 }
+
+test "her own top-up that no longer fits is refused for the cap" with scenarios {
+  with_released_lot(() => {
+    for dyes in [`"Blue":200`, `"Red":150`] { _ = propose_top_up(dyes) }
+    expect sign_top_up(2).status() == 200
+    promote_cora()
+    expect refusal(sign_top_up(1, "cora")) == "409 over_cap"
+  })
+}
