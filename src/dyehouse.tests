@@ -76,8 +76,8 @@ pub fn with_released_lot(scene: fn()) {
 }
 
 // `dyes` is the inside of a JSON object, as in `"Blue":100`.
-pub fn propose_top_up(dyes: Str) -> Reply {
-  person("cora").post("/lots/L-1/top-ups", `{"dyes":{` + dyes + `}}`)
+pub fn propose_top_up(dyes: Str, colorist: Str = "cora") -> Reply {
+  person(colorist).post("/lots/L-1/top-ups", `{"dyes":{` + dyes + `}}`)
 }
 
 pub fn sign_top_up(number: Int, supervisor: Str = "sue") -> Reply {

@@ -1,6 +1,6 @@
 // Scenes about the routes for top-ups, in lot_routes.stet.
 import tasks
-import server/scenarios
+import server/scenarios { Reply }
 import ./dyehouse {
   approve_navy, deeper_navy, person, sign_top_up, propose_top_up, read_lot, refusal, promote_cora,
   with_drafted_lot, with_released_lot,
@@ -133,7 +133,7 @@ test "proposals that can never be signed still count toward a lot's 100" with sc
 test "a colorist who is promoted signs other people's top-ups, and not her own" with scenarios {
   with_released_lot(() => {
     expect propose_top_up(`"Blue":100`).int_at("number") == 1
-    expect person("colin").post("/lots/L-1/top-ups", `{"dyes":{"Red":40}}`).int_at("number") == 2
+    expect propose_top_up(`"Red":40`, "colin").int_at("number") == 2
     promote_cora(each("cora", "Cora"))
     expect refusal(propose_top_up(`"Blue":1`)) == "403 wrong_role"
 
@@ -150,5 +150,48 @@ test "her own top-up that no longer fits is refused for the cap" with scenarios 
     expect sign_top_up(2).status() == 200
     promote_cora()
     expect refusal(sign_top_up(1, "cora")) == "409 over_cap"
+  })
+}
+
+// The number of the waiting top-up that a proposal was refused for.
+fn repeated_number(reply: Reply) -> Int {
+  expect refusal(reply) == "409 already_proposed"
+  reply.int_at("number")
+}
+
+test "a colorist can't repeat a proposal while it's waiting" with scenarios {
+  with_released_lot(() => {
+    dose = `"Blue":100,"Red":20`
+    expect propose_top_up(dose).int_at("number") == 1
+    expect repeated_number(propose_top_up(`"Red":20.0,"Blue":100`)) == 1
+
+    expect propose_top_up(`"Blue":100`).int_at("number") == 2
+    expect propose_top_up(`"Blue":100,"Red":20.000001`).int_at("number") == 3
+    expect propose_top_up(dose, "colin").int_at("number") == 4
+
+    expect sign_top_up(1).status() == 200
+    expect propose_top_up(dose).int_at("number") == 5
+    expect repeated_number(propose_top_up(dose)) == 5
+  })
+}
+
+test "of twenty copies of a proposal that are sent at once, one is taken" with scenarios {
+  set_time_limit(120s)
+  with_released_lot(() => {
+    replies = simulate(only: [], () => tasks.map_index(20, _ => propose_top_up(`"Blue":100`)))
+
+    expect replies.count(reply => reply.status() == 201) == 1
+    for reply in replies {
+      if reply.status() != 201 { expect repeated_number(reply) == 1 }
+    }
+
+    expect read_lot().int_at("top_ups.size") == 1
+
+    // A retry with a key isn't refused, but gets its first reply.
+    with_key = person("cora").with_header("idempotency-key", "k")
+    for _ in 0..2 {
+      reply = with_key.post("/lots/L-1/top-ups", `{"dyes":{"Red":10}}`)
+      expect reply.status() == 201 and reply.int_at("number") == 2
+    }
   })
 }
