@@ -61,7 +61,7 @@ test "whatever fails, a revision that a supervisor has read never means another 
 test "whatever fails, an acknowledged signature is kept and the cap holds" with scenarios {
   set_time_limit(120s)
   with_released_lot(() => {
-    for _ in 0..3 { _ = propose_top_up(`"Blue":150`) }
+    for dyes in [`"Blue":150`, `"Red":150`, `"Blue":75,"Red":75`] { _ = propose_top_up(dyes) }
     replies = simulate(() => tasks.map_index(3, i => sign_top_up(i + 1)))
 
     // Those who got no reply can't tell whether they signed, so everyone tries again.
@@ -137,7 +137,7 @@ test "whatever fails, a proposal that's retried with its key is recorded once" w
 
 test "a supervisor who has left can't sign, and their signatures stay" with scenarios {
   with_released_lot(() => {
-    for _ in 0..2 { _ = propose_top_up(`"Blue":1`) }
+    for dyes in [`"Blue":1`, `"Red":1`] { _ = propose_top_up(dyes) }
     _ = sign_top_up(1)
     before = read_lot().body
 
@@ -157,8 +157,8 @@ fn set_up_dyehouse(name: Str) -> Customer {
   expect cora.post("/lots", lot).status() == 201
   expect cora.put("/lots/{code}/recipe", good_recipe).status() == 200
   expect sue.post("/lots/{code}/release", `{"version":2,"shade_revision":1}`).status() == 200
-  for _ in 0..2 {
-    expect cora.post("/lots/{code}/top-ups", `{"dyes":{"Blue":200}}`).status() == 201
+  for top_up in [`{"dyes":{"Blue":200}}`, `{"dyes":{"Red":200}}`] {
+    expect cora.post("/lots/{code}/top-ups", top_up).status() == 201
   }
 
   expect sue.post("/lots/{code}/top-ups/1/sign", "").status() == 200

@@ -194,8 +194,13 @@ fn Ledger.release(edit self, take lot: Lot) {
   @saved(reply, Lot { ..lot, status: "released", released: Signer { by } })
 }
 
-// A proposal takes some or all of the room that's left, or a microgram more.
-fn Ledger.propose(edit self, take lot: Lot) {
+// A dose takes some or all of the room that's left, or a microgram more. Or else it repeats an
+// earlier one, with its dyes the other way round.
+fn Ledger.dose(edit self, lot: Lot) -> Doses {
+  if @rng.chance(0.4) and @rng.choice(lot.top_ups) is some(earlier) {
+    return Map.of(earlier.dyes.keys().reversed(), name => (name, earlier.dyes[name]))
+  }
+
   names = if @rng.chance(0.8) { lot.targets.keys() } else { copy dye_names }
   room = lot.room().units
   var dyes = Doses(), left = @pick([room / 5, room / 3, room / 2, room, room + 1])
@@ -205,11 +210,22 @@ fn Ledger.propose(edit self, take lot: Lot) {
     left -= grams
   }
 
-  by = @colorist()
+  dyes
+}
+
+fn Ledger.propose(edit self, take lot: Lot) {
+  (dyes, by) = (@dose(lot), @colorist())
   reply = person(by).post("/lots/{lot.code}/top-ups", json.encode(DosesForm { dyes }))
   if lot.released is none { return @refused(reply, "not_released") }
   if dyes.any((name, _) => not lot.targets.has(name)) { return @refused(reply, "not_in_recipe") }
   if total(dyes) > lot.room() { return @over_cap(reply, lot) }
+  for waiting in lot.top_ups {
+    if waiting.signed is none and waiting.proposed.is_named(by) and waiting.dyes == dyes {
+      @refused(reply, "already_proposed")
+      expect reply.int_at("number") == waiting.number
+      return
+    }
+  }
 
   top_up = TopUp { number: lot.top_ups.size + 1, dyes, proposed: Signer { by } }
   expect reply.status() == 201 and json.decode<TopUp>(reply.body) == top_up
@@ -331,7 +347,7 @@ test "the server agrees with a plain ledger" (seed: u64) with scenarios {
 // A lot with too many top-ups takes more steps than a run has, so top_ups.tests has that one.
 test "one run of the plain ledger meets each kind of refusal" with scenarios {
   expect compare_with_server(3).keys().sorted() == [
-    "already_released", "already_signed", "lot_changed", "no_recipe", "not_in_recipe",
-    "not_released", "over_cap", "own_work", "recipe_mismatch", "shade_changed",
+    "already_proposed", "already_released", "already_signed", "lot_changed", "no_recipe",
+    "not_in_recipe", "not_released", "over_cap", "own_work", "recipe_mismatch", "shade_changed",
   ]
 }

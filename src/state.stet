@@ -88,6 +88,12 @@ pub State is saved_state.Stored {
       ),
     )
     proved require takes_two_people
+
+    no_second_copies = tx.keeps_rule(
+      "a colorist's proposal isn't added again while it's waiting",
+      lots.all_changes(before.lots, (_, was, now) => adds_no_copy(was, now)),
+    )
+    proved require no_second_copies
   }
 }
 
@@ -176,6 +182,19 @@ fn signs_others_top_ups(was: Lot?, now: Lot?) -> Bool {
   every at, top_up in lot.top_ups {
     earlier.get(at)?.signed is not none
       or not (top_up.signed is some(signature) and top_up.proposed.is_by(signature.by))
+  }
+}
+
+// It looks at new top-ups alone, since copies that are already stored stand, and can be signed.
+fn adds_no_copy(was: Lot?, now: Lot?) -> Bool {
+  lot = now else return true
+  every at in (was?.top_ups.size else 0)..lot.top_ups.size {
+    added = lot.top_ups[at]
+    lot.top_ups[..at].all(earlier => {
+      earlier.signed is not none
+        or earlier.dyes != added.dyes
+        or not earlier.proposed.is_by(added.proposed.by)
+    })
   }
 }
 

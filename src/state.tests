@@ -320,3 +320,25 @@ test "stored signatures on one's own work don't stop a lot from being topped up"
   expect broken_by_edit("cora", before, lot => { _ = lot.propose(blue(3), signed("cora")) }) == ""
   expect broken_by_edit("sue", before, lot => lot.sign(2, signed("sue"))) == ""
 }
+
+const copy_rule = "a colorist's proposal isn't added again while it's waiting"
+
+test "a colorist's proposal isn't added again while it's waiting" {
+  for (before, colorist, grams, expected) in [
+    (with_proposal(), "cora", 100, copy_rule),
+    (with_proposal(), "Cora", 100, copy_rule),
+    (with_proposal(), "cora", 101, ""),
+    (with_proposal(), "colin", 100, ""),
+    (with_sign_off("sue"), "cora", 100, ""),
+  ] {
+    top_up = TopUp { dyes: blue(Grams(grams)), proposed: signed(colorist) }
+    expect broken_by_edit(colorist, before, lot => force_top_up(edit lot, top_up)) == expected
+  }
+}
+
+test "nor do two copies arrive in one change" {
+  top_up = TopUp { dyes: blue(100), proposed: signed("cora") }
+  expect broken_by_edit("cora", with_release(), lot => {
+    for _ in 0..2 { force_top_up(edit lot, top_up) }
+  }) == copy_rule
+}

@@ -45,8 +45,8 @@ test "a proposal that could never be signed is refused" with scenarios {
 
 test "a lot holds 100 top-ups" with scenarios {
   with_released_lot(() => {
-    for _ in 0..100 { expect propose_top_up(`"Blue":1`).status() == 201 }
-    expect refusal(propose_top_up(`"Blue":1`)) == "409 too_many_top_ups"
+    for grams in 1..=100 { expect propose_top_up("\"Blue\":{grams}").status() == 201 }
+    expect refusal(propose_top_up(`"Red":1`)) == "409 too_many_top_ups"
   })
 }
 
@@ -87,7 +87,10 @@ test "revising the shade changes neither a released lot's cap nor its dyes" with
   with_released_lot(() => {
     _ = approve_navy(deeper_navy)
     expect refusal(propose_top_up(`"Blue":301`)) == "409 over_cap"
-    for _ in 0..2 { expect propose_top_up(`"Red":200`).status() == 201 }
+    for colorist in ["cora", "colin"] {
+      expect propose_top_up(`"Red":200`, colorist).status() == 201
+    }
+
     expect sign_top_up(1).status() == 200 and refusal(sign_top_up(2)) == "409 over_cap"
   })
 }
@@ -96,7 +99,7 @@ const supervisors: List<Text> = ["sue", "sam"]
 
 test "of two top-ups that are signed at once, just one fits under the cap" with scenarios {
   with_released_lot(() => {
-    for _ in 0..2 { _ = propose_top_up(`"Blue":200`) }
+    for colorist in ["cora", "colin"] { _ = propose_top_up(`"Blue":200`, colorist) }
     replies = simulate(only: [], () => tasks.map_index(2, i => sign_top_up(i + 1, supervisors[i])))
 
     winner = if replies[0].status() == 200 { 0 } else { 1 }
@@ -123,7 +126,7 @@ test "a top-up that two supervisors sign at once counts once, with one signer" w
 // NOTES.md asks the owner about this.
 test "proposals that can never be signed still count toward a lot's 100" with scenarios {
   with_released_lot(() => {
-    for _ in 0..100 { expect propose_top_up(`"Blue":200`).status() == 201 }
+    for grams in 200..300 { expect propose_top_up("\"Blue\":{grams}").status() == 201 }
     expect sign_top_up(1).status() == 200
     expect sign_top_up(2).json_at("room_grams") == "100.000000"
     expect refusal(propose_top_up(`"Blue":50`)) == "409 too_many_top_ups"

@@ -92,10 +92,18 @@ def release_the_largest_lot():
     expect(200, SUPERVISOR, "POST", f"{LOT}/release", {"version": 3, "shade_revision": 1})
 
 
+def top_up(number):
+    """Each takes a fiftieth of the cap, and differs from the others only in its last two dyes."""
+    body = doses(62_500)
+    body["dyes"][DYES[-2]] -= number
+    body["dyes"][DYES[-1]] += number
+    return body
+
+
 def race_for_the_cap():
-    """Each of the 100 top-ups takes a fiftieth of the cap. Returns the numbers that were signed."""
-    for _ in range(100):
-        expect(201, COLORIST, "POST", f"{LOT}/top-ups", doses(62_500))
+    """Returns the numbers of the top-ups that were signed."""
+    for number in range(1, 101):
+        expect(201, COLORIST, "POST", f"{LOT}/top-ups", top_up(number))
 
     with ThreadPoolExecutor(50) as pool:
         paths = [f"{LOT}/top-ups/{number}/sign" for number in range(1, 101)]
