@@ -15,9 +15,9 @@ Each has the answer that the program takes for now.
   lots, draft or propose, so it takes two people to put dye in a bath.
 - **Can a proposed top-up be declined or withdrawn?** The spec has no such step, so an unwanted one
   stays on record unsigned, and any supervisor may still sign it while it fits. It takes no room
-  under the cap, but it does take one of the lot's 100 places, a limit that isn't in the spec. So a
-  client that repeats a proposal 100 times stops all further proposals for that lot, for good. The
-  alternative is to let a supervisor decline one, which would free its place.
+  under the cap, but it does take one of the lot's 100 places, a limit that isn't in the spec. So 100
+  different proposals stop all further ones for that lot, for good. The alternative is to let a
+  supervisor decline one, which would free its place.
 - **When are two dye names the same?** Only if their bytes are. "Red" and "red" are two dyes, and so
   are names that look alike but differ in an invisible character, or in how an accent was typed. A
   recipe with the wrong one is refused, as one dye extra and one missing, and a shade may list both.
@@ -36,6 +36,8 @@ Each has the answer that the program takes for now.
 8. A lot is only ever released under the revision of its shade that the supervisor says they read.
 9. Nobody releases a lot that bears their name as entered or drafted, or signs a top-up that they
    proposed. Such a signature that's already stored stands.
+10. However often a colorist sends one proposal, even at the same moment, it never adds a second
+    copy while one is waiting. Copies that are already stored stand, and can still be signed.
 
 ## Other rules
 - The server won't start if a name or a token is listed as both a colorist's and a supervisor's.
@@ -55,6 +57,9 @@ Each has the answer that the program takes for now.
   applies. Whoever entered or drafted a lot may still sign another person's top-up on it.
 - A sign-off ignores any body that's sent with it.
 - A proposal that's already more than the cap has room for is refused. Unsigned ones hold no room.
+- A proposal is refused as `already_proposed` if the same colorist has an unsigned top-up on that
+  lot with just the same dyes and weights, in any order. Its `number` is the lowest of those. That
+  comes after `over_cap` and before `too_many_top_ups`.
 - Only the latest draft and the latest revision of a shade are kept, apart from the copy of its
   shade that each released lot has.
 - Everyone who signs in may read everything. Nothing can be deleted, and nothing limits how many

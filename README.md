@@ -54,11 +54,13 @@ and put it behind a proxy that has TLS, since it speaks plain HTTP and each requ
   time. It isn't cryptographic, so it's as trustworthy as the tokens and the data folder.
 - **A refusal** is `{"error", "message"}`. It's a 403 `wrong_role`, a 422 `unknown_shade`, or a 409:
   `lot_exists`, `no_recipe`, `lot_changed`, `shade_changed`, `recipe_mismatch`, `already_released`,
-  `not_released`, `not_in_recipe`, `over_cap`, `too_many_top_ups`, `already_signed` or `own_work`. A
-  `recipe_mismatch` has `dyes`, with what's wrong with each, and an `over_cap` has `room_grams`.
+  `not_released`, `not_in_recipe`, `over_cap`, `already_proposed`, `too_many_top_ups`,
+  `already_signed` or `own_work`. A `recipe_mismatch` has `dyes`, with what's wrong with each, an
+  `over_cap` has `room_grams`, and an `already_proposed` has the `number` of the waiting top-up.
 - **To retry a write safely,** send an `Idempotency-Key` header. For a day, a repeat gets the first
   reply, even if the lot has changed since, and another request with that key gets 409 `key_reused`.
-  Without one, a repeated proposal is a second top-up.
+  Without one, a repeated proposal is refused while the first is waiting, and is a second top-up
+  once that's signed.
 
 ## What's proved
 
@@ -73,6 +75,8 @@ These hold for every change that any route makes, taking the server library's st
   drafts and proposals that of the colorist.
 - Nobody releases a lot that bears their name as entered or drafted, or signs a top-up that they
   proposed. That another spelling of a name counts as the same person is only tested.
+- A colorist's proposal is never added while they have an unsigned one on that lot with the same
+  dyes and weights.
 - A lot's version goes up whenever its shade code, weight or recipe changes.
 - A route that has asked the store for a write either sends the store's answer or fails, so it can't
   report a failed save as done. That wouldn't cover a streaming route, and there are none.
@@ -83,10 +87,10 @@ new route needs claims of its own.
   its shade exists. Until it's released, any draft is taken, and any correction to a shade that
   exists. It's released exactly when its recipe matches, the version and shade revision given are
   the latest, and it isn't the caller's own work. A proposal is taken exactly when it has only the
-  recipe's dyes and fits under the cap, and the lot is released and has fewer than 100 top-ups. An
-  unsigned top-up is signed exactly when it fits and someone else proposed it. Each of those needs
-  the right role, which is all that approving a shade needs. Any other request gets a 409 or fails,
-  and never a status that looks like success.
+  recipe's dyes, fits under the cap and repeats none that the caller has waiting, and the lot is
+  released and has fewer than 100 top-ups. An unsigned top-up is signed exactly when it fits and
+  someone else proposed it. Each of those needs the right role, which is all that approving a shade
+  needs. Any other request gets a 409 or fails, and never a status that looks like success.
 - **A lot is released only under the revision of its shade that the supervisor says they read.**
 - **A write stores what it was sent,** and touches no other lot or shade. A draft keeps the lot's
   shade and weight, a correction keeps its draft, and a sign-off signs only its own top-up.
@@ -98,8 +102,10 @@ new route needs claims of its own.
   signature gets. They come from the shade that it was released for, or until then from the latest.
 
 Of the lot's own methods, it's also proved that each changes nothing else about the lot, and nothing
-at all if it refuses. Targets and caps come to the right grams for a weight in kilograms and a
-percentage. Sign-in gives a name and a role only for a token that it found in that role's list.
+at all if it refuses, and that a proposal which is refused as a repeat is given the lowest number of
+a waiting copy. That the reply has that number is only tested. Targets and caps come to the right
+grams for a weight in kilograms and a percentage. Sign-in gives a name and a role only for a token
+that it found in that role's list.
 
 ### Where the proofs stop
 

@@ -140,7 +140,7 @@ pub spec fn Lot.is_match(self, shade: Shade) -> Bool {
 // Returns the new top-up's number. It counts for nothing until it's signed.
 pub fn Lot.propose(edit self, dyes: Doses, proposed: Signature) -> Int {
   // No valid proposal is turned away.
-  claim succeeds == (old self).is_valid_proposal(dyes)
+  claim succeeds == (old self).is_valid_proposal(dyes, proposed.by)
   claim if succeeds {
     identical(@top_ups, old @top_ups + [TopUp { dyes, proposed }]) and result == @top_ups.size
   }
@@ -148,23 +148,43 @@ pub fn Lot.propose(edit self, dyes: Doses, proposed: Signature) -> Int {
   claim identical(self, Lot { ..old self, top_ups: @top_ups })
   claim if fails { identical(self, old self) }
 
+  // A repeat is told the number of the first copy that's waiting.
+  claim if fails Refusal.already_proposed(number) { @is_first_copy(number, dyes, proposed.by) }
+
   (some(_), some(released_recipe)) = (@released, @recipe) else fail Refusal.not_released
   for name, _ in dyes {
     if not released_recipe.dyes.has(name) { fail Refusal.not_in_recipe(name) }
   }
 
   @check_room(dyes)  // The room only shrinks, so what doesn't fit now could never be signed.
+  for at, top_up in @top_ups {
+    if top_up.signed is none and top_up.dyes == dyes and top_up.proposed.is_by(proposed.by) {
+      fail Refusal.already_proposed(at + 1)
+    }
+  }
+
   if @top_ups.size == max_top_ups { fail Refusal.too_many_top_ups }
   @top_ups.push(TopUp { dyes, proposed })
   @top_ups.size
 }
 
-pub spec fn Lot.is_valid_proposal(self, dyes: Doses) -> Bool {
+pub spec fn Lot.is_valid_proposal(self, dyes: Doses, colorist: Str) -> Bool {
   @released is not none
     and @recipe is some(kept)
     and (every name, _ in dyes { kept.dyes.has(name) })
     and @has_room_for(dyes)
+    and (every top_up in @top_ups { not top_up.is_waiting_copy(dyes, colorist) })
     and @top_ups.size < 100
+}
+
+spec fn Lot.is_first_copy(self, number: Int, dyes: Doses, colorist: Str) -> Bool {
+  1 <= number <= @top_ups.size and every at in 0..number {
+    @top_ups[at].is_waiting_copy(dyes, colorist) == (at == number - 1)
+  }
+}
+
+spec fn TopUp.is_waiting_copy(self, dyes: Doses, colorist: Str) -> Bool {
+  @signed is none and @dyes == dyes and @proposed.is_by(colorist)
 }
 
 pub fn Lot.sign(edit self, number: Int, signed: Signature) {

@@ -209,7 +209,7 @@ fn propose(caller: SignedIn<Text>, request: Request, code: Code, form: DosesForm
     claim (succeeds and result.status == 201)
       == (tx.role == Role.colorist.number
         and (old state).lots.row(code) is some(was)
-        and was.is_valid_proposal(form.dyes))
+        and was.is_valid_proposal(form.dyes, tx.user_id))
     claim if succeeds and result.status == 201 and (old state).lots.row(code) is some(was) {
       state.lots.row(code) is some(now)
         and now.top_ups.size == was.top_ups.size + 1

@@ -13,6 +13,7 @@ pub type Refusal =
   | not_released
   | not_in_recipe(DyeName)
   | over_cap(room: Grams)
+  | already_proposed(number: Int)
   | too_many_top_ups
   | already_signed
   | own_work
@@ -23,6 +24,7 @@ data Body is Json {
   message: Text,
   dyes: Map<DyeName, Fault>? = none,
   room_grams: Grams? = none,
+  number: Int? = none,
 }
 
 pub fn Refusal.response(self) -> Response {
@@ -55,6 +57,11 @@ pub fn Refusal.response(self) -> Response {
       error: "over_cap",
       message: "the lot's cap leaves room for only {room.text().without_trailing_zeros()} g",
       room_grams: room,
+    }
+    :already_proposed(number) => Body {
+      error: "already_proposed",
+      message: "you've proposed that already, as top-up {number}, which hasn't been signed",
+      number,
     }
     :too_many_top_ups => Body {
       error: "too_many_top_ups",

@@ -6,6 +6,7 @@ import ./lot {
   force_version,
 }
 import ./recipe { Dose, Doses, FabricWeight, Grams, Kilograms }
+import ./refusal { Refusal }
 import ./shade { ShadeDye }
 
 fn signed(name: Str) -> Signature { Signature { by: name, at: Moment.epoch() } }
@@ -341,4 +342,22 @@ test "nor do two copies arrive in one change" {
   expect broken_by_edit("cora", with_release(), lot => {
     for _ in 0..2 { force_top_up(edit lot, top_up) }
   }) == copy_rule
+}
+
+test "stored copies can still be signed, and a repeat is told the lowest that's waiting" {
+  var state = with_proposal()
+  for _ in 0..2 {
+    change_lot(edit state, lot => force_top_up(edit lot, TopUp {
+      dyes: blue(100),
+      proposed: signed("cora"),
+    }))
+  }
+
+  expect broken_by_edit("cora", state, lot => { _ = lot.propose(blue(1), signed("cora")) }) == ""
+  for number in 1..=3 {
+    var lot = state.lots.get("L-1") else panic("it was put there")
+    expect lot.propose(blue(100), signed("cora")) fails Refusal.already_proposed(number)
+    expect broken_by_edit("sue", state, stored => stored.sign(number, signed("sue"))) == ""
+    change_lot(edit state, stored => stored.sign(number, signed("sue")))
+  }
 }

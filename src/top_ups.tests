@@ -3,7 +3,7 @@ import tasks
 import server/scenarios { Reply }
 import ./dyehouse {
   approve_navy, deeper_navy, person, sign_top_up, propose_top_up, read_lot, refusal, promote_cora,
-  with_drafted_lot, with_released_lot,
+  token, with_drafted_lot, with_released_lot,
 }
 
 test "a proposed top-up is on record, and doesn't count yet" with scenarios {
@@ -47,6 +47,7 @@ test "a lot holds 100 top-ups" with scenarios {
   with_released_lot(() => {
     for grams in 1..=100 { expect propose_top_up("\"Blue\":{grams}").status() == 201 }
     expect refusal(propose_top_up(`"Red":1`)) == "409 too_many_top_ups"
+    expect repeated_number(propose_top_up(`"Blue":100`)) == 100
   })
 }
 
@@ -196,5 +197,25 @@ test "of twenty copies of a proposal that are sent at once, one is taken" with s
       reply = with_key.post("/lots/L-1/top-ups", `{"dyes":{"Red":10}}`)
       expect reply.status() == 201 and reply.int_at("number") == 2
     }
+  })
+}
+
+test "a repeat that no longer fits is refused for the cap" with scenarios {
+  with_released_lot(() => {
+    expect propose_top_up(`"Blue":200`).int_at("number") == 1
+    expect propose_top_up(`"Red":150`, "colin").int_at("number") == 2
+    expect sign_top_up(2).status() == 200
+
+    refused = propose_top_up(`"Blue":200`)
+    expect refusal(refused) == "409 over_cap" and refused.json_at("room_grams") == "150.000000"
+  })
+}
+
+test "a colorist who is listed under another spelling still can't repeat a proposal"
+    with scenarios {
+  with_released_lot(() => {
+    _ = propose_top_up(`"Blue":100`)
+    scenarios.start(["COLORIST_TOKENS=Cora:{token("cora")}"])
+    expect repeated_number(propose_top_up(`"Blue":100`)) == 1
   })
 }

@@ -100,11 +100,21 @@ def top_up(number):
     return body
 
 
-def race_for_the_cap():
-    """Returns the numbers of the top-ups that were signed."""
-    for number in range(1, 101):
+def race_to_propose():
+    """Fills the lot with top-ups, and sends the last one twenty times at once."""
+    for number in range(1, 100):
         expect(201, COLORIST, "POST", f"{LOT}/top-ups", top_up(number))
 
+    with ThreadPoolExecutor(20) as pool:
+        copies = [top_up(100)] * 20
+        replies = pool.map(lambda body: send(COLORIST, "POST", f"{LOT}/top-ups", body), copies)
+
+    answers = sorted((status, body.get("error"), body["number"]) for status, body in replies)
+    assert answers == [(201, None, 100)] + [(409, "already_proposed", 100)] * 19, answers
+
+
+def race_for_the_cap():
+    """Returns the numbers of the top-ups that were signed."""
     with ThreadPoolExecutor(50) as pool:
         paths = [f"{LOT}/top-ups/{number}/sign" for number in range(1, 101)]
         replies = list(pool.map(lambda path: send(SUPERVISOR, "POST", path), paths))
@@ -119,6 +129,7 @@ check_that_nobody_holds_both_roles()
 
 with running_server():
     release_the_largest_lot()
+    race_to_propose()
     signed = race_for_the_cap()
     lot = expect(200, COLORIST, "GET", LOT)
     assert [each["number"] for each in lot["top_ups"] if "signed" in each] == signed
