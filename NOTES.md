@@ -2,26 +2,11 @@
 
 ## Open questions about the spec
 Each has the answer that the program takes for now.
-- **What is a tolerance a share of?** Of that dye's own target weight, so 2 lets 1,000 g be 980 g to
-  1,020 g. If the dyehouse means points of fabric weight, this reading refuses too much and never
-  too little.
-- **What is the cap a share of?** Of the fabric's weight, like the dyes. It's one cap for all of a
-  lot's top-ups and dyes together.
-- **Which revision of a shade counts?** The one that's approved at the moment of release, and not
-  the one that the colorist drafted from. A later revision changes neither the recipe nor the cap.
-- **May a top-up bring in a new dye?** No. It's for a weak color, and a new dye would get around
-  the refusal of extra dyes.
-- **Who approves shades, and may a supervisor draft?** Supervisors approve shades. They don't enter
-  lots, draft or propose, so it takes two people to put dye in a bath.
 - **Can a proposed top-up be declined or withdrawn?** The spec has no such step, so an unwanted one
   stays on record unsigned, and any supervisor may still sign it while it fits. It takes no room
   under the cap, but it does take one of the lot's 100 places, a limit that isn't in the spec. So 100
   different proposals stop all further ones for that lot, for good. The alternative is to let a
   supervisor decline one, which would free its place.
-- **When are two dye names the same?** Only if their bytes are. "Red" and "red" are two dyes, and so
-  are names that look alike but differ in an invisible character, or in how an accent was typed. A
-  recipe with the wrong one is refused, as one dye extra and one missing, and a shade may list both.
-  The alternative is to ignore such differences, which would need stored shades checked first.
 
 ## Rules that must always hold
 1. No recipe is released with a dye that's missing, extra or outside tolerance for the lot's weight,
@@ -40,6 +25,13 @@ Each has the answer that the program takes for now.
     copy while one is waiting. Copies that are already stored stand, and can still be signed.
 
 ## Other rules
+- A tolerance is a share of that dye's own target weight, so 2 lets 1,000 g be 980 g to 1,020 g.
+- The cap is a share of the fabric's weight. It's one cap for all of a lot's top-ups and dyes.
+- A lot is judged by the latest revision of its shade at the moment of release, and not by the one
+  that the colorist drafted from. A later revision changes neither the recipe nor the cap.
+- Supervisors approve shades. They don't enter lots, draft or propose.
+- Dye names are compared byte for byte. "Red" and "red" are two dyes, and so are names that differ
+  in an invisible character, or in how an accent was typed. A shade may list both.
 - The server won't start if a name or a token is listed as both a colorist's and a supervisor's.
   Names that differ only in case, or in how an accent was typed, count as one, there and
   wherever else people are compared.
