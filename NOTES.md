@@ -7,6 +7,11 @@ Each has the answer that the program takes for now.
   under the cap, but it does take one of the lot's 100 places, a limit that isn't in the spec. So 100
   different proposals stop all further ones for that lot, for good. The alternative is to let a
   supervisor decline one, which would free its place.
+- **Should a retry of a refused write get the same refusal?** It's judged afresh, even with the same
+  `Idempotency-Key`, since only an accepted write's reply is kept. So if a proposal is refused as
+  `already_proposed`, and is retried after the waiting one is signed, it becomes a new top-up, which
+  needs its own signature. The alternative is to keep refusals too, which the store can only do for
+  every route at once.
 
 ## Rules that must always hold
 1. No recipe is released with a dye that's missing, extra or outside tolerance for the lot's weight,

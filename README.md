@@ -57,10 +57,10 @@ and put it behind a proxy that has TLS, since it speaks plain HTTP and each requ
   `not_released`, `not_in_recipe`, `over_cap`, `already_proposed`, `too_many_top_ups`,
   `already_signed` or `own_work`. A `recipe_mismatch` has `dyes`, with what's wrong with each, an
   `over_cap` has `room_grams`, and an `already_proposed` has the `number` of the waiting top-up.
-- **To retry a write safely,** send an `Idempotency-Key` header. For a day, a repeat gets the first
-  reply, even if the lot has changed since, and another request with that key gets 409 `key_reused`.
-  Without one, a repeated proposal is refused while the first is waiting, and is a second top-up
-  once that's signed.
+- **To retry a write safely,** send an `Idempotency-Key` header. For a day, a repeat of an accepted
+  write gets the first reply, even if the lot has changed since, and another request with that key
+  gets 409 `key_reused`. A repeat of a refused write is judged afresh. Without a key, a repeated
+  proposal is refused while the first is waiting, and is a second top-up once that's signed.
 
 ## What's proved
 

@@ -219,3 +219,20 @@ test "a colorist who is listed under another spelling still can't repeat a propo
     expect repeated_number(propose_top_up(`"Blue":100`)) == 1
   })
 }
+
+// NOTES.md asks the owner about this.
+test "a retry gets its first reply if that was a success, and is otherwise judged afresh"
+    with scenarios {
+  with_released_lot(() => {
+    (path, dose) = ("/lots/L-1/top-ups", `{"dyes":{"Blue":100}}`)
+    first = person("cora").with_header("idempotency-key", "first")
+    second = person("cora").with_header("idempotency-key", "second")
+    taken = first.post(path, dose)
+    expect repeated_number(second.post(path, dose)) == 1
+
+    expect sign_top_up(1).status() == 200
+    expect first.post(path, dose).body == taken.body
+    retried = second.post(path, dose)
+    expect retried.status() == 201 and retried.int_at("number") == 2
+  })
+}
