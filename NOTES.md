@@ -4,8 +4,8 @@
 Each has the answer that the program takes for now.
 - **Can a proposed top-up be declined or withdrawn?** The spec has no such step, so an unwanted one
   stays on record unsigned, and any supervisor may still sign it while it fits. It takes no room
-  under the cap, but it does take one of the lot's 100 places, a limit that isn't in the spec. So 100
-  different proposals stop all further ones for that lot, for good. The alternative is to let a
+  under the cap, but it does take one of the lot's 100 places, a limit that isn't in the spec. So
+  100 different proposals stop all further ones for that lot, for good. The alternative is to let a
   supervisor decline one, which would free its place.
 - **Should a retry of a refused write get the same refusal?** It's judged afresh, even with the same
   `Idempotency-Key`, since only an accepted write's reply is kept. So if a proposal is refused as
