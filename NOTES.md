@@ -2,16 +2,10 @@
 
 ## Open questions about the spec
 Each has the answer that the program takes for now.
-- **Can a proposed top-up be declined or withdrawn?** The spec has no such step, so an unwanted one
-  stays on record unsigned, and any supervisor may still sign it while it fits. It takes no room
-  under the cap, but it does take one of the lot's 100 places, a limit that isn't in the spec. So
-  100 different proposals stop all further ones for that lot, for good. The alternative is to let a
-  supervisor decline one, which would free its place.
-- **Should a retry of a refused write get the same refusal?** It's judged afresh, even with the same
-  `Idempotency-Key`, since only an accepted write's reply is kept. So if a proposal is refused as
-  `already_proposed`, and is retried after the waiting one is signed, it becomes a new top-up, which
-  needs its own signature. The alternative is to keep refusals too, which the store can only do for
-  every route at once.
+- **Should one colorist be able to use up a lot's 200 top-ups?** A colorist may propose and decline
+  again and again with no supervisor, and each one counts toward the 200 for good. The lot then
+  takes no more proposals, though waiting ones can be signed and the lot can be finished. The
+  alternative is a limit for each colorist.
 
 ## Rules that must always hold
 1. No recipe is released with a dye that's missing, extra or outside tolerance for the lot's weight,
@@ -19,8 +13,9 @@ Each has the answer that the program takes for now.
 2. A released recipe never changes, even if its shade is revised.
 3. Signed top-ups together never exceed the lot's cap, even when two are signed at once.
 4. Every addition stays on record with its signer.
-5. Only a supervisor approves a shade, releases a recipe or signs a top-up, and only in their own
-   name. Only a colorist drafts or proposes.
+5. Only a supervisor approves a shade, releases a recipe, signs a top-up or finishes a lot, and only
+   in their own name. Only a colorist drafts or proposes. A top-up is declined only by a supervisor
+   or by the colorist who proposed it, in their own name.
 6. A supervisor never releases a recipe that changed after they read it.
 7. A top-up has only dyes of the released recipe.
 8. A lot is only ever released under the revision of its shade that the supervisor says they read.
@@ -28,6 +23,11 @@ Each has the answer that the program takes for now.
    proposed. Such a signature that's already stored stands.
 10. However often a colorist sends one proposal, even at the same moment, it never adds a second
     copy while one is waiting. Copies that are already stored stand, and can still be signed.
+11. Once a lot is finished, no top-up on it is waiting, and nothing that it shows ever changes.
+12. A top-up is never both signed and declined, even when the two come at once, and a decline stays
+    on record with its name and reason.
+13. A filtered list has every lot that fits, and no other.
+14. A lot is finished only at the topped-up total that the supervisor says they read.
 
 ## Other rules
 - A tolerance is a share of that dye's own target weight, so 2 lets 1,000 g be 980 g to 1,020 g.
@@ -43,7 +43,8 @@ Each has the answer that the program takes for now.
 - The code of a shade or a lot has 1 to 40 of A to Z, 0 to 9 and -. In a path, any other gets 404.
 - A dye's name has 1 to 80 bytes, with no space at either end. One that's given twice is refused.
 - A lot weighs at most 100,000 kg, and a percentage is at most 100. A shade, a recipe or a top-up
-  has 1 to 32 dyes, each more than zero. A lot holds 100 top-ups, signed or not.
+  has 1 to 32 dyes, each more than zero.
+- A lot holds 100 top-ups that are waiting or signed, and 200 in all, counting declined ones.
 - A draft is saved even if it doesn't match, and correcting a lot keeps its draft. The lot's
   `entered` is then the signature of whoever corrected it.
 - Releasing a lot that has no draft is refused as `no_recipe`, which names no dye.
@@ -53,10 +54,25 @@ Each has the answer that the program takes for now.
 - A release or a sign-off of one's own work is refused as `own_work` only where no other refusal
   applies. Whoever entered or drafted a lot may still sign another person's top-up on it.
 - A sign-off ignores any body that's sent with it.
-- A proposal that's already more than the cap has room for is refused. Unsigned ones hold no room.
-- A proposal is refused as `already_proposed` if the same colorist has an unsigned top-up on that
+- A proposal that's already more than the cap has room for is refused. Waiting ones hold no room.
+- A proposal is refused as `already_proposed` if the same colorist has a waiting top-up on that
   lot with just the same dyes and weights, in any order. Its `number` is the lowest of those. That
   comes after `over_cap` and before `too_many_top_ups`.
+- A decline's reason has 1 to 200 bytes, with no space at either end.
+- A supervisor may decline any waiting top-up, even their own. A colorist who declines another
+  person's gets 403 `not_yours`, after any 404 and ahead of any 409.
+- Declining a signed top-up is `already_signed`. Signing or declining a declined one is
+  `already_declined`, ahead of `over_cap` and `own_work`. A declined one keeps its number.
+- Finishing a lot that isn't released is `not_released`, ahead of `lot_changed`. A supervisor may
+  finish a lot that bears their own work. Its `version` and `released` stay, and each top-up that
+  was waiting is declined with the same `by` and `at`, and the reason `lot finished`.
+- A proposal, sign-off, decline or finish on a finished lot is `lot_finished`, ahead of any other
+  409. A correction, draft or release is `already_released`.
+- A lot waits for a supervisor if it's drafted or has a waiting top-up. That's so even if the draft
+  doesn't match, or the top-up no longer fits under the cap.
+- `?status=` and `?waiting=` take only their exact words, so an empty value gets 400. Every page of
+  lots but the last is full.
+- A retry of a refused write is judged afresh, even with the same `Idempotency-Key`.
 - Only the latest draft and the latest revision of a shade are kept, apart from the copy of its
   shade that each released lot has.
 - Everyone who signs in may read everything. Nothing can be deleted, and nothing limits how many

@@ -124,7 +124,6 @@ test "a top-up that two supervisors sign at once counts once, with one signer" w
   })
 }
 
-// NOTES.md asks the owner about this.
 test "proposals that can never be signed still count toward a lot's 100" with scenarios {
   with_released_lot(() => {
     for grams in 200..300 { expect propose_top_up("\"Blue\":{grams}").status() == 201 }
@@ -220,7 +219,6 @@ test "a colorist who is listed under another spelling still can't repeat a propo
   })
 }
 
-// NOTES.md asks the owner about this.
 test "a retry gets its first reply if that was a success, and is otherwise judged afresh"
     with scenarios {
   with_released_lot(() => {
