@@ -49,3 +49,14 @@ pub fn sign_as(role: Role, tx: Tx) -> Signature {
 
   Signature { by: tx.user_id, at: tx.now }
 }
+
+// The same for a decline, which a supervisor may make of any top-up, and a colorist of their own.
+pub fn sign_decline(proposed: Signature, tx: Tx) -> Signature {
+  if tx.role == Role.supervisor.number { return sign_as(:supervisor, tx) }
+  signature = sign_as(:colorist, tx)
+  if not proposed.is_by(signature.by) {
+    fail error.forbidden("a colorist may decline only their own top-up", code: "not_yours")
+  }
+
+  signature
+}

@@ -84,6 +84,11 @@ pub fn sign_top_up(number: Int, supervisor: Str = "sue") -> Reply {
   person(supervisor).post("/lots/L-1/top-ups/{number}/sign", "")
 }
 
+pub fn decline_top_up(number: Int, name: Str = "sue", reason: Str = "not needed") -> Reply {
+  body = json.object().put("reason", reason).finish()
+  person(name).post("/lots/L-1/top-ups/{number}/decline", body)
+}
+
 pub fn read_lot() -> Reply { person("colin").get("/lots/L-1") }
 
 // A reply's status and error code, as in "403 wrong_role".

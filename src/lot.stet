@@ -1,5 +1,6 @@
 // A lot, and each step that it can take. Only this module can change one.
 import json { Json }
+import unicode
 import server/store
 import ./recipe { Doses, FabricWeight, Grams }
 import ./refusal { Refusal }
@@ -11,7 +12,19 @@ pub data Recipe is Json { dyes: Doses, drafted: Signature }
 // It keeps its own copy of the shade, so that a later revision can't reach a released lot.
 pub data Release { shade: Shade, signed: Signature }
 
-pub data TopUp { dyes: Doses, proposed: Signature, signed: Signature? = none }
+pub type Reason = Text
+  where 1 <= it.size <= 200, unicode.trim(it) == it, "can't begin or end with a space"
+
+pub data Decline is Json { by: Text, at: Moment, reason: Reason }
+
+pub data TopUp {
+  dyes: Doses,
+  proposed: Signature,
+  signed: Signature? = none,
+  declined: Decline? = none,
+}
+
+pub fn TopUp.is_waiting(self) -> Bool { @signed is none and @declined is none }
 
 // A real lot has a handful. This only keeps a runaway client from growing one row without end.
 pub const max_top_ups = 100
@@ -41,6 +54,8 @@ pub type Lot {
 
   // Nothing is added before the release.
   claim @top_ups.is_empty() or @released is not none
+
+  claim every top_up in @top_ups { top_up.signed is none or top_up.declined is none }
 
 pub Lot is store.Row
 
@@ -158,7 +173,7 @@ pub fn Lot.propose(edit self, dyes: Doses, proposed: Signature) -> Int {
 
   @check_room(dyes)  // The room only shrinks, so what doesn't fit now could never be signed.
   for at, top_up in @top_ups {
-    if top_up.signed is none and top_up.dyes == dyes and top_up.proposed.is_by(proposed.by) {
+    if top_up.is_waiting() and top_up.dyes == dyes and top_up.proposed.is_by(proposed.by) {
       fail Refusal.already_proposed(at + 1)
     }
   }
@@ -184,7 +199,7 @@ spec fn Lot.is_first_copy(self, number: Int, dyes: Doses, colorist: Str) -> Bool
 }
 
 spec fn TopUp.is_waiting_copy(self, dyes: Doses, colorist: Str) -> Bool {
-  @signed is none and @dyes == dyes and @proposed.is_by(colorist)
+  @signed is none and @declined is none and @dyes == dyes and @proposed.is_by(colorist)
 }
 
 pub fn Lot.sign(edit self, number: Int, signed: Signature) {
@@ -192,7 +207,7 @@ pub fn Lot.sign(edit self, number: Int, signed: Signature) {
 
   // No top-up that fits is turned away, unless it's the signer's own.
   claim succeeds
-    == (old @top_ups[number - 1].signed is none
+    == ((old self).top_ups[number - 1].is_waiting()
       and (old self).has_room_for(old @top_ups[number - 1].dyes)
       and not (old self).top_ups[number - 1].proposed.is_by(signed.by))
   claim if succeeds {
@@ -207,11 +222,38 @@ pub fn Lot.sign(edit self, number: Int, signed: Signature) {
   claim identical(self, Lot { ..old self, top_ups: @top_ups })
   claim if fails { identical(self, old self) }
 
+  @check_waiting(number)
   top_up = @top_ups[number - 1]
-  if top_up.signed is not none { fail Refusal.already_signed }
   @check_room(top_up.dyes)
   if top_up.proposed.is_by(signed.by) { fail Refusal.own_work }
   @top_ups[number - 1].signed = signed
+}
+
+pub fn Lot.decline(edit self, number: Int, declined: Decline) {
+  require 1 <= number <= @top_ups.size
+
+  claim succeeds == (old self).top_ups[number - 1].is_waiting()
+  claim if succeeds {
+    identical(@top_ups[number - 1], TopUp { ..old @top_ups[number - 1], declined })
+  }
+
+  // It declines no other top-up, and changes nothing else.
+  claim @top_ups.size == old @top_ups.size and every at in 0..@top_ups.size {
+    at == number - 1 or identical(@top_ups[at], old @top_ups[at])
+  }
+
+  claim identical(self, Lot { ..old self, top_ups: @top_ups })
+  claim if fails { identical(self, old self) }
+
+  @check_waiting(number)
+  @top_ups[number - 1].declined = declined
+}
+
+fn Lot.check_waiting(self, number: Int) {
+  require 1 <= number <= @top_ups.size
+
+  if @top_ups[number - 1].signed is not none { fail Refusal.already_signed }
+  if @top_ups[number - 1].declined is not none { fail Refusal.already_declined }
 }
 
 pub spec fn Lot.has_room_for(self, dyes: Doses) -> Bool {

@@ -5,13 +5,13 @@ import json { Json }
 import server/http { Request, Response, SignedIn }
 import server/verbs { Verbs }
 import ./access
-import ./lot { Lot, Recipe, Seen }
+import ./lot { Decline, Lot, Reason, Recipe, Seen }
 import ./lot_views
 import ./paging { Wanted }
 import ./recipe { Doses, FabricWeight, Fault }
 import ./refusal { gives_room, names_faults }
 import ./shade { Code, DyeName }
-import ./signature { Role }
+import ./signature { Role, Signature }
 import ./state { State, database }
 
 pub fn add_routes(edit router: http.Router<Text>) {
@@ -23,6 +23,7 @@ pub fn add_routes(edit router: http.Router<Text>) {
   router.write("POST /lots/:code/release", release)
   router.write("POST /lots/:code/top-ups", propose)
   router.write("POST /lots/:code/top-ups/:number/sign", sign)
+  router.write("POST /lots/:code/top-ups/:number/decline", decline)
 }
 
 data LotPage is Json { lots: List<lot_views.Summary>, next: Text? }
@@ -243,7 +244,7 @@ fn sign(caller: SignedIn<Text>, request: Request, code: Code, number: Int) -> Re
       == (tx.role == Role.supervisor.number
         and (old state).lots.row(code) is some(was)
         and 1 <= number <= was.top_ups.size
-        and was.top_ups[number - 1].signed is none
+        and was.top_ups[number - 1].is_waiting()
         and was.has_room_for(was.top_ups[number - 1].dyes)
         and not was.top_ups[number - 1].proposed.is_by(tx.user_id))
     claim if succeeds and result.status == 200 and (old state).lots.row(code) is some(was) {
@@ -262,7 +263,7 @@ fn sign(caller: SignedIn<Text>, request: Request, code: Code, number: Int) -> Re
     claim if tx.role == Role.supervisor.number
         and (old state).lots.row(code) is some(was)
         and 1 <= number <= was.top_ups.size
-        and was.top_ups[number - 1].signed is none
+        and was.top_ups[number - 1].is_waiting()
         and not was.has_room_for(was.top_ups[number - 1].dyes) {
       succeeds and gives_room(result, was.spare_micrograms())
     }
@@ -271,6 +272,49 @@ fn sign(caller: SignedIn<Text>, request: Request, code: Code, number: Int) -> Re
     var lot = error.found(state.lots.get(code))
     if not (1 <= number <= lot.top_ups.size) { fail error.not_found() }
     lot.sign(number, signed) catch refusal { return refusal.response() }
+    state.lots.put(code, lot)
+    http.json_of(200, lot_views.top_up(lot, number))
+  })
+}
+
+data DeclineForm is Json { reason: Reason }
+
+fn decline(
+  caller: SignedIn<Text>,
+  request: Request,
+  code: Code,
+  number: Int,
+  form: DeclineForm,
+) -> Response {
+  database.write(request, caller, (state, tx) => {
+    claim changes_only(code, old state, state)
+    claim if succeeds { result.status is 200 | 409 }
+    claim (succeeds and result.status == 200)
+      == ((old state).lots.row(code) is some(was)
+        and 1 <= number <= was.top_ups.size
+        and was.top_ups[number - 1].is_waiting()
+        and (tx.role == Role.supervisor.number
+          or (tx.role == Role.colorist.number
+            and was.top_ups[number - 1].proposed.is_by(tx.user_id))))
+    claim if succeeds and result.status == 200 and (old state).lots.row(code) is some(was) {
+      state.lots.row(code) is some(now)
+        and sends_top_up(result, now, number)
+        and every at, each in was.top_ups {
+          if at == number - 1 {
+            now.top_ups.get(at)?.declined?.reason == form.reason
+          } else {
+            now.top_ups.get(at) == each
+          }
+        }
+    }
+
+    var lot = error.found(state.lots.get(code))
+    if not (1 <= number <= lot.top_ups.size) { fail error.not_found() }
+    Signature { by, at } = access.sign_decline(lot.top_ups[number - 1].proposed, tx)
+    lot.decline(number, Decline { by, at, reason: form.reason }) catch refusal {
+      return refusal.response()
+    }
+
     state.lots.put(code, lot)
     http.json_of(200, lot_views.top_up(lot, number))
   })

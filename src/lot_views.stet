@@ -1,6 +1,6 @@
 // A lot as clients see it.
 import json { Json }
-import ./lot { Lot, Recipe, TopUp, micrograms }
+import ./lot { Decline, Lot, Recipe, TopUp, micrograms }
 import ./recipe { Doses, Grams, Kilograms, Target }
 import ./shade { DyeName, Shade }
 import ./signature { Signature }
@@ -27,18 +27,33 @@ pub fn summary(code: Str, lot: Lot) -> Summary {
     status: status(lot),
     shade: lot.shade,
     fabric_kg: lot.fabric_kg,
-    unsigned_top_ups: lot.top_ups.count(each => each.signed is none),
+    unsigned_top_ups: lot.top_ups.count(each => each.is_waiting()),
   }
 }
 
-pub data TopUpView is Json { number: Int, dyes: Doses, proposed: Signature, signed: Signature? }
+pub type TopUpStatus = waiting | signed | declined
+
+pub data TopUpView is Json {
+  number: Int,
+  status: TopUpStatus,
+  dyes: Doses,
+  proposed: Signature,
+  signed: Signature?,
+  declined: Decline?,
+}
+
+fn top_up_status(kept: TopUp) -> TopUpStatus {
+  if kept.signed is not none { return :signed }
+  if kept.declined is none { :waiting } else { :declined }
+}
 
 pub fn top_up(lot: Lot, number: Int) -> TopUpView {
   require 1 <= number <= lot.top_ups.size
   claim shows_top_up(result, lot, number)
 
-  TopUp { dyes, proposed, signed } = lot.top_ups[number - 1]
-  TopUpView { number, dyes, proposed, signed }
+  kept = lot.top_ups[number - 1]
+  TopUp { dyes, proposed, signed, declined } = kept
+  TopUpView { number, status: top_up_status(kept), dyes, proposed, signed, declined }
 }
 
 pub spec fn shows_top_up(view: TopUpView, lot: Lot, number: Int) -> Bool {
@@ -47,6 +62,9 @@ pub spec fn shows_top_up(view: TopUpView, lot: Lot, number: Int) -> Bool {
     and view.dyes == kept.dyes
     and view.proposed == kept.proposed
     and view.signed == kept.signed
+    and view.declined == kept.declined
+    and (view.status == :signed) == (kept.signed is not none)
+    and (view.status == :declined) == (kept.declined is not none)
 }
 
 pub data Detail is Json {

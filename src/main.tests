@@ -157,11 +157,12 @@ fn set_up_dyehouse(name: Str) -> Customer {
   expect cora.post("/lots", lot).status() == 201
   expect cora.put("/lots/{code}/recipe", good_recipe).status() == 200
   expect sue.post("/lots/{code}/release", `{"version":2,"shade_revision":1}`).status() == 200
-  for top_up in [`{"dyes":{"Blue":200}}`, `{"dyes":{"Red":200}}`] {
+  for top_up in [`{"dyes":{"Blue":200}}`, `{"dyes":{"Red":200}}`, `{"dyes":{"Red":1}}`] {
     expect cora.post("/lots/{code}/top-ups", top_up).status() == 201
   }
 
   expect sue.post("/lots/{code}/top-ups/1/sign", "").status() == 200
+  expect cora.post("/lots/{code}/top-ups/3/decline", `{"reason":"a slip"}`).status() == 200
 
   expect cora.post("/lots", lot.replace(`"code":"`, `"code":"2-`)).status() == 201
   correction = json.object().put("shade", code).put("fabric_kg", 101).finish()

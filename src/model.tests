@@ -19,7 +19,16 @@ data Signer is Json { by: Text }
 data Target is Json { grams: Grams, min_grams: Grams, max_grams: Grams }
 data Fault is Json { problem: Text, grams: Grams? = none, target: Target? = none }
 data Recipe is Json { dyes: Doses, drafted: Signer }
-data TopUp is Json { number: Int, dyes: Doses, proposed: Signer, signed: Signer? = none }
+data Decline is Json { by: Text, reason: Text }
+
+data TopUp is Json {
+  number: Int,
+  status: Text,
+  dyes: Doses,
+  proposed: Signer,
+  signed: Signer? = none,
+  declined: Decline? = none,
+}
 
 // A lot just as a client should see it, apart from the times of its signatures.
 data Lot is Json {
@@ -101,6 +110,7 @@ type Ledger {
 const shade_codes: List<Text> = ["NAVY", "INK"]
 const lot_codes: List<Text> = ["L-1", "L-10", "L-2", "M"]
 const dye_names: List<Text> = ["Blue", "blue", `Red "R"`, "Écru"]
+const reasons: List<Text> = ["x", `meant "Écru"`]
 
 fn Ledger.approve(edit self, code: Str) {
   var dyes = Map<Text, Dye>()
@@ -220,14 +230,14 @@ fn Ledger.propose(edit self, take lot: Lot) {
   if dyes.any((name, _) => not lot.targets.has(name)) { return @refused(reply, "not_in_recipe") }
   if total(dyes) > lot.room() { return @over_cap(reply, lot) }
   for waiting in lot.top_ups {
-    if waiting.signed is none and waiting.proposed.is_named(by) and waiting.dyes == dyes {
+    if waiting.status == "waiting" and waiting.proposed.is_named(by) and waiting.dyes == dyes {
       @refused(reply, "already_proposed")
       expect reply.int_at("number") == waiting.number
       return
     }
   }
 
-  top_up = TopUp { number: lot.top_ups.size + 1, dyes, proposed: Signer { by } }
+  top_up = TopUp { number: lot.top_ups.size + 1, status: "waiting", dyes, proposed: Signer { by } }
   expect reply.status() == 201 and json.decode<TopUp>(reply.body) == top_up
   @lots[lot.code].top_ups.push(top_up)
 }
@@ -240,14 +250,35 @@ fn Ledger.sign(edit self, take lot: Lot) {
     return
   }
 
-  if top_up.signed is not none { return @refused(reply, "already_signed") }
+  if top_up.status != "waiting" { return @refused(reply, "already_{top_up.status}") }
   if total(top_up.dyes) > lot.room() { return @over_cap(reply, lot) }
   if top_up.proposed.is_named(by) { return @refused(reply, "own_work") }
 
-  signed = TopUp { ..top_up, signed: Signer { by } }
+  signed = TopUp { ..top_up, status: "signed", signed: Signer { by } }
   expect reply.status() == 200 and json.decode<TopUp>(reply.body) == signed
   @lots[lot.code].top_ups[number - 1] = signed
   @lots[lot.code].topped_up_grams += total(signed.dyes)
+}
+
+fn Ledger.decline(edit self, take lot: Lot) {
+  (by, number) = (@pick(copy @staff), @rng.between(1, lot.top_ups.size + 1))
+  reason = @pick(reasons)
+  body = json.object().put("reason", reason).finish()
+  reply = person(by).post("/lots/{lot.code}/top-ups/{number}/decline", body)
+  top_up = lot.top_ups.get(number - 1) else {
+    expect reply.status() == 404
+    return
+  }
+
+  if @staff[..2].has(by) and not top_up.proposed.is_named(by) {
+    return @refused(reply, "not_yours", status: 403)
+  }
+
+  if top_up.status != "waiting" { return @refused(reply, "already_{top_up.status}") }
+
+  declined = TopUp { ..top_up, status: "declined", declined: Decline { by, reason } }
+  expect reply.status() == 200 and json.decode<TopUp>(reply.body) == declined
+  @lots[lot.code].top_ups[number - 1] = declined
 }
 
 fn Ledger.saved(edit self, reply: Reply, take lot: Lot) {
@@ -256,8 +287,8 @@ fn Ledger.saved(edit self, reply: Reply, take lot: Lot) {
   @lots[lot.code] = lot
 }
 
-fn Ledger.refused(edit self, reply: Reply, code: Str) {
-  expect refusal(reply) == "409 {code}"
+fn Ledger.refused(edit self, reply: Reply, code: Str, status: Int = 409) {
+  expect refusal(reply) == "{status} {code}"
   @refusals.add(code)
 }
 
@@ -292,7 +323,7 @@ fn Ledger.change_roles(edit self) {
 fn Ledger.take_step(edit self) {
   code = @pick(lot_codes)
   lot = @lots.get(code) else return @weigh(code)
-  match @rng.below(20) {
+  match @rng.below(23) {
     0 => @approve(@pick(shade_codes))
     1 => @weigh(code)
     2 => @draft(lot)
@@ -301,7 +332,8 @@ fn Ledger.take_step(edit self) {
 
     // The rest suit the stage that the lot has reached, so that it gets somewhere.
     5..=12 => if lot.released is none { @draft(lot) } else { @propose(lot) }
-    else => if lot.released is none { @release(lot) } else { @sign(lot) }
+    13..=19 => if lot.released is none { @release(lot) } else { @sign(lot) }
+    else => if lot.released is none { @release(lot) } else { @decline(lot) }
   }
 }
 
@@ -315,7 +347,7 @@ fn Ledger.check_every_lot(self) {
       == Entry { code, shade: lot.shade, fabric_kg: lot.fabric_kg }
     expect listed.text_at("lots.{at}.status") == lot.status
     expect listed.int_at("lots.{at}.unsigned_top_ups")
-      == lot.top_ups.count(each => each.signed is none)
+      == lot.top_ups.count(each => each.status == "waiting")
   }
 }
 
@@ -347,7 +379,8 @@ test "the server agrees with a plain ledger" (seed: u64) with scenarios {
 // A lot with too many top-ups takes more steps than a run has, so top_ups.tests has that one.
 test "one run of the plain ledger meets each kind of refusal" with scenarios {
   expect compare_with_server(3).keys().sorted() == [
-    "already_proposed", "already_released", "already_signed", "lot_changed", "no_recipe",
-    "not_in_recipe", "not_released", "over_cap", "own_work", "recipe_mismatch", "shade_changed",
+    "already_declined", "already_proposed", "already_released", "already_signed", "lot_changed",
+    "no_recipe", "not_in_recipe", "not_released", "not_yours", "over_cap", "own_work",
+    "recipe_mismatch", "shade_changed",
   ]
 }

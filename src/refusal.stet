@@ -16,6 +16,7 @@ pub type Refusal =
   | already_proposed(number: Int)
   | too_many_top_ups
   | already_signed
+  | already_declined
   | own_work
 
 // It has the fields of the library's errors, which can't hold a dye's name, and then the details.
@@ -68,6 +69,7 @@ pub fn Refusal.response(self) -> Response {
       message: "the lot has as many top-ups as it can hold",
     }
     :already_signed => Body { error: "already_signed", message: "the top-up has been signed" }
+    :already_declined => Body { error: "already_declined", message: "the top-up has been declined" }
     :own_work => Body {
       error: "own_work",
       message: "that's your own work, so another supervisor has to sign it",

@@ -66,7 +66,7 @@ pub State is saved_state.Stored {
     proved require releases_are_final
 
     top_ups_stay = tx.keeps_rule(
-      "a top-up stays on record, with who proposed it and who signed it",
+      "a top-up stays on record, with who proposed it and who signed or declined it",
       lots.all_changes(
         before.lots,
         (_, was, now) => keeps_top_ups(was?.top_ups else [], now?.top_ups else [], tx),
@@ -143,17 +143,29 @@ fn is_same_draft(a: Lot, b: Lot) -> Bool { is_same_entry(a, b) and a.recipe == b
 fn keeps_top_ups(was: [TopUp], now: [TopUp], tx: Tx) -> Bool {
   was.size <= now.size and every at in 0..now.size {
     if at < was.size {
-      now[at] == was[at] or is_sign_off(was[at], now[at], tx)
+      now[at] == was[at] or is_sign_off(was[at], now[at], tx) or is_decline(was[at], now[at], tx)
     } else {
-      is_signed(now[at].proposed, :colorist, tx) and now[at].signed is none
+      is_signed(now[at].proposed, :colorist, tx) and now[at].is_waiting()
     }
   }
 }
 
 fn is_sign_off(was: TopUp, now: TopUp, tx: Tx) -> Bool {
-  was.signed is none
+  was.is_waiting()
     and now.signed is some(signature)
     and is_signed(signature, :supervisor, tx)
+    and now.declined is none
+    and now.dyes == was.dyes
+    and now.proposed == was.proposed
+}
+
+fn is_decline(was: TopUp, now: TopUp, tx: Tx) -> Bool {
+  declined = now.declined else return false
+  signature = Signature { by: declined.by, at: declined.at }
+  was.is_waiting()
+    and (is_signed(signature, :supervisor, tx)
+      or (is_signed(signature, :colorist, tx) and was.proposed.is_by(declined.by)))
+    and now.signed is none
     and now.dyes == was.dyes
     and now.proposed == was.proposed
 }
@@ -191,7 +203,7 @@ fn adds_no_copy(was: Lot?, now: Lot?) -> Bool {
   every at in (was?.top_ups.size else 0)..lot.top_ups.size {
     added = lot.top_ups[at]
     lot.top_ups[..at].all(earlier => {
-      earlier.signed is not none
+      not earlier.is_waiting()
         or earlier.dyes != added.dyes
         or not earlier.proposed.is_by(added.proposed.by)
     })

@@ -2,8 +2,8 @@
 // would notice if a rule were weakened or removed.
 import json
 import ./lot {
-  Recipe, Release, Seen, force_recipe, force_release, force_rewrite, force_shade, force_top_up,
-  force_version,
+  Decline, Recipe, Release, Seen, force_recipe, force_release, force_rewrite, force_shade,
+  force_top_up, force_version,
 }
 import ./recipe { Dose, Doses, FabricWeight, Grams, Kilograms }
 import ./refusal { Refusal }
@@ -201,7 +201,7 @@ test "a released recipe never changes" {
   }
 }
 
-const top_up_rule = "a top-up stays on record, with who proposed it and who signed it"
+const top_up_rule = "a top-up stays on record, with who proposed it and who signed or declined it"
 
 fn with_proposal(grams: Dose = 100) -> State {
   var state = with_release()
@@ -264,6 +264,63 @@ test "a top-up's signature is never removed or replaced" {
     expect broken_by("sam", with_sign_off("sue"), state => { state.lots = copy after.lots })
       == top_up_rule
   }
+}
+
+fn declined(name: Str) -> Decline { Decline { by: name, at: Moment.epoch(), reason: "a slip" } }
+
+fn with_decline(decline: Decline, grams: Dose = 100) -> State {
+  var state = with_proposal(grams)
+  change_lot(edit state, lot => lot.decline(1, decline))
+  state
+}
+
+test "a top-up is declined by a supervisor or its proposer, in their own name, just as it was" {
+  for (caller, after, expected) in [
+    ("sam", with_decline(declined("sam")), ""),
+    ("cora", with_decline(declined("cora")), ""),
+    ("Cora", with_decline(declined("Cora")), ""),
+    ("colin", with_decline(declined("colin")), top_up_rule),
+    ("colin", with_decline(declined("cora")), top_up_rule),
+    ("sam", with_decline(declined("sue")), top_up_rule),
+    ("sam", with_decline(Decline { ..declined("sam"), at: Moment.epoch() + 1s }), top_up_rule),
+    ("sam", with_decline(declined("sam"), 101), top_up_rule),
+  ] {
+    expect broken_by(caller, with_proposal(), state => { state.lots = copy after.lots }) == expected
+  }
+}
+
+test "a top-up doesn't arrive already declined, or change its proposer as it's declined" {
+  top_up = TopUp { dyes: blue(100), proposed: signed("colin"), declined: declined("cora") }
+  expect broken_by_edit("colin", with_release(), lot => force_top_up(edit lot, top_up))
+    == top_up_rule
+  expect broken_by_edit("cora", with_proposal(), lot => force_rewrite(edit lot, 1, top_up))
+    == top_up_rule
+}
+
+test "a decline is never removed, reworded or turned into a signature" {
+  reworded = with_decline(Decline { ..declined("sam"), reason: "too dark" })
+  for after in [with_proposal(), reworded, with_sign_off("sam")] {
+    expect broken_by("sam", with_decline(declined("sam")), state => {
+      state.lots = copy after.lots
+    }) == top_up_rule
+  }
+}
+
+test "a signed top-up is never declined" {
+  both = TopUp {
+    dyes: blue(100),
+    proposed: signed("cora"),
+    signed: signed("sam"),
+    declined: declined("sam"),
+  }
+
+  for before in [with_proposal(), with_sign_off("sam"), with_decline(declined("sam"))] {
+    expect broken_by_edit("sam", before, lot => force_rewrite(edit lot, 1, both)) == top_up_rule
+  }
+
+  expect broken_by("sam", with_sign_off("sam"), state => {
+    state.lots = with_decline(declined("sam")).lots
+  }) == top_up_rule
 }
 
 test "a top-up has only dyes of the released recipe" {
@@ -331,6 +388,7 @@ test "a colorist's proposal isn't added again while it's waiting" {
     (with_proposal(), "cora", 101, ""),
     (with_proposal(), "colin", 100, ""),
     (with_sign_off("sue"), "cora", 100, ""),
+    (with_decline(declined("sue")), "cora", 100, ""),
   ] {
     top_up = TopUp { dyes: blue(Grams(grams)), proposed: signed(colorist) }
     expect broken_by_edit(colorist, before, lot => force_top_up(edit lot, top_up)) == expected
