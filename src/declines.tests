@@ -1,6 +1,6 @@
 // Scenes about declining a top-up, in lot_routes.stet.
 import tasks
-import server/scenarios
+import server/scenarios { Reply }
 import ./dyehouse {
   decline_top_up, person, promote_cora, propose_top_up, read_lot, refusal, sign_top_up, token,
   with_released_lot,
@@ -109,5 +109,26 @@ test "of a sign-off and a decline at the same time, just one goes through" with 
       expect refusal(signed) == "409 already_declined"
       expect declined.status() == 200 and kept == declined.body
     }
+  })
+}
+
+fn propose_blue(grams: Int) -> Reply { propose_top_up("\"Blue\":{grams}") }
+
+test "a decline frees one of a lot's 100 places, until it has 200 top-ups in all" with scenarios {
+  with_released_lot(() => {
+    for grams in 1..=100 { expect propose_blue(grams).int_at("number") == grams }
+    expect refusal(propose_blue(101)) == "409 too_many_top_ups"
+    expect decline_top_up(7).status() == 200
+    expect propose_blue(101).int_at("number") == 101
+    expect refusal(propose_blue(102)) == "409 too_many_top_ups"
+
+    for number in 1..=101 {
+      if number != 7 { expect decline_top_up(number).status() == 200 }
+    }
+
+    for grams in 1..=99 { expect propose_blue(grams).int_at("number") == 101 + grams }
+    expect refusal(propose_blue(100)) == "409 too_many_top_ups"
+    expect sign_top_up(200).status() == 200
+    expect read_lot().json_at("topped_up_grams") == "99.000000"
   })
 }

@@ -26,8 +26,9 @@ pub data TopUp {
 
 pub fn TopUp.is_waiting(self) -> Bool { @signed is none and @declined is none }
 
-// A real lot has a handful. This only keeps a runaway client from growing one row without end.
-pub const max_top_ups = 100
+// A real lot has a handful. These only keep a runaway client from growing one row without end.
+pub const max_top_ups = 200
+const max_waiting_or_signed = 100
 
 pub type TopUps = List<TopUp> where it.size <= max_top_ups
 
@@ -178,7 +179,11 @@ pub fn Lot.propose(edit self, dyes: Doses, proposed: Signature) -> Int {
     }
   }
 
-  if @top_ups.size == max_top_ups { fail Refusal.too_many_top_ups }
+  places_taken = @top_ups.count(each => each.declined is none)
+  if places_taken >= max_waiting_or_signed or @top_ups.size == max_top_ups {
+    fail Refusal.too_many_top_ups
+  }
+
   @top_ups.push(TopUp { dyes, proposed })
   @top_ups.size
 }
@@ -189,7 +194,8 @@ pub spec fn Lot.is_valid_proposal(self, dyes: Doses, colorist: Str) -> Bool {
     and (every name, _ in dyes { kept.dyes.has(name) })
     and @has_room_for(dyes)
     and (every top_up in @top_ups { not top_up.is_waiting_copy(dyes, colorist) })
-    and @top_ups.size < 100
+    and @top_ups.count(each => each.declined is none) < 100
+    and @top_ups.size < 200
 }
 
 spec fn Lot.is_first_copy(self, number: Int, dyes: Doses, colorist: Str) -> Bool {

@@ -2,8 +2,8 @@
 import tasks
 import server/scenarios { Reply }
 import ./dyehouse {
-  approve_navy, deeper_navy, person, sign_top_up, propose_top_up, read_lot, refusal, promote_cora,
-  token, with_drafted_lot, with_released_lot,
+  approve_navy, decline_top_up, deeper_navy, person, sign_top_up, propose_top_up, read_lot, refusal,
+  promote_cora, token, with_drafted_lot, with_released_lot,
 }
 
 test "a proposed top-up is on record, and doesn't count yet" with scenarios {
@@ -43,7 +43,7 @@ test "a proposal that could never be signed is refused" with scenarios {
   })
 }
 
-test "a lot holds 100 top-ups" with scenarios {
+test "a lot holds 100 waiting top-ups" with scenarios {
   with_released_lot(() => {
     for grams in 1..=100 { expect propose_top_up("\"Blue\":{grams}").status() == 201 }
     expect refusal(propose_top_up(`"Red":1`)) == "409 too_many_top_ups"
@@ -124,12 +124,14 @@ test "a top-up that two supervisors sign at once counts once, with one signer" w
   })
 }
 
-test "proposals that can never be signed still count toward a lot's 100" with scenarios {
+test "proposals that can never be signed count toward a lot's 100 until they're declined"
+    with scenarios {
   with_released_lot(() => {
     for grams in 200..300 { expect propose_top_up("\"Blue\":{grams}").status() == 201 }
     expect sign_top_up(1).status() == 200
     expect sign_top_up(2).json_at("room_grams") == "100.000000"
     expect refusal(propose_top_up(`"Blue":50`)) == "409 too_many_top_ups"
+    expect decline_top_up(2).status() == 200 and propose_top_up(`"Blue":50`).status() == 201
   })
 }
 
