@@ -44,6 +44,7 @@ and put it behind a proxy that has TLS, since it speaks plain HTTP and each requ
 | `POST /lots/:code/top-ups` | colorist | Proposes a top-up to a released lot |
 | `POST /lots/:code/top-ups/:number/sign` | supervisor | Signs it off |
 | `POST /lots/:code/top-ups/:number/decline` | supervisor, or its colorist | Declines it, given a `reason`. A top-up's `status` is `waiting`, `signed` or `declined`, and a declined one shows `declined`, with `by`, `at` and `reason` |
+| `POST /lots/:code/finish` | supervisor | Finishes a released lot for good, given its `outcome`, `passed` or `failed`, and the `topped_up_grams` that they read. It declines whatever is waiting, and the lot shows `finished`, with `by`, `at` and `outcome` |
 | `GET /shades/:code`, `GET /lots/:code` | either | Shows one. A lot has each dye's target and limits, its cap and all of its top-ups |
 | `GET /shades`, `GET /lots` | either | Lists them by code, at most `?limit=` to a page (50, or up to 200). While a page has a `next`, pass it as `?from=` |
 | `GET /healthz` | anyone | Says whether it's ready |

@@ -2,8 +2,8 @@
 import tasks
 import server/scenarios { Reply }
 import ./dyehouse {
-  decline_top_up, person, promote_cora, propose_top_up, read_lot, refusal, sign_top_up, token,
-  with_released_lot,
+  decline_top_up, finish_lot, person, promote_cora, propose_top_up, read_lot, refusal, sign_top_up,
+  token, with_released_lot,
 }
 
 test "a colorist takes back a slip, and only the dose that she meant goes in" with scenarios {
@@ -44,6 +44,7 @@ test "a declined top-up can be proposed again, and a supervisor may decline her 
     expect refusal(sign_top_up(1, "cora")) == "409 already_declined"
     expect refusal(sign_top_up(2, "cora")) == "409 own_work"
     expect decline_top_up(2, "cora").text_at("declined.by") == "Cora"
+    expect finish_lot("passed", "0", "cora").status() == 200
   })
 }
 

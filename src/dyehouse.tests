@@ -89,6 +89,12 @@ pub fn decline_top_up(number: Int, name: Str = "sue", reason: Str = "not needed"
   person(name).post("/lots/L-1/top-ups/{number}/decline", body)
 }
 
+// `grams` is a JSON number.
+pub fn finish_lot(outcome: Str, grams: Str, name: Str = "sue", code: Str = "L-1") -> Reply {
+  person(name)
+    .post("/lots/{code}/finish", `{"outcome":"` + outcome + `","topped_up_grams":` + grams + "}")
+}
+
 pub fn read_lot() -> Reply { person("colin").get("/lots/L-1") }
 
 // A reply's status and error code, as in "403 wrong_role".

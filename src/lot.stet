@@ -32,6 +32,10 @@ const max_waiting_or_signed = 100
 
 pub type TopUps = List<TopUp> where it.size <= max_top_ups
 
+pub type Outcome = passed | failed
+
+pub data Finish is Json { by: Text, at: Moment, outcome: Outcome }
+
 pub type Lot {
   pub readonly shade: Code,
   pub readonly fabric_kg: FabricWeight,
@@ -40,6 +44,7 @@ pub type Lot {
   pub readonly recipe: Recipe? = none,
   pub readonly released: Release? = none,
   pub readonly top_ups: TopUps = [],  // Clients number them from 1.
+  pub readonly finished: Finish? = none,
 }
   // Signed top-ups together never exceed the cap. Both sides are in micrograms.
   claim @top_ups.sum(each => if each.signed is none {
@@ -57,6 +62,11 @@ pub type Lot {
   claim @top_ups.is_empty() or @released is not none
 
   claim every top_up in @top_ups { top_up.signed is none or top_up.declined is none }
+
+  // A finished lot was released, and has nothing waiting.
+  claim if @finished is not none {
+    @released is not none and every top_up in @top_ups { not top_up.is_waiting() }
+  }
 
 pub Lot is store.Row
 
@@ -167,6 +177,7 @@ pub fn Lot.propose(edit self, dyes: Doses, proposed: Signature) -> Int {
   // A repeat is told the number of the first copy that's waiting.
   claim if fails Refusal.already_proposed(number) { @is_first_copy(number, dyes, proposed.by) }
 
+  if @finished is not none { fail Refusal.lot_finished }
   (some(_), some(released_recipe)) = (@released, @recipe) else fail Refusal.not_released
   for name, _ in dyes {
     if not released_recipe.dyes.has(name) { fail Refusal.not_in_recipe(name) }
@@ -190,6 +201,7 @@ pub fn Lot.propose(edit self, dyes: Doses, proposed: Signature) -> Int {
 
 pub spec fn Lot.is_valid_proposal(self, dyes: Doses, colorist: Str) -> Bool {
   @released is not none
+    and @finished is none
     and @recipe is some(kept)
     and (every name, _ in dyes { kept.dyes.has(name) })
     and @has_room_for(dyes)
@@ -258,8 +270,53 @@ pub fn Lot.decline(edit self, number: Int, declined: Decline) {
 fn Lot.check_waiting(self, number: Int) {
   require 1 <= number <= @top_ups.size
 
+  if @finished is not none { fail Refusal.lot_finished }
   if @top_ups[number - 1].signed is not none { fail Refusal.already_signed }
   if @top_ups[number - 1].declined is not none { fail Refusal.already_declined }
+}
+
+// `seen_total` is what the signed top-ups came to when the supervisor read the lot.
+pub fn Lot.finish(edit self, seen_total: Grams, finished: Finish) {
+  claim succeeds == (old self).can_finish(seen_total)
+  claim if succeeds {
+    identical(self, Lot { ..old self, finished, top_ups: @top_ups })
+      and declines_waiting(old @top_ups, @top_ups, finished)
+  }
+
+  claim if fails { identical(self, old self) }
+
+  // Finishing adds no dye, and takes none off the record.
+  claim @signed_micrograms() == (old self).signed_micrograms()
+
+  if @finished is not none { fail Refusal.lot_finished }
+  if @released is none { fail Refusal.finished_too_soon }
+  if seen_total != @topped_up() { fail Refusal.total_changed }
+  declined = Decline { by: finished.by, at: finished.at, reason: "lot finished" }
+  for at in 0..@top_ups.size {
+    if @top_ups[at].is_waiting() { @top_ups[at].declined = declined }
+  }
+
+  @finished = finished
+}
+
+pub spec fn Lot.can_finish(self, seen_total: Grams) -> Bool {
+  @released is not none and @finished is none and seen_total.units == @signed_micrograms()
+}
+
+// Whether each top-up that was waiting is now declined for this finish, and the rest are as they
+// were.
+pub spec fn declines_waiting(was: [TopUp], now: [TopUp], finished: Finish) -> Bool {
+  now.size == was.size and every at in 0..was.size {
+    if was[at].is_waiting() {
+      now[at].declined is some(declined)
+        and declined.by == finished.by
+        and declined.at == finished.at
+        and declined.reason == "lot finished"
+        and identical(now[at], TopUp { ..was[at], declined })
+    } else {
+      identical(now[at], was[at])
+    }
+  }
 }
 
 pub spec fn Lot.has_room_for(self, dyes: Doses) -> Bool {

@@ -12,3 +12,5 @@ pub fn force_recipe(edit lot: Lot, recipe: Recipe?) { lot.recipe = recipe }
 pub fn force_version(edit lot: Lot, version: Int) { lot.version = version }
 
 pub fn force_rewrite(edit lot: Lot, number: Int, top_up: TopUp) { lot.top_ups[number - 1] = top_up }
+
+pub fn force_finish(edit lot: Lot, finished: Finish?) { lot.finished = finished }

@@ -5,10 +5,10 @@ import json { Json }
 import server/http { Request, Response, SignedIn }
 import server/verbs { Verbs }
 import ./access
-import ./lot { Decline, Lot, Reason, Recipe, Seen }
+import ./lot { Decline, Finish, Lot, Outcome, Reason, Recipe, Seen, declines_waiting }
 import ./lot_views
 import ./paging { Wanted }
-import ./recipe { Doses, FabricWeight, Fault }
+import ./recipe { Doses, FabricWeight, Fault, Grams }
 import ./refusal { gives_room, names_faults }
 import ./shade { Code, DyeName }
 import ./signature { Role, Signature }
@@ -24,6 +24,7 @@ pub fn add_routes(edit router: http.Router<Text>) {
   router.write("POST /lots/:code/top-ups", propose)
   router.write("POST /lots/:code/top-ups/:number/sign", sign)
   router.write("POST /lots/:code/top-ups/:number/decline", decline)
+  router.write("POST /lots/:code/finish", finish)
 }
 
 data LotPage is Json { lots: List<lot_views.Summary>, next: Text? }
@@ -222,6 +223,7 @@ fn propose(caller: SignedIn<Text>, request: Request, code: Code, form: DosesForm
     claim if tx.role == Role.colorist.number
         and (old state).lots.row(code) is some(was)
         and was.released is not none
+        and was.finished is none
         and was.recipe is some(kept)
         and (every name, _ in form.dyes { kept.dyes.has(name) })
         and not was.has_room_for(form.dyes) {
@@ -317,5 +319,36 @@ fn decline(
 
     state.lots.put(code, lot)
     http.json_of(200, lot_views.top_up(lot, number))
+  })
+}
+
+data FinishForm is Json { outcome: Outcome, topped_up_grams: Grams }
+
+fn finish(caller: SignedIn<Text>, request: Request, code: Code, form: FinishForm) -> Response {
+  database.write(request, caller, (state, tx) => {
+    claim changes_only(code, old state, state)
+    claim if succeeds { result.status is 200 | 409 }
+    claim (succeeds and result.status == 200)
+      == (tx.role == Role.supervisor.number
+        and (old state).lots.row(code) is some(was)
+        and was.can_finish(form.topped_up_grams))
+    claim if succeeds and result.status == 200 and (old state).lots.row(code) is some(was) {
+      state.lots.row(code) is some(now)
+        and now.finished is some(finished)
+        and finished.outcome == form.outcome
+        and now.version == was.version
+        and now.signed_micrograms() == form.topped_up_grams.units
+        and declines_waiting(was.top_ups, now.top_ups, finished)
+        and sends_lot(result, state, code)
+    }
+
+    Signature { by, at } = access.sign_as(:supervisor, tx)
+    var lot = error.found(state.lots.get(code))
+    lot.finish(form.topped_up_grams, Finish { by, at, outcome: form.outcome }) catch refusal {
+      return refusal.response()
+    }
+
+    state.lots.put(code, lot)
+    http.json_of(200, lot_views.detail(state, code, lot))
   })
 }

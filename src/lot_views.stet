@@ -1,14 +1,15 @@
 // A lot as clients see it.
 import json { Json }
-import ./lot { Decline, Lot, Recipe, TopUp, micrograms }
+import ./lot { Decline, Finish, Lot, Outcome, Recipe, TopUp, micrograms }
 import ./recipe { Doses, Grams, Kilograms, Target }
 import ./shade { DyeName, Shade }
 import ./signature { Signature }
 import ./state { State }
 
-pub type Status = entered | drafted | released
+pub type Status = entered | drafted | released | finished
 
 fn status(lot: Lot) -> Status {
+  if lot.finished is not none { return :finished }
   if lot.released is not none { return :released }
   if lot.recipe is none { :entered } else { :drafted }
 }
@@ -19,6 +20,7 @@ pub data Summary is Json {
   shade: Text,
   fabric_kg: Kilograms,
   unsigned_top_ups: Int,
+  outcome: Outcome?,
 }
 
 pub fn summary(code: Str, lot: Lot) -> Summary {
@@ -28,6 +30,7 @@ pub fn summary(code: Str, lot: Lot) -> Summary {
     shade: lot.shade,
     fabric_kg: lot.fabric_kg,
     unsigned_top_ups: lot.top_ups.count(each => each.is_waiting()),
+    outcome: lot.finished?.outcome,
   }
 }
 
@@ -78,6 +81,7 @@ pub data Detail is Json {
   targets: Map<DyeName, Target>,
   recipe: Recipe?,
   released: Signature?,
+  finished: Finish?,
   cap_grams: Grams,
   topped_up_grams: Grams,
   top_ups: List<TopUpView>,
@@ -107,6 +111,7 @@ pub fn detail(state: State, code: Str, lot: Lot) -> Detail {
     targets: recipe.targets(shade.dyes, lot.fabric_kg),
     recipe: lot.recipe,
     released: lot.released?.signed,
+    finished: lot.finished,
     cap_grams: recipe.cap(shade.cap_percent_of_fabric, lot.fabric_kg),
     topped_up_grams: lot.topped_up(),
     top_ups: List.filled_by(lot.top_ups.size, index => top_up(lot, index + 1)),
@@ -131,7 +136,9 @@ spec fn shows_record(view: Detail, lot: Lot) -> Bool {
     and view.entered == lot.entered
     and view.recipe == lot.recipe
     and view.released == lot.released?.signed
-    and (view.status == :released) == (lot.released is not none)
+    and view.finished == lot.finished
+    and (view.status == :finished) == (lot.finished is not none)
+    and (view.status == :released) == (lot.released is not none and lot.finished is none)
     and (view.status == :entered) == (lot.released is none and lot.recipe is none)
     and view.topped_up_grams.units == lot.signed_micrograms()
     and view.top_ups.size == lot.top_ups.size

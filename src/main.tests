@@ -5,8 +5,9 @@ import server/access_test { Customer }
 import server/request_search
 import server/scenarios { Reply, power_loss, start }
 import ./dyehouse {
-  approve_navy, deeper_navy, draft_recipe, good_recipe, navy, person, propose_top_up, read_lot,
-  refusal, release_lot, sign_top_up, token, with_drafted_lot, with_released_lot, with_server,
+  approve_navy, decline_top_up, deeper_navy, draft_recipe, finish_lot, good_recipe, navy, person,
+  propose_top_up, read_lot, refusal, release_lot, sign_top_up, token, with_drafted_lot,
+  with_released_lot, with_server,
 }
 
 test "whatever fails, an acknowledged release is kept" with scenarios {
@@ -121,6 +122,24 @@ test "whatever fails, no lot is released by the old shade once a revision is ack
   })
 }
 
+test "whatever fails, an acknowledged decline or finish is kept, and a finish is whole"
+    with scenarios {
+  set_time_limit(120s)
+  with_released_lot(() => {
+    for dyes in [`"Blue":1`, `"Red":1`] { _ = propose_top_up(dyes) }
+    (declined, finished) = simulate(() => {
+      tasks.all(() => decline_top_up(1, "cora"), () => finish_lot("passed", "0"))
+    })
+
+    power_loss()
+    start([])
+    lot = read_lot()
+    if declined.end is :status(200) { expect lot.json_at("top_ups.0") == declined.body }
+    if finished.end is :status(200) { expect lot.body == finished.body }
+    expect (lot.text_at("status") == "finished") == (lot.text_at("top_ups.1.status") == "declined")
+  })
+}
+
 fn propose_with_key() -> Reply {
   person("cora")
     .with_header("idempotency-key", "k")
@@ -168,6 +187,12 @@ fn set_up_dyehouse(name: Str) -> Customer {
   correction = json.object().put("shade", code).put("fabric_kg", 101).finish()
   expect cora.put("/lots/2-{code}", correction).status() == 200
 
+  expect cora.post("/lots", lot.replace(`"code":"`, `"code":"4-`)).status() == 201
+  expect cora.put("/lots/4-{code}/recipe", good_recipe).status() == 200
+  expect sue.post("/lots/4-{code}/release", `{"version":2,"shade_revision":1}`).status() == 200
+  expect cora.post("/lots/4-{code}/top-ups", `{"dyes":{"Red":1}}`).status() == 201
+  expect finish_lot("passed", "0", code: "4-{code}").status() == 200
+
   // This one is left ready to release.
   expect cora.post("/lots", lot.replace(`"code":"`, `"code":"3-`)).status() == 201
   expect cora.put("/lots/3-{code}/recipe", good_recipe).status() == 200
@@ -178,6 +203,7 @@ fn set_up_dyehouse(name: Str) -> Customer {
       (cora, "PUT /shades/:code"),
       (cora, "POST /lots/:code/release"),
       (cora, "POST /lots/:code/top-ups/:number/sign"),
+      (cora, "POST /lots/:code/finish"),
       (sue, "POST /lots"),
       (sue, "POST /lots/:code/top-ups"),
       (sue, "PUT /lots/*"),

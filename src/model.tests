@@ -20,6 +20,7 @@ data Target is Json { grams: Grams, min_grams: Grams, max_grams: Grams }
 data Fault is Json { problem: Text, grams: Grams? = none, target: Target? = none }
 data Recipe is Json { dyes: Doses, drafted: Signer }
 data Decline is Json { by: Text, reason: Text }
+data Finish is Json { by: Text, outcome: Text }
 
 data TopUp is Json {
   number: Int,
@@ -42,6 +43,7 @@ data Lot is Json {
   targets: Map<Text, Target> = Map(),
   recipe: Recipe? = none,
   released: Signer? = none,
+  finished: Finish? = none,
   cap_grams: Grams = 0,
   topped_up_grams: Grams = 0,
   top_ups: List<TopUp> = [],
@@ -226,6 +228,7 @@ fn Ledger.dose(edit self, lot: Lot) -> Doses {
 fn Ledger.propose(edit self, take lot: Lot) {
   (dyes, by) = (@dose(lot), @colorist())
   reply = person(by).post("/lots/{lot.code}/top-ups", json.encode(DosesForm { dyes }))
+  if lot.finished is not none { return @refused(reply, "lot_finished") }
   if lot.released is none { return @refused(reply, "not_released") }
   if dyes.any((name, _) => not lot.targets.has(name)) { return @refused(reply, "not_in_recipe") }
   if total(dyes) > lot.room() { return @over_cap(reply, lot) }
@@ -250,6 +253,7 @@ fn Ledger.sign(edit self, take lot: Lot) {
     return
   }
 
+  if lot.finished is not none { return @refused(reply, "lot_finished") }
   if top_up.status != "waiting" { return @refused(reply, "already_{top_up.status}") }
   if total(top_up.dyes) > lot.room() { return @over_cap(reply, lot) }
   if top_up.proposed.is_named(by) { return @refused(reply, "own_work") }
@@ -274,11 +278,32 @@ fn Ledger.decline(edit self, take lot: Lot) {
     return @refused(reply, "not_yours", status: 403)
   }
 
+  if lot.finished is not none { return @refused(reply, "lot_finished") }
   if top_up.status != "waiting" { return @refused(reply, "already_{top_up.status}") }
 
   declined = TopUp { ..top_up, status: "declined", declined: Decline { by, reason } }
   expect reply.status() == 200 and json.decode<TopUp>(reply.body) == declined
   @lots[lot.code].top_ups[number - 1] = declined
+}
+
+data FinishForm is Json { outcome: Text, topped_up_grams: Grams }
+
+fn Ledger.finish(edit self, take lot: Lot) {
+  (by, outcome) = (@supervisor(), if @rng.chance(0.5) { "passed" } else { "failed" })
+  topped_up_grams = lot.topped_up_grams + microgram * @pick([0, 0, -1, 1])
+  form = FinishForm { outcome, topped_up_grams }
+  reply = person(by).post("/lots/{lot.code}/finish", json.encode(form))
+  if lot.finished is not none { return @refused(reply, "lot_finished") }
+  if lot.released is none { return @refused(reply, "not_released") }
+  if topped_up_grams != lot.topped_up_grams { return @refused(reply, "lot_changed") }
+
+  for edit top_up in lot.top_ups {
+    if top_up.status != "waiting" { continue }
+    top_up.status = "declined"
+    top_up.declined = Decline { by, reason: "lot finished" }
+  }
+
+  @saved(reply, Lot { ..lot, status: "finished", finished: Finish { by, outcome } })
 }
 
 fn Ledger.saved(edit self, reply: Reply, take lot: Lot) {
@@ -323,19 +348,22 @@ fn Ledger.change_roles(edit self) {
 fn Ledger.take_step(edit self) {
   code = @pick(lot_codes)
   lot = @lots.get(code) else return @weigh(code)
-  match @rng.below(23) {
+  match @rng.below(24) {
     0 => @approve(@pick(shade_codes))
     1 => @weigh(code)
     2 => @draft(lot)
     3 => @release(lot)
     4 => @propose(lot)
+    5 => @finish(lot)
 
     // The rest suit the stage that the lot has reached, so that it gets somewhere.
-    5..=12 => if lot.released is none { @draft(lot) } else { @propose(lot) }
-    13..=19 => if lot.released is none { @release(lot) } else { @sign(lot) }
+    6..=13 => if lot.released is none { @draft(lot) } else { @propose(lot) }
+    14..=20 => if lot.released is none { @release(lot) } else { @sign(lot) }
     else => if lot.released is none { @release(lot) } else { @decline(lot) }
   }
 }
+
+data Listed is Json { code: Text, outcome: Text? }
 
 fn Ledger.check_every_lot(self) {
   listed = person("sam").get("/lots")
@@ -348,6 +376,7 @@ fn Ledger.check_every_lot(self) {
     expect listed.text_at("lots.{at}.status") == lot.status
     expect listed.int_at("lots.{at}.unsigned_top_ups")
       == lot.top_ups.count(each => each.status == "waiting")
+    expect json.decode<Listed>(listed.json_at("lots.{at}")).outcome == lot.finished?.outcome
   }
 }
 
@@ -356,9 +385,9 @@ fn compare_with_server(seed: u64) -> Set<Text> {
   var ledger = Ledger { rng: random.new(seed) }
   with_server(() => {
     for code in shade_codes { ledger.approve(code) }
-    for step in 1..=200 {
+    for step in 1..=250 {
       ledger.take_step()
-      if step % 100 == 0 {
+      if step % 125 == 0 {
         power_loss()
         start([])
       }
@@ -378,9 +407,9 @@ test "the server agrees with a plain ledger" (seed: u64) with scenarios {
 
 // A lot with too many top-ups takes more steps than a run has, so top_ups.tests has that one.
 test "one run of the plain ledger meets each kind of refusal" with scenarios {
-  expect compare_with_server(3).keys().sorted() == [
+  expect compare_with_server(2).keys().sorted() == [
     "already_declined", "already_proposed", "already_released", "already_signed", "lot_changed",
-    "no_recipe", "not_in_recipe", "not_released", "not_yours", "over_cap", "own_work",
-    "recipe_mismatch", "shade_changed",
+    "lot_finished", "no_recipe", "not_in_recipe", "not_released", "not_yours", "over_cap",
+    "own_work", "recipe_mismatch", "shade_changed",
   ]
 }

@@ -18,6 +18,9 @@ pub type Refusal =
   | already_signed
   | already_declined
   | own_work
+  | finished_too_soon
+  | total_changed
+  | lot_finished
 
 // It has the fields of the library's errors, which can't hold a dye's name, and then the details.
 data Body is Json {
@@ -74,6 +77,15 @@ pub fn Refusal.response(self) -> Response {
       error: "own_work",
       message: "that's your own work, so another supervisor has to sign it",
     }
+    :finished_too_soon => Body {
+      error: "not_released",
+      message: "only a released lot can be finished",
+    }
+    :total_changed => Body {
+      error: "lot_changed",
+      message: "that isn't what the lot's signed top-ups come to, so read it again",
+    }
+    :lot_finished => Body { error: "lot_finished", message: "the lot has been finished" }
   }
 
   http.json(409, json.encode(body))

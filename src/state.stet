@@ -94,6 +94,18 @@ pub State is saved_state.Stored {
       lots.all_changes(before.lots, (_, was, now) => adds_no_copy(was, now)),
     )
     proved require no_second_copies
+
+    supervisors_finish = tx.keeps_rule(
+      "a lot is finished by a supervisor, in their own name",
+      lots.all_changes(before.lots, (_, was, now) => is_supervisors_finish(was, now, tx)),
+    )
+    proved require supervisors_finish
+
+    finishes_are_final = tx.keeps_rule(
+      "a finished lot never changes",
+      lots.all_old_rows(before.lots, lot => lot.finished is none),
+    )
+    proved require finishes_are_final
   }
 }
 
@@ -208,6 +220,12 @@ fn adds_no_copy(was: Lot?, now: Lot?) -> Bool {
         or not earlier.proposed.is_by(added.proposed.by)
     })
   }
+}
+
+fn is_supervisors_finish(was: Lot?, now: Lot?, tx: Tx) -> Bool {
+  if was?.finished is not none { return true }
+  finished = now?.finished else return true
+  is_signed(Signature { by: finished.by, at: finished.at }, :supervisor, tx)
 }
 
 // Whether this is the signature of whoever is making the change, and they have that role.

@@ -2,8 +2,8 @@
 // would notice if a rule were weakened or removed.
 import json
 import ./lot {
-  Decline, Recipe, Release, Seen, force_recipe, force_release, force_rewrite, force_shade,
-  force_top_up, force_version,
+  Decline, Finish, Recipe, Release, Seen, force_finish, force_recipe, force_release, force_rewrite,
+  force_shade, force_top_up, force_version,
 }
 import ./recipe { Dose, Doses, FabricWeight, Grams, Kilograms }
 import ./refusal { Refusal }
@@ -418,4 +418,31 @@ test "stored copies can still be signed, and a repeat is told the lowest that's 
     expect broken_by_edit("sue", state, stored => stored.sign(number, signed("sue"))) == ""
     change_lot(edit state, stored => stored.sign(number, signed("sue")))
   }
+}
+
+fn passed(name: Str) -> Finish { Finish { by: name, at: Moment.epoch(), outcome: :passed } }
+
+test "a lot is finished by a supervisor, in their own name" {
+  rule = "a lot is finished by a supervisor, in their own name"
+  for (caller, finished, expected) in [
+    ("sam", passed("sam"), ""),
+    ("sam", passed("sue"), rule),
+    ("cora", passed("cora"), rule),
+    ("sam", Finish { ..passed("sam"), at: Moment.epoch() + 1s }, rule),
+  ] {
+    expect broken_by_edit(caller, with_release(), lot => lot.finish(0, finished)) == expected
+  }
+}
+
+test "a finished lot never changes" {
+  rule = "a finished lot never changes"
+  var before = with_proposal()
+  change_lot(edit before, lot => lot.finish(0, passed("sam")))
+  for finished in [none, some(passed("sue")), some(Finish { ..passed("sam"), outcome: :failed })] {
+    expect broken_by_edit("sam", before, lot => force_finish(edit lot, finished)) == rule
+  }
+
+  late = TopUp { dyes: blue(1), proposed: signed("cora") }
+  expect broken_by_edit("cora", before, lot => force_top_up(edit lot, late)) == rule
+  expect broken_by_edit("sam", before, lot => force_version(edit lot, 3)) == rule
 }
