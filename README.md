@@ -52,6 +52,8 @@ and put it behind a proxy that has TLS, since it speaks plain HTTP and each requ
 - **Weights** of fabric are kilograms, to 3 places, and those of dye are grams, to 6. A percentage
   of fabric has up to 4 places, and a tolerance 2. More places are refused. Targets and caps are
   then exact, and nothing is rounded in a recipe's favor. Both ends of a tolerance pass.
+- **A released or finished lot shows `bath_grams`,** which is each dye's weight in the recipe plus
+  its signed top-ups.
 - **A signature** is `{"by", "at"}`: the name that the caller's token belongs to, and the server's
   time. It isn't cryptographic, so it's as trustworthy as the tokens and the data folder.
 - **A refusal** is `{"error", "message"}`. It's a 403 `wrong_role`, a 422 `unknown_shade`, or a 409:

@@ -28,6 +28,7 @@ test "a colorist takes back a slip, and only the dose that she meant goes in" wi
     lot = read_lot()
     expect lot.json_at("top_ups.0") == declined.body
     expect lot.json_at("topped_up_grams") == "20.000000"
+    expect lot.json_at("bath_grams") == `{"Blue":2020.000000,"Red":500.000000}`
   })
 }
 

@@ -24,6 +24,7 @@ test "a lot is finished at the total that was read, and then never changes" with
     expect lot.text_at("finished.by") == "sue" and lot.is_time_near("finished.at", 0s)
     expect lot.text_at("finished.outcome") == "passed"
     expect lot.int_at("version") == 2 and lot.json_at("released") == released
+    expect lot.json_at("bath_grams") == `{"Blue":2160.000000,"Red":540.000000}`
     expect lot.json_at("top_ups.0") == signed.body and lot.text_at("top_ups.1.status") == "declined"
     expect lot.text_at("top_ups.1.declined.by") == "sue"
     expect lot.text_at("top_ups.1.declined.at") == lot.text_at("finished.at")
@@ -69,8 +70,9 @@ test "a finish needs a supervisor, both fields and a released lot" with scenario
     }
 
     expect finish_lot("failed", "5", code: "L-2").status() == 404
-    _ = enter_lot("L-2")
-    expect person("cora").put("/lots/L-2/recipe", good_recipe).status() == 200
+    expect not enter_lot("L-2").contains("bath_grams")
+    drafted = person("cora").put("/lots/L-2/recipe", good_recipe)
+    expect drafted.status() == 200 and not drafted.contains("bath_grams")
     expect refusal(finish_lot("failed", "5", code: "L-2")) == "409 not_released"
 
     sue = person("sue").with_header("idempotency-key", "k")
@@ -108,6 +110,7 @@ test "of a sign-off and a finish at the same time, just one goes through" with s
     } else {
       expect refusal(signed) == "409 lot_finished"
       expect finished.status() == 200 and lot.body == finished.body
+      expect lot.json_at("bath_grams.Blue") == "2000.000000"
     }
   })
 }

@@ -360,3 +360,42 @@ pub fn Lot.topped_up(self) -> Grams {
     recipe.total(top_up.dyes).units
   }))
 }
+
+// How much of each dye has gone in, or none before the release.
+pub fn Lot.bath(self) -> Map<DyeName, Grams>? {
+  claim @is_bath(result)
+
+  (some(_), some(released_recipe)) = (@released, @recipe) else return none
+  var bath = Map<DyeName, Grams>()
+  for name, dose in released_recipe.dyes {
+    added = @top_ups.sum(top_up => if top_up.signed is none {
+      0
+    } else {
+      top_up.dyes.get(name)?.units else 0
+    })
+
+    bath[name] = Grams.units(dose.units + added)
+  }
+
+  bath
+}
+
+// Whether `shown` has just the released recipe's dyes, each with its signed top-ups added.
+pub spec fn Lot.is_bath(self, shown: Map<DyeName, Grams>?) -> Bool {
+  (some(_), some(kept)) = (@released, @recipe) else return shown is none
+  shown is some(bath) and every name: DyeName {
+    if kept.dyes.get(name) is some(dose) {
+      bath.get(name) is some(grams) and grams.units == dose.units + @signed_micrograms_of(name)
+    } else {
+      not bath.has(name)
+    }
+  }
+}
+
+spec fn Lot.signed_micrograms_of(self, name: DyeName) -> Int {
+  @top_ups.sum(each => if each.signed is not none and each.dyes.get(name) is some(dose) {
+    dose.units
+  } else {
+    0
+  })
+}

@@ -84,6 +84,7 @@ pub data Detail is Json {
   finished: Finish?,
   cap_grams: Grams,
   topped_up_grams: Grams,
+  bath_grams: Map<DyeName, Grams>?,
   top_ups: List<TopUpView>,
 }
 
@@ -114,6 +115,7 @@ pub fn detail(state: State, code: Str, lot: Lot) -> Detail {
     finished: lot.finished,
     cap_grams: recipe.cap(shade.cap_percent_of_fabric, lot.fabric_kg),
     topped_up_grams: lot.topped_up(),
+    bath_grams: lot.bath(),
     top_ups: List.filled_by(lot.top_ups.size, index => top_up(lot, index + 1)),
   }
 }
@@ -141,6 +143,7 @@ spec fn shows_record(view: Detail, lot: Lot) -> Bool {
     and (view.status == :released) == (lot.released is not none and lot.finished is none)
     and (view.status == :entered) == (lot.released is none and lot.recipe is none)
     and view.topped_up_grams.units == lot.signed_micrograms()
+    and lot.is_bath(view.bath_grams)
     and view.top_ups.size == lot.top_ups.size
     and every at, each in view.top_ups { shows_top_up(each, lot, at + 1) }
 }

@@ -46,6 +46,7 @@ data Lot is Json {
   finished: Finish? = none,
   cap_grams: Grams = 0,
   topped_up_grams: Grams = 0,
+  bath_grams: Doses? = none,
   top_ups: List<TopUp> = [],
 }
 
@@ -203,7 +204,7 @@ fn Ledger.release(edit self, take lot: Lot) {
   }
 
   if lot.entered.is_named(by) or recipe.drafted.is_named(by) { return @refused(reply, "own_work") }
-  @saved(reply, Lot { ..lot, status: "released", released: Signer { by } })
+  @saved(reply, Lot { ..lot, status: "released", released: Signer { by }, bath_grams: recipe.dyes })
 }
 
 // A dose takes some or all of the room that's left, or a microgram more. Or else it repeats an
@@ -262,6 +263,8 @@ fn Ledger.sign(edit self, take lot: Lot) {
   expect reply.status() == 200 and json.decode<TopUp>(reply.body) == signed
   @lots[lot.code].top_ups[number - 1] = signed
   @lots[lot.code].topped_up_grams += total(signed.dyes)
+  edit bath = @lots[lot.code].bath_grams else panic("it was released")
+  for name, grams in signed.dyes { bath[name] += grams }
 }
 
 fn Ledger.decline(edit self, take lot: Lot) {
