@@ -47,6 +47,7 @@ and put it behind a proxy that has TLS, since it speaks plain HTTP and each requ
 | `POST /lots/:code/finish` | supervisor | Finishes a released lot for good, given its `outcome`, `passed` or `failed`, and the `topped_up_grams` that they read. It declines whatever is waiting, and the lot shows `finished`, with `by`, `at` and `outcome` |
 | `GET /shades/:code`, `GET /lots/:code` | either | Shows one. A lot has each dye's target and limits, its cap and all of its top-ups |
 | `GET /shades`, `GET /lots` | either | Lists them by code, at most `?limit=` to a page (50, or up to 200). While a page has a `next`, pass it as `?from=` |
+| `GET /lots?status=&waiting=` | either | Lists only the lots that fit each filter that's given. `status` is `entered`, `drafted`, `released` or `finished`. `waiting=true` is those that wait for a supervisor, being drafted or having a waiting top-up, and `false` is the rest. A finished lot's line in any list has its `outcome` |
 | `GET /healthz` | anyone | Says whether it's ready |
 
 - **Weights** of fabric are kilograms, to 3 places, and those of dye are grams, to 6. A percentage

@@ -1,5 +1,5 @@
 // A dyehouse for the scenes, which run the real server on a simulated network, disk and clock.
-import json
+import json { Json }
 import server/scenarios { Reply, TestClient, as_user }
 import ./main
 
@@ -96,6 +96,21 @@ pub fn finish_lot(outcome: Str, grams: Str, name: Str = "sue", code: Str = "L-1"
 }
 
 pub fn read_lot() -> Reply { person("colin").get("/lots/L-1") }
+
+data Line is Json { code: Text }
+data Page is Json { lots: List<Line>, next: Text? }
+
+// Follows `next` to the end of a list of lots, and checks that every page but the last is full.
+pub fn list_codes(filter: Str, limit: Int = 50) -> List<Text> {
+  var codes = List<Text>(), cursor = ""
+  loop {
+    page = json.decode<Page>(person("sam").get("/lots?limit={limit}&from={cursor}&{filter}").body)
+    expect cursor == "" or not page.lots.is_empty()
+    codes += page.lots.map(line => line.code)
+    cursor = page.next else return codes
+    expect page.lots.size == limit
+  }
+}
 
 // A reply's status and error code, as in "403 wrong_role".
 pub fn refusal(reply: Reply) -> Text { "{reply.status()} {reply.text_at("error")}" }

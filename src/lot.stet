@@ -77,6 +77,18 @@ pub fn Lot.new(shade: Code, fabric_kg: FabricWeight, entered: Signature) -> Lot 
   Lot { shade, fabric_kg, entered }
 }
 
+pub type Status = entered | drafted | released | finished
+
+pub fn Lot.status(self) -> Status {
+  if @finished is not none { return :finished }
+  if @released is not none { return :released }
+  if @recipe is none { :entered } else { :drafted }
+}
+
+pub fn Lot.waits_for_supervisor(self) -> Bool {
+  @status() == :drafted or @top_ups.any(each => each.is_waiting())
+}
+
 pub fn Lot.correct(edit self, shade: Code, fabric_kg: FabricWeight, entered: Signature) {
   claim fails == (old @released is not none)
   claim if succeeds {

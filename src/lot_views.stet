@@ -1,18 +1,10 @@
 // A lot as clients see it.
 import json { Json }
-import ./lot { Decline, Finish, Lot, Outcome, Recipe, TopUp, micrograms }
+import ./lot { Decline, Finish, Lot, Outcome, Recipe, Status, TopUp, micrograms }
 import ./recipe { Doses, Grams, Kilograms, Target }
 import ./shade { DyeName, Shade }
 import ./signature { Signature }
 import ./state { State }
-
-pub type Status = entered | drafted | released | finished
-
-fn status(lot: Lot) -> Status {
-  if lot.finished is not none { return :finished }
-  if lot.released is not none { return :released }
-  if lot.recipe is none { :entered } else { :drafted }
-}
 
 pub data Summary is Json {
   code: Text,
@@ -26,7 +18,7 @@ pub data Summary is Json {
 pub fn summary(code: Str, lot: Lot) -> Summary {
   Summary {
     code,
-    status: status(lot),
+    status: lot.status(),
     shade: lot.shade,
     fabric_kg: lot.fabric_kg,
     unsigned_top_ups: lot.top_ups.count(each => each.is_waiting()),
@@ -103,7 +95,7 @@ pub fn detail(state: State, code: Str, lot: Lot) -> Detail {
   shade = lot.released?.shade else state.latest_shade(lot)
   Detail {
     code,
-    status: status(lot),
+    status: lot.status(),
     version: lot.version,
     shade: lot.shade,
     shade_revision: shade.revision,

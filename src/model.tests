@@ -4,7 +4,7 @@
 import json { Json }
 import random { Rng }
 import server/scenarios { Reply, TestClient, power_loss, start }
-import ./dyehouse { refusal, token, with_server }
+import ./dyehouse { list_codes, refusal, token, with_server }
 
 type Kilograms = Decimal(3)
 type Grams = Decimal(6)
@@ -383,6 +383,24 @@ fn Ledger.check_every_lot(self) {
   }
 }
 
+fn Lot.waits(self) -> Bool {
+  @status == "drafted" or @top_ups.any(each => each.status == "waiting")
+}
+
+// Pages through the list with a random filter, in which "" leaves a part out.
+fn Ledger.check_filter(edit self) {
+  status = @pick(["", "", "entered", "drafted", "released", "released", "finished"])
+  waiting = @pick(["", "true", "false"])
+  var query = List<Text>()
+  if status != "" { query.push("status={status}") }
+  if waiting != "" { query.push("waiting={waiting}") }
+  fitting = @lots.values().filter(lot => {
+    (status == "" or status == lot.status) and (waiting == "" or waiting == "{lot.waits()}")
+  })
+
+  expect list_codes(query.join("&"), @rng.between(1, 3)) == fitting.map(lot => lot.code).sorted()
+}
+
 // Returns the kinds of refusal that came up.
 fn compare_with_server(seed: u64) -> Set<Text> {
   var ledger = Ledger { rng: random.new(seed) }
@@ -395,6 +413,7 @@ fn compare_with_server(seed: u64) -> Set<Text> {
         start([])
       }
 
+      if step % 5 == 0 { ledger.check_filter() }
       if step % 25 == 0 { ledger.change_roles() }
       if step % 10 == 0 { ledger.check_every_lot() }
     }

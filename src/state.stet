@@ -8,10 +8,26 @@ import ./signature { Role, Signature }
 
 pub type State {
   pub shades: store.Table<Text, Shade> = store.Table(),  // the latest revision, by its code
-  pub lots: store.Table<Text, Lot> = store.Table(),      // by its code
+  pub lots: store.Table<Text, Lot, store.InMemory, LotIndexes> = store.Table(),  // by its code
 }
 
 pub State is store.Tables
+
+// There's one for each way to filter the list, so that it never reads a lot that doesn't fit.
+pub data LotIndexes {
+  status: store.Index<Text>,
+  waiting: store.Index<Bool>,
+  status_and_waiting: store.Index<(Text, Bool)>,
+}
+
+pub LotIndexes is store.Indexes<Text, Lot> {
+  fn add_keys(edit self, _code: Text, lot: Lot) {
+    (status, waiting) = (lot.status().name, lot.waits_for_supervisor())
+    @status.add(status)
+    @waiting.add(waiting)
+    @status_and_waiting.add((status, waiting))
+  }
+}
 
 pub const database = saved_state.Database<State>.new()
 

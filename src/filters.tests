@@ -1,0 +1,85 @@
+// Scenes about filtering the list of lots, in lot_routes.stet.
+import server/scenarios
+import ./dyehouse {
+  decline_top_up, enter_lot, finish_lot, good_recipe, list_codes, person, propose_top_up,
+  sign_top_up, with_released_lot, with_server,
+}
+
+// L-1 has a waiting top-up, L-2 is only entered, L-3 is drafted, L-4 is released with one declined
+// top-up, and L-5 is finished as failed.
+fn with_five_lots(scene: fn()) {
+  with_released_lot(() => {
+    (cora, sue) = (person("cora"), person("sue"))
+    expect propose_top_up(`"Blue":100`).status() == 201
+    codes = ["L-5", "L-4", "L-3", "L-2"]
+    for code in codes { expect enter_lot(code).status() == 201 }
+    for code in codes[..3] {
+      expect cora.put("/lots/{code}/recipe", good_recipe).status() == 200
+    }
+
+    for code in codes[..2] {
+      expect sue.post("/lots/{code}/release", `{"version":2,"shade_revision":1}`).status() == 200
+      expect cora.post("/lots/{code}/top-ups", `{"dyes":{"Red":1}}`).status() == 201
+    }
+
+    expect sue.post("/lots/L-4/top-ups/1/decline", `{"reason":"no"}`).status() == 200
+    expect finish_lot("failed", "0", code: "L-5").status() == 200
+    scene()
+  })
+}
+
+test "a filtered list has every lot that fits, and no other" with scenarios {
+  with_five_lots(() => {
+    if each(false, true) { scenarios.start([]) }
+    for (filter, codes) in [
+      ("", "L-1 L-2 L-3 L-4 L-5"),
+      ("waiting=true", "L-1 L-3"),
+      ("waiting=false", "L-2 L-4 L-5"),
+      ("status=entered", "L-2"),
+      ("status=entered&waiting=true", ""),
+      ("status=entered&waiting=false", "L-2"),
+      ("status=drafted", "L-3"),
+      ("status=drafted&waiting=true", "L-3"),
+      ("status=drafted&waiting=false", ""),
+      ("status=released", "L-1 L-4"),
+      ("status=released&waiting=true", "L-1"),
+      ("status=released&waiting=false", "L-4"),
+      ("status=finished", "L-5"),
+      ("status=finished&waiting=true", ""),
+      ("status=finished&waiting=false", "L-5"),
+    ] {
+      for limit in [1, 2, 50] { expect list_codes(filter, limit).join(" ") == codes }
+    }
+
+    expect person("cora").get("/lots?status=finished").text_at("lots.0.outcome") == "failed"
+  })
+}
+
+test "a filter that isn't understood is refused" with scenarios {
+  with_server(() => {
+    for filter in [
+      "status=done", "status=", "status=Released", "status=waiting",
+      "status=entered&status=drafted", "waiting=maybe", "waiting=", "waiting", "waiting=TRUE",
+      "waiting=1", "waiting=on",
+    ] {
+      expect person("sue").get("/lots?{filter}").status() == 400
+    }
+  })
+}
+
+test "a supervisor who deals with one page of waiting lots misses none on the next" with scenarios {
+  with_five_lots(() => {
+    sue = person("sue")
+    first = sue.get("/lots?waiting=true&limit=1")
+    expect first.text_at("lots.0.code") == "L-1"
+    done = match each(0..3) {
+      0 => sign_top_up(1)
+      1 => decline_top_up(1)
+      else => finish_lot("passed", "0")
+    }
+
+    expect done.status() == 200 and list_codes("waiting=true") == ["L-3"]
+    second = sue.get("/lots?waiting=true&limit=1&from={first.text_at("next")}")
+    expect second.text_at("lots.0.code") == "L-3"
+  })
+}
