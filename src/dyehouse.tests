@@ -4,13 +4,14 @@ import server/scenarios { Reply, TestClient, as_user }
 import ./main
 
 // Cora and Colin are colorists, and Sue and Sam are supervisors.
-pub fn with_server(scene: fn()) {
+pub fn with_server(files: [(Str, [u8])] = [], scene: fn()) {
   scenarios.run(
     main.main,
     settings: [
       "COLORIST_TOKENS=cora:{token("cora")},colin:{token("colin")}",
       "SUPERVISOR_TOKENS=sue:{token("sue")},sam:{token("sam")}",
     ],
+    files: files,
     scene,
   )
 }

@@ -1,0 +1,2 @@
+
+2919686320 2968 12 2 1627
