@@ -1,5 +1,6 @@
 #!/usr/bin/env python3
-"""Runs the built server on real sockets and files: bad settings, the largest lot, a race, a kill.
+"""Runs the built server on real sockets and files: bad settings, the largest lot, a race, a kill,
+and 15,000 finished lots.
 
 It starts in an empty folder, with the program's path in PROGRAM and a free port in PORT.
 """
@@ -7,6 +8,7 @@ import http.client
 import json
 import os
 import subprocess
+import time
 from concurrent.futures import ThreadPoolExecutor
 from contextlib import contextmanager
 from decimal import Decimal
@@ -16,8 +18,11 @@ SETTINGS = dict(
     os.environ, COLORIST_TOKENS=f"cora:{COLORIST}", SUPERVISOR_TOKENS=f"sue:{SUPERVISOR}"
 )
 CODE = "X" * 40
+PLAIN = "Z" * 40  # a shade with one dye
 LOT = f"/lots/{CODE}"
 DYES = [f"{number:02}".ljust(80, '"') for number in range(32)]  # JSON doubles each quote.
+
+idle_connections = []
 
 
 @contextmanager
@@ -29,15 +34,19 @@ def running_server():
     finally:
         server.kill()
         server.wait()
+        idle_connections.clear()
 
 
 def send(token, method, path, body=None):
-    connection = http.client.HTTPConnection("127.0.0.1", int(os.environ["PORT"]), timeout=60)
+    try:
+        connection = idle_connections.pop()
+    except IndexError:
+        connection = http.client.HTTPConnection("127.0.0.1", int(os.environ["PORT"]), timeout=60)
     headers = {"authorization": f"Bearer {token}", "content-type": "application/json"}
     connection.request(method, path, None if body is None else json.dumps(body), headers)
     reply = connection.getresponse()
     result = reply.status, json.loads(reply.read(), parse_float=Decimal)
-    connection.close()
+    idle_connections.append(connection)
     return result
 
 
@@ -125,6 +134,70 @@ def race_for_the_cap():
     return signed
 
 
+def fill_with_declines():
+    """Takes a second lot to 200 top-ups, each with every dye, and finishes it with 50 waiting."""
+    code = "Y" * 40
+    path = f"/lots/{code}"
+    expect(201, COLORIST, "POST", "/lots", {"code": code, "shade": CODE, "fabric_kg": 100_000})
+    expect(200, COLORIST, "PUT", f"{path}/recipe", doses(200_000_000))
+    expect(200, SUPERVISOR, "POST", f"{path}/release", {"version": 2, "shade_revision": 1})
+    for number in range(1, 201):
+        expect(201, COLORIST, "POST", f"{path}/top-ups", top_up(number))
+        if number <= 100:
+            expect(200, COLORIST, "POST", f"{path}/top-ups/{number}/decline", {"reason": '"' * 200})
+        elif number > 150:
+            expect(200, SUPERVISOR, "POST", f"{path}/top-ups/{number}/sign")
+
+    seen = {"outcome": "passed", "topped_up_grams": 100_000_000}
+    lot = expect(200, SUPERVISOR, "POST", f"{path}/finish", seen)
+    assert [each["status"] for each in lot["top_ups"]] == ["declined"] * 150 + ["signed"] * 50
+    assert lot["bath_grams"] == {
+        dye: 200_000_000 + sum(top_up(number)["dyes"][dye] for number in range(151, 201))
+        for dye in DYES
+    }
+    return lot
+
+
+def add_lot(code, is_finished):
+    expect(201, COLORIST, "POST", "/lots", {"code": code, "shade": PLAIN, "fabric_kg": 100})
+    expect(200, COLORIST, "PUT", f"/lots/{code}/recipe", {"dyes": {"Blue": 2000}})
+    if is_finished:
+        for step, body in [
+            ("release", {"version": 2, "shade_revision": 1}),
+            ("finish", {"outcome": "passed", "topped_up_grams": 0}),
+        ]:
+            expect(200, SUPERVISOR, "POST", f"/lots/{code}/{step}", body)
+
+
+def list_lots(query):
+    codes, cursor = [], ""
+    while cursor is not None:
+        page = expect(200, SUPERVISOR, "GET", f"/lots?limit=200&from={cursor}&{query}")
+        codes += [lot["code"] for lot in page["lots"]]
+        cursor = page.get("next")
+        assert cursor is None or len(page["lots"]) == 200, "a page isn't full"
+    return codes
+
+
+def find_the_few_that_wait():
+    blue = {"percent_of_fabric": 2, "tolerance_percent": 2}
+    shade = {"dyes": {"Blue": blue}, "cap_percent_of_fabric": 1}
+    expect(201, SUPERVISOR, "PUT", f"/shades/{PLAIN}", shade)
+    codes = [f"{number:040}" for number in range(15_003)]
+    drafted = codes[::7_501]
+    finished = [code for code in codes if code not in drafted] + list_lots("status=finished")
+    with ThreadPoolExecutor(8) as pool:
+        list(pool.map(lambda code: add_lot(code, code not in drafted), codes))
+
+    started = time.monotonic()
+    page = expect(200, SUPERVISOR, "GET", "/lots?waiting=true")
+    seconds = time.monotonic() - started
+    assert [lot["code"] for lot in page["lots"]] == drafted + [CODE] and "next" not in page, page
+    assert seconds < 1, seconds
+    for query in ["status=finished", "waiting=false", "status=finished&waiting=false"]:
+        assert list_lots(query) == finished, query
+
+
 check_that_nobody_holds_both_roles()
 
 with running_server():
@@ -134,9 +207,12 @@ with running_server():
     lot = expect(200, COLORIST, "GET", LOT)
     assert [each["number"] for each in lot["top_ups"] if "signed" in each] == signed
     assert lot["topped_up_grams"] == lot["cap_grams"] == 100_000_000
+    finished_lot = fill_with_declines()
 
 with running_server() as server:
     assert expect(200, COLORIST, "GET", LOT) == lot, "the kill changed the lot"
     assert expect(200, COLORIST, "GET", "/lots")["lots"][0]["unsigned_top_ups"] == 50
+    assert expect(200, COLORIST, "GET", f"/lots/{finished_lot['code']}") == finished_lot
+    find_the_few_that_wait()
     server.terminate()
     assert server.wait(30) == 0, "the server didn't stop cleanly"
