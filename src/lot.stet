@@ -380,6 +380,14 @@ pub fn Lot.bath(self) -> Map<DyeName, Grams>? {
   (some(_), some(released_recipe)) = (@released, @recipe) else return none
   var bath = Map<DyeName, Grams>()
   for name, dose in released_recipe.dyes {
+    invariant every other: DyeName {
+      if released_recipe.dyes.get(other) is some(done) and not _rest.has(other) {
+        bath.get(other) is some(grams) and grams.units == done.units + @signed_micrograms_of(other)
+      } else {
+        not bath.has(other)
+      }
+    }
+
     added = @top_ups.sum(top_up => if top_up.signed is none {
       0
     } else {

@@ -72,6 +72,21 @@ spec fn fits(lot: Lot, status: Status?, waiting: Bool?) -> Bool {
   (status is none or status == lot.status()) and (waiting is none or waiting == waits)
 }
 
+// No lot that fits is missing from the index that `list` pages through.
+pub proof fn indexes_miss_no_lot(state: State, code: Text, status: Status, waiting: Bool) {
+  claim if state.lots.row(code) is some(lot) and fits(lot, status, none) {
+    state.lots.all_with_key(it => it.status, status.name).keys().has(code)
+  }
+
+  claim if state.lots.row(code) is some(lot) and fits(lot, none, waiting) {
+    state.lots.all_with_key(it => it.waiting, waiting).keys().has(code)
+  }
+
+  claim if state.lots.row(code) is some(lot) and fits(lot, status, waiting) {
+    state.lots.all_with_key(it => it.status_and_waiting, (status.name, waiting)).keys().has(code)
+  }
+}
+
 fn show(_: SignedIn<Text>, request: Request, code: Code) -> lot_views.Detail {
   database.read(request, state => {
     claim succeeds == (state.lots.row(code) is not none)
