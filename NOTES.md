@@ -71,7 +71,7 @@ Each has the answer that the program takes for now.
 - A lot waits for a supervisor if it's drafted or has a waiting top-up. That's so even if the draft
   doesn't match, or the top-up no longer fits under the cap.
 - `?status=` and `?waiting=` take only their exact words, so an empty value gets 400. Every page of
-  lots but the last is full.
+  lots but the last is full. A `next` that's passed with another filter gets the first page.
 - A retry of a refused write is judged afresh, even with the same `Idempotency-Key`.
 - Only the latest draft and the latest revision of a shade are kept, apart from the copy of its
   shade that each released lot has.

@@ -31,6 +31,10 @@ and put it behind a proxy that has TLS, since it speaks plain HTTP and each requ
     cora /lots/L-1/top-ups --json '{"dyes": {"Blue": 160, "Red": 40}}'
     sue /lots/L-1/top-ups/1/sign -X POST
     cora /lots/L-1                                  # 200 g topped up, of a cap of 300 g
+    cora /lots/L-1/top-ups --json '{"dyes": {"Red": 50}}'
+    sue '/lots?waiting=true'                        # L-1, until that's signed or declined
+    cora /lots/L-1/top-ups/2/decline --json '{"reason": "not needed"}'
+    sue /lots/L-1/finish --json '{"outcome": "passed", "topped_up_grams": 200}'
 
 ## Routes
 
@@ -57,15 +61,17 @@ and put it behind a proxy that has TLS, since it speaks plain HTTP and each requ
   its signed top-ups.
 - **A signature** is `{"by", "at"}`: the name that the caller's token belongs to, and the server's
   time. It isn't cryptographic, so it's as trustworthy as the tokens and the data folder.
-- **A refusal** is `{"error", "message"}`. It's a 403 `wrong_role`, a 422 `unknown_shade`, or a 409:
-  `lot_exists`, `no_recipe`, `lot_changed`, `shade_changed`, `recipe_mismatch`, `already_released`,
-  `not_released`, `not_in_recipe`, `over_cap`, `already_proposed`, `too_many_top_ups`,
-  `already_signed` or `own_work`. A `recipe_mismatch` has `dyes`, with what's wrong with each, an
-  `over_cap` has `room_grams`, and an `already_proposed` has the `number` of the waiting top-up.
+- **A refusal** is `{"error", "message"}`. It's a 403 `wrong_role` or `not_yours`, a 422
+  `unknown_shade`, or a 409: `lot_exists`, `no_recipe`, `lot_changed`, `shade_changed`,
+  `recipe_mismatch`, `already_released`, `not_released`, `not_in_recipe`, `over_cap`,
+  `already_proposed`, `too_many_top_ups`, `already_signed`, `already_declined`, `own_work` or
+  `lot_finished`. A `recipe_mismatch` has `dyes`, with what's wrong with each, an `over_cap` has
+  `room_grams`, and an `already_proposed` has the `number` of the waiting top-up.
 - **To retry a write safely,** send an `Idempotency-Key` header. For a day, a repeat of an accepted
   write gets the first reply, even if the lot has changed since, and another request with that key
   gets 409 `key_reused`. A repeat of a refused write is judged afresh. Without a key, a repeated
-  proposal is refused while the first is waiting, and is a second top-up once that's signed.
+  proposal is refused while the first is waiting, and is a second top-up once that's signed or
+  declined.
 
 ## What's proved
 
@@ -76,11 +82,14 @@ These hold for every change that any route makes, taking the server library's st
 - A lot's signed top-ups together never exceed its cap.
 - A top-up has only dyes of the released recipe.
 - No lot or top-up is removed, no top-up is rewritten, and its signer is never replaced.
-- Approvals, releases and sign-offs bear the name of the supervisor who made the request, and lots,
-  drafts and proposals that of the colorist.
+- A top-up is never both signed and declined, and a decline keeps its name, time and reason.
+- A finished lot was released, has no top-up waiting, and never changes.
+- Approvals, releases, sign-offs and finishes bear the name of the supervisor who made the request,
+  and lots, drafts and proposals that of the colorist. A decline bears the caller's name too, and
+  they're a supervisor or the colorist who proposed it.
 - Nobody releases a lot that bears their name as entered or drafted, or signs a top-up that they
   proposed. That another spelling of a name counts as the same person is only tested.
-- A colorist's proposal is never added while they have an unsigned one on that lot with the same
+- A colorist's proposal is never added while they have a waiting one on that lot with the same
   dyes and weights.
 - A lot's version goes up whenever its shade code, weight or recipe changes.
 - A route that has asked the store for a write either sends the store's answer or fails, so it can't
@@ -93,18 +102,27 @@ new route needs claims of its own.
   exists. It's released exactly when its recipe matches, the version and shade revision given are
   the latest, and it isn't the caller's own work. A proposal is taken exactly when it has only the
   recipe's dyes, fits under the cap and repeats none that the caller has waiting, and the lot is
-  released and has fewer than 100 top-ups. An unsigned top-up is signed exactly when it fits and
-  someone else proposed it. Each of those needs the right role, which is all that approving a shade
-  needs. Any other request gets a 409 or fails, and never a status that looks like success.
+  released, isn't finished, and has fewer than 100 top-ups waiting or signed and fewer than 200 in
+  all. A top-up is signed exactly when it's waiting, it fits and someone else proposed it. It's
+  declined exactly when it's waiting, and the caller is a supervisor or proposed it. A lot is
+  finished exactly when it's released, isn't yet finished, and the grams given are what its signed
+  top-ups come to. Each of those needs the right role, which is all that approving a shade needs.
+  Any other request gets a 409 or fails, and never a status that looks like success.
 - **A lot is released only under the revision of its shade that the supervisor says they read.**
 - **A write stores what it was sent,** and touches no other lot or shade. A draft keeps the lot's
-  shade and weight, a correction keeps its draft, and a sign-off signs only its own top-up.
+  shade and weight, a correction keeps its draft, and a sign-off or a decline touches only its own
+  top-up. A finish declines each waiting top-up with its own name and time, for `lot finished`, and
+  keeps the other top-ups and the version.
 - **A release that's refused only because its draft doesn't match names every dye at fault,** in
   `message` and in `dyes`. `dyes` has no others, and has each one's problem, weight and target.
 - **A top-up that's refused only for the cap is told just how much room is left,** in `room_grams`.
 - **A reply that shows one shade, lot or top-up shows what's stored.** A lot's targets let through
   just the weights that a release does, and its cap and topped-up total leave just the room that a
   signature gets. They come from the shade that it was released for, or until then from the latest.
+  Its `bath_grams` is there once it's released, and has just the recipe's dyes, each with exactly
+  its signed top-ups added.
+- **A filtered list has no lot that doesn't fit.** Every lot that does fit is in the store's index
+  for that filter. That the pages, taken together, reach all of those is only tested.
 
 Of the lot's own methods, it's also proved that each changes nothing else about the lot, and nothing
 at all if it refuses, and that a proposal which is refused as a repeat is given the lowest number of
@@ -129,11 +147,11 @@ request is read.
 ## What's only tested
 
 That each role's list comes from its setting, that nobody is on both, and that everyone on one can
-sign in; which names count as one person, and which as two; that reading needs a token; the two
-lists of shades and lots; which error code each other refusal gets, and its wording; retries;
-requests at the same time; and that what was acknowledged survives a crash, a power loss or a full
-disk.
+sign in; which names count as one person, and which as two; that reading needs a token; the order,
+paging and lines of the two lists; which error code each other refusal gets, and its wording;
+retries; requests at the same time; that data from before declines and finishes still opens; and
+that what was acknowledged survives a crash, a power loss or a full disk.
 
 src/model.tests compares random runs of the server with a plain ledger that shares none of its code.
 src/state.tests breaks each of the store's rules on purpose. test/run.py takes the largest lot
-through the built program.
+through the built program, and finds the few lots that wait among 15,000 finished ones.
