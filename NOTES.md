@@ -1,11 +1,7 @@
 # Notes
 
 ## Open questions about the spec
-Each has the answer that the program takes for now.
-- **Should one colorist be able to use up a lot's 200 top-ups?** A colorist may propose and decline
-  again and again with no supervisor, and each one counts toward the 200 for good. The lot then
-  takes no more proposals, though waiting ones can be signed and the lot can be finished. The
-  alternative is a limit for each colorist.
+None.
 
 ## Rules that must always hold
 1. No recipe is released with a dye that's missing, extra or outside tolerance for the lot's weight,
@@ -13,9 +9,9 @@ Each has the answer that the program takes for now.
 2. A released recipe never changes, even if its shade is revised.
 3. Signed top-ups together never exceed the lot's cap, even when two are signed at once.
 4. Every addition stays on record with its signer.
-5. Only a supervisor approves a shade, releases a recipe, signs a top-up or finishes a lot, and only
-   in their own name. Only a colorist drafts or proposes. A top-up is declined only by a supervisor
-   or by the colorist who proposed it, in their own name.
+5. Only a supervisor approves a shade, releases a recipe, signs a top-up, or finishes or cancels a
+   lot, and only in their own name. Only a colorist drafts or proposes. A top-up is declined only by
+   a supervisor or by the colorist who proposed it, in their own name.
 6. A supervisor never releases a recipe that changed after they read it.
 7. A top-up has only dyes of the released recipe.
 8. A lot is only ever released under the revision of its shade that the supervisor says they read.
@@ -28,6 +24,7 @@ Each has the answer that the program takes for now.
     on record with its name and reason.
 13. A filtered list has every lot that fits, and no other.
 14. A lot is finished only at the topped-up total that the supervisor says they read.
+15. No lot is ever both released and cancelled, even when the two come at once.
 
 ## Other rules
 - A tolerance is a share of that dye's own target weight, so 2 lets 1,000 g be 980 g to 1,020 g.
@@ -44,7 +41,8 @@ Each has the answer that the program takes for now.
 - A dye's name has 1 to 80 bytes, with no space at either end. One that's given twice is refused.
 - A lot weighs at most 100,000 kg, and a percentage is at most 100. A shade, a recipe or a top-up
   has 1 to 32 dyes, each more than zero.
-- A lot holds 100 top-ups that are waiting or signed, and 200 in all, counting declined ones.
+- A lot holds 100 top-ups that are waiting or signed, and 200 in all, counting declined ones. Those
+  are the lot's, with no limit for each colorist.
 - A draft is saved even if it doesn't match, and correcting a lot keeps its draft. The lot's
   `entered` is then the signature of whoever corrected it.
 - Releasing a lot that has no draft is refused as `no_recipe`, which names no dye.
@@ -63,17 +61,23 @@ Each has the answer that the program takes for now.
   person's gets 403 `not_yours`, after any 404 and ahead of any 409.
 - Declining a signed top-up is `already_signed`. Signing or declining a declined one is
   `already_declined`, ahead of `over_cap` and `own_work`. A declined one keeps its number.
-- Finishing a lot that isn't released is `not_released`, ahead of `lot_changed`. A supervisor may
-  finish a lot that bears their own work. Its `version` and `released` stay, and each top-up that
-  was waiting is declined with the same `by` and `at`, and the reason `lot finished`.
+- Passing or failing a lot that isn't released is `not_released`, and cancelling one that is, is
+  `already_released`. Both come ahead of `lot_changed`, which a cancel gets unless its grams are 0.
+- A supervisor may finish or cancel a lot that bears their own work. Its `version`, draft and
+  `released` stay, and each top-up that was waiting is declined with the same `by` and `at`, and the
+  reason `lot finished`.
+- A cancelled lot is a finished one, and its draft may be missing or wrong. Its code stays taken.
+  By rule 11, its `shade_revision`, `targets` and `cap_grams` stay as they were when it was
+  cancelled, even if its shade is revised.
 - A proposal, sign-off, decline or finish on a finished lot is `lot_finished`, ahead of any other
-  409. A correction, draft or release is `already_released`.
+  409. So is a correction, draft or release of a cancelled lot, but of one that passed or failed
+  it's `already_released`. An unknown top-up or shade is still 404 or 422.
 - A lot waits for a supervisor if it's drafted or has a waiting top-up. That's so even if the draft
   doesn't match, or the top-up no longer fits under the cap.
 - `?status=` and `?waiting=` take only their exact words, so an empty value gets 400. Every page of
   lots but the last is full. A `next` that's passed with another filter gets the first page.
 - A retry of a refused write is judged afresh, even with the same `Idempotency-Key`.
 - Only the latest draft and the latest revision of a shade are kept, apart from the copy of its
-  shade that each released lot has.
+  shade that each released or cancelled lot has.
 - Everyone who signs in may read everything. Nothing can be deleted, and nothing limits how many
   lots or shades there are.
