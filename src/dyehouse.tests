@@ -96,6 +96,10 @@ pub fn finish_lot(outcome: Str, grams: Str, name: Str = "sue", code: Str = "L-1"
     .post("/lots/{code}/finish", `{"outcome":"` + outcome + `","topped_up_grams":` + grams + "}")
 }
 
+pub fn cancel_lot(name: Str = "sue", code: Str = "L-1") -> Reply {
+  finish_lot("cancelled", "0", name, code)
+}
+
 pub fn read_lot() -> Reply { person("colin").get("/lots/L-1") }
 
 data Line is Json { code: Text }

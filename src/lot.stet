@@ -32,7 +32,8 @@ const max_waiting_or_signed = 100
 
 pub type TopUps = List<TopUp> where it.size <= max_top_ups
 
-pub type Outcome = passed | failed
+// A cancelled lot was never dyed.
+pub type Outcome = passed | failed | cancelled
 
 pub data Finish is Json { by: Text, at: Moment, outcome: Outcome }
 
@@ -63,9 +64,10 @@ pub type Lot {
 
   claim every top_up in @top_ups { top_up.signed is none or top_up.declined is none }
 
-  // A finished lot was released, and has nothing waiting.
-  claim if @finished is not none {
-    @released is not none and every top_up in @top_ups { not top_up.is_waiting() }
+  // A finished lot was either released or cancelled, never both, and has nothing waiting.
+  claim if @finished is some(finished) {
+    (@released is none) == (finished.outcome == :cancelled)
+      and every top_up in @top_ups { not top_up.is_waiting() }
   }
 
 pub Lot is store.Row
@@ -89,15 +91,24 @@ pub fn Lot.waits_for_supervisor(self) -> Bool {
   @status() == :drafted or @top_ups.any(each => each.is_waiting())
 }
 
+// Whether it can still be corrected, drafted, released or cancelled.
+pub spec fn Lot.is_open(self) -> Bool { @released is none and @finished is none }
+
+// A lot that passed or failed was released, so only a cancelled one is refused as finished.
+fn Lot.check_open(self) {
+  if @released is not none { fail Refusal.already_released }
+  if @finished is not none { fail Refusal.lot_finished }
+}
+
 pub fn Lot.correct(edit self, shade: Code, fabric_kg: FabricWeight, entered: Signature) {
-  claim fails == (old @released is not none)
+  claim succeeds == (old self).is_open()
   claim if succeeds {
     identical(self, Lot { ..old self, shade, fabric_kg, entered, version: old @version + 1 })
   }
 
   claim if fails { identical(self, old self) }
 
-  if @released is not none { fail Refusal.already_released }
+  @check_open()
   @shade = shade
   @fabric_kg = fabric_kg
   @entered = entered
@@ -106,14 +117,14 @@ pub fn Lot.correct(edit self, shade: Code, fabric_kg: FabricWeight, entered: Sig
 
 // A draft may be as wrong as it likes, since it's only judged at release.
 pub fn Lot.draft(edit self, recipe: Recipe) {
-  claim fails == (old @released is not none)
+  claim succeeds == (old self).is_open()
   claim if succeeds {
     identical(self, Lot { ..old self, recipe, version: old @version + 1 })
   }
 
   claim if fails { identical(self, old self) }
 
-  if @released is not none { fail Refusal.already_released }
+  @check_open()
   @recipe = recipe
   @version += 1
 }
@@ -124,7 +135,7 @@ pub data Seen is Json { version: Int, shade_revision: Int }
 // `shade` is the latest revision.
 pub fn Lot.release(edit self, seen: Seen, shade: Shade, signed: Signature) {
   claim succeeds
-    == (old @released is none
+    == ((old self).is_open()
       and seen.version == old @version
       and seen.shade_revision == shade.revision
       and (old self).is_match(shade)
@@ -142,7 +153,7 @@ pub fn Lot.release(edit self, seen: Seen, shade: Shade, signed: Signature) {
 
   // When the recipe is what stands in the way, the refusal says so, and has every dye at fault.
   claim if fails
-      and old @released is none
+      and (old self).is_open()
       and seen.version == old @version
       and seen.shade_revision == shade.revision
       and not (old self).is_match(shade)
@@ -151,7 +162,7 @@ pub fn Lot.release(edit self, seen: Seen, shade: Shade, signed: Signature) {
       and recipe.are_faults(faults, draft.dyes, shade.dyes, @fabric_kg)
   }
 
-  if @released is not none { fail Refusal.already_released }
+  @check_open()
   draft = @recipe else fail Refusal.no_recipe
   if seen.version != @version { fail Refusal.lot_changed }
   if seen.shade_revision != shade.revision { fail Refusal.shade_changed }
@@ -289,7 +300,7 @@ fn Lot.check_waiting(self, number: Int) {
 
 // `seen_total` is what the signed top-ups came to when the supervisor read the lot.
 pub fn Lot.finish(edit self, seen_total: Grams, finished: Finish) {
-  claim succeeds == (old self).can_finish(seen_total)
+  claim succeeds == (old self).can_finish(seen_total, finished.outcome)
   claim if succeeds {
     identical(self, Lot { ..old self, finished, top_ups: @top_ups })
       and declines_waiting(old @top_ups, @top_ups, finished)
@@ -301,7 +312,9 @@ pub fn Lot.finish(edit self, seen_total: Grams, finished: Finish) {
   claim @signed_micrograms() == (old self).signed_micrograms()
 
   if @finished is not none { fail Refusal.lot_finished }
-  if @released is none { fail Refusal.finished_too_soon }
+  is_cancel = finished.outcome == :cancelled
+  if is_cancel and @released is not none { fail Refusal.already_released }
+  if not is_cancel and @released is none { fail Refusal.finished_too_soon }
   if seen_total != @topped_up() { fail Refusal.total_changed }
   declined = Decline { by: finished.by, at: finished.at, reason: "lot finished" }
   for at in 0..@top_ups.size {
@@ -311,7 +324,8 @@ pub fn Lot.finish(edit self, seen_total: Grams, finished: Finish) {
   @finished = finished
 }
 
-pub spec fn Lot.can_finish(self, seen_total: Grams) -> Bool {
+pub spec fn Lot.can_finish(self, seen_total: Grams, outcome: Outcome) -> Bool {
+  if outcome == :cancelled { return @is_open() and seen_total.units == 0 }
   @released is not none and @finished is none and seen_total.units == @signed_micrograms()
 }
 

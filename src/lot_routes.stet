@@ -67,7 +67,7 @@ fn page_of<O: store.Order<Text, Lot, store.InMemory>>(
 }
 
 spec fn fits(lot: Lot, status: Status?, waiting: Bool?) -> Bool {
-  waits = (lot.recipe is not none and lot.released is none)
+  waits = (lot.recipe is not none and lot.is_open())
     or any top_up in lot.top_ups { top_up.signed is none and top_up.declined is none }
   (status is none or status == lot.status()) and (waiting is none or waiting == waits)
 }
@@ -153,7 +153,7 @@ fn correct(caller: SignedIn<Text>, request: Request, code: Code, form: Correctio
     claim (succeeds and result.status == 200)
       == (tx.role == Role.colorist.number
         and (old state).lots.row(code) is some(was)
-        and was.released is none
+        and was.is_open()
         and state.shades.row(form.shade) is not none)
     claim if succeeds and result.status == 200 {
       state.lots.row(code) is some(now)
@@ -187,7 +187,7 @@ fn draft(caller: SignedIn<Text>, request: Request, code: Code, form: DosesForm) 
     claim (succeeds and result.status == 200)
       == (tx.role == Role.colorist.number
         and (old state).lots.row(code) is some(was)
-        and was.released is none)
+        and was.is_open())
     claim if succeeds and result.status == 200 and (old state).lots.row(code) is some(was) {
       state.lots.row(code) is some(now)
         and now.recipe?.dyes == form.dyes
@@ -211,7 +211,7 @@ fn release(caller: SignedIn<Text>, request: Request, code: Code, seen: Seen) -> 
     claim (succeeds and result.status == 200)
       == (tx.role == Role.supervisor.number
         and (old state).lots.row(code) is some(was)
-        and was.released is none
+        and was.is_open()
         and was.version == seen.version
         and state.shades.row(was.shade) is some(latest)
         and latest.revision == seen.shade_revision
@@ -233,7 +233,7 @@ fn release(caller: SignedIn<Text>, request: Request, code: Code, seen: Seen) -> 
     // When the recipe is all that stands in the way, the reply names every dye at fault.
     claim if tx.role == Role.supervisor.number
         and (old state).lots.row(code) is some(was)
-        and was.released is none
+        and was.is_open()
         and was.version == seen.version
         and was.recipe is some(drafted)
         and state.shades.row(was.shade) is some(latest)
@@ -381,7 +381,7 @@ fn finish(caller: SignedIn<Text>, request: Request, code: Code, form: FinishForm
     claim (succeeds and result.status == 200)
       == (tx.role == Role.supervisor.number
         and (old state).lots.row(code) is some(was)
-        and was.can_finish(form.topped_up_grams))
+        and was.can_finish(form.topped_up_grams, form.outcome))
     claim if succeeds and result.status == 200 and (old state).lots.row(code) is some(was) {
       state.lots.row(code) is some(now)
         and now.finished is some(finished)

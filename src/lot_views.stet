@@ -133,7 +133,7 @@ spec fn shows_record(view: Detail, lot: Lot) -> Bool {
     and view.finished == lot.finished
     and (view.status == :finished) == (lot.finished is not none)
     and (view.status == :released) == (lot.released is not none and lot.finished is none)
-    and (view.status == :entered) == (lot.released is none and lot.recipe is none)
+    and (view.status == :entered) == (lot.is_open() and lot.recipe is none)
     and view.topped_up_grams.units == lot.signed_micrograms()
     and lot.is_bath(view.bath_grams)
     and view.top_ups.size == lot.top_ups.size

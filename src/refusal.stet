@@ -79,7 +79,7 @@ pub fn Refusal.response(self) -> Response {
     }
     :finished_too_soon => Body {
       error: "not_released",
-      message: "only a released lot can be finished",
+      message: "only a released lot can be finished as passed or failed",
     }
     :total_changed => Body {
       error: "lot_changed",

@@ -434,6 +434,19 @@ test "a lot is finished by a supervisor, in their own name" {
   }
 }
 
+fn cancelled(name: Str) -> Finish { Finish { ..passed(name), outcome: :cancelled } }
+
+test "a lot is cancelled by a supervisor, in their own name" {
+  rule = "a lot is finished by a supervisor, in their own name"
+  for (caller, finished, expected) in [
+    ("sam", cancelled("sam"), ""),
+    ("sam", cancelled("sue"), rule),
+    ("cora", cancelled("cora"), rule),
+  ] {
+    expect broken_by_edit(caller, with_draft(), lot => lot.finish(0, finished)) == expected
+  }
+}
+
 test "a finished lot never changes" {
   rule = "a finished lot never changes"
   var before = with_proposal()
