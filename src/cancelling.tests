@@ -2,8 +2,9 @@
 import tasks
 import server/scenarios
 import ./dyehouse {
-  cancel_lot, decline_top_up, draft_recipe, finish_lot, list_codes, person, promote_cora,
-  propose_top_up, read_lot, refusal, release_lot, sign_top_up, with_drafted_lot, with_released_lot,
+  approve_navy, cancel_lot, decline_top_up, deeper_navy, draft_recipe, finish_lot, list_codes,
+  person, promote_cora, propose_top_up, read_lot, refusal, release_lot, sign_top_up,
+  with_drafted_lot, with_released_lot,
 }
 
 test "a cancelled lot is finished, waits for nobody, and is otherwise as it was" with scenarios {
@@ -28,6 +29,19 @@ test "a cancelled lot is finished, waits for nobody, and is otherwise as it was"
       expect list_codes(filter) == ["L-1"]
       expect person("cora").get("/lots?{filter}").text_at("lots.0.outcome") == "cancelled"
     }
+  })
+}
+
+test "a cancelled lot keeps the targets and cap that it last showed" with scenarios {
+  with_drafted_lot(() => {
+    expect approve_navy(deeper_navy).int_at("revision") == 2
+    lot = cancel_lot()
+    expect lot.int_at("shade_revision") == 2 and lot.json_at("cap_grams") == "1000.000000"
+    expect lot.json_at("targets.Blue.grams") == "3000.000000"
+
+    expect approve_navy().int_at("revision") == 3
+    if each(false, true) { scenarios.start([]) }
+    expect read_lot().body == lot.body
   })
 }
 

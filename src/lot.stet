@@ -46,6 +46,7 @@ pub type Lot {
   pub readonly released: Release? = none,
   pub readonly top_ups: TopUps = [],  // Clients number them from 1.
   pub readonly finished: Finish? = none,
+  pub readonly shade_at_cancel: Shade? = none,  // a copy, which later revisions can't reach
 }
   // Signed top-ups together never exceed the cap. Both sides are in micrograms.
   claim @top_ups.sum(each => if each.signed is none {
@@ -69,6 +70,8 @@ pub type Lot {
     (@released is none) == (finished.outcome == :cancelled)
       and every top_up in @top_ups { not top_up.is_waiting() }
   }
+
+  claim (@shade_at_cancel is not none) == (@finished?.outcome == :cancelled)
 
 pub Lot is store.Row
 
@@ -298,12 +301,22 @@ fn Lot.check_waiting(self, number: Int) {
   if @top_ups[number - 1].declined is not none { fail Refusal.already_declined }
 }
 
-// `seen_total` is what the signed top-ups came to when the supervisor read the lot.
-pub fn Lot.finish(edit self, seen_total: Grams, finished: Finish) {
+// `seen_total` is what the signed top-ups came to when the supervisor read the lot. `shade` is
+// the latest revision, which a cancelled lot keeps.
+pub fn Lot.finish(edit self, seen_total: Grams, shade: Shade, finished: Finish) {
   claim succeeds == (old self).can_finish(seen_total, finished.outcome)
   claim if succeeds {
-    identical(self, Lot { ..old self, finished, top_ups: @top_ups })
+    identical(self, Lot {
+      ..old self,
+      finished,
+      top_ups: @top_ups,
+      shade_at_cancel: @shade_at_cancel,
+    })
       and declines_waiting(old @top_ups, @top_ups, finished)
+      and identical(
+        @shade_at_cancel,
+        if finished.outcome == :cancelled { some(shade) } else { none },
+      )
   }
 
   claim if fails { identical(self, old self) }
@@ -322,6 +335,7 @@ pub fn Lot.finish(edit self, seen_total: Grams, finished: Finish) {
   }
 
   @finished = finished
+  if is_cancel { @shade_at_cancel = shade }
 }
 
 pub spec fn Lot.can_finish(self, seen_total: Grams, outcome: Outcome) -> Bool {

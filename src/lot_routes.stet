@@ -394,7 +394,12 @@ fn finish(caller: SignedIn<Text>, request: Request, code: Code, form: FinishForm
 
     Signature { by, at } = access.sign_as(:supervisor, tx)
     var lot = error.found(state.lots.get(code))
-    lot.finish(form.topped_up_grams, Finish { by, at, outcome: form.outcome }) catch refusal {
+    shade = state.latest_shade(lot)
+    lot.finish(form.topped_up_grams, shade, Finish {
+      by,
+      at,
+      outcome: form.outcome,
+    }) catch refusal {
       return refusal.response()
     }
 

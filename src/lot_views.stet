@@ -92,7 +92,7 @@ pub fn detail(state: State, code: Str, lot: Lot) -> Detail {
     }
   }
 
-  shade = lot.released?.shade else state.latest_shade(lot)
+  shade = lot.released?.shade else lot.shade_at_cancel else state.latest_shade(lot)
   Detail {
     code,
     status: lot.status(),
@@ -112,12 +112,14 @@ pub fn detail(state: State, code: Str, lot: Lot) -> Detail {
   }
 }
 
-// A released lot is held to the shade that it was released for, and any other to the latest.
+// A lot is held to the shade that it was released or cancelled under, and until then to the latest.
 pub spec fn shows_lot(view: Detail, state: State, code: Str, lot: Lot) -> Bool {
   view.code == code
     and shows_record(view, lot)
     and if lot.released is some(release) {
       shows_limits(view, lot, release.shade)
+    } else if lot.shade_at_cancel is some(kept) {
+      shows_limits(view, lot, kept)
     } else {
       state.shades.row(lot.shade) is some(latest) and shows_limits(view, lot, latest)
     }

@@ -117,6 +117,12 @@ pub State is saved_state.Stored {
     )
     proved require supervisors_finish
 
+    cancels_are_sound = tx.keeps_rule(
+      "a cancelled lot was never released, and keeps the latest shade",
+      lots.all_changes(before.lots, (_, was, now) => is_sound_cancel(was, now, after)),
+    )
+    proved require cancels_are_sound
+
     finishes_are_final = tx.keeps_rule(
       "a finished lot never changes",
       lots.all_old_rows(before.lots, lot => lot.finished is none),
@@ -242,6 +248,13 @@ fn is_supervisors_finish(was: Lot?, now: Lot?, tx: Tx) -> Bool {
   if was?.finished is not none { return true }
   finished = now?.finished else return true
   is_signed(Signature { by: finished.by, at: finished.at }, :supervisor, tx)
+}
+
+fn is_sound_cancel(was: Lot?, now: Lot?, state: State) -> Bool {
+  if was?.finished is not none { return true }
+  lot = now else return true
+  if lot.finished?.outcome != :cancelled { return true }
+  lot.released is none and lot.shade_at_cancel == state.shades.get(lot.shade)
 }
 
 // Whether this is the signature of whoever is making the change, and they have that role.

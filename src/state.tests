@@ -430,7 +430,8 @@ test "a lot is finished by a supervisor, in their own name" {
     ("cora", passed("cora"), rule),
     ("sam", Finish { ..passed("sam"), at: Moment.epoch() + 1s }, rule),
   ] {
-    expect broken_by_edit(caller, with_release(), lot => lot.finish(0, finished)) == expected
+    expect broken_by_edit(caller, with_release(), lot => lot.finish(0, navy(1, "sue"), finished))
+      == expected
   }
 }
 
@@ -443,14 +444,45 @@ test "a lot is cancelled by a supervisor, in their own name" {
     ("sam", cancelled("sue"), rule),
     ("cora", cancelled("cora"), rule),
   ] {
-    expect broken_by_edit(caller, with_draft(), lot => lot.finish(0, finished)) == expected
+    expect broken_by_edit(caller, with_draft(), lot => lot.finish(0, navy(1, "sue"), finished))
+      == expected
   }
+}
+
+test "a cancelled lot was never released, and keeps the latest shade" {
+  rule = "a cancelled lot was never released, and keeps the latest shade"
+  shade = navy(1, "sue")
+  for before in [with_draft(), with_release()] {
+    expect broken_by_edit("sam", before, lot => force_finish(edit lot, cancelled("sam"))) == rule
+  }
+
+  expect broken_by_edit("sam", with_draft(), lot => {
+    lot.finish(0, shade, cancelled("sam"))
+    force_release(edit lot, Release { shade, signed: signed("sam") })
+  }) == rule
+
+  var revised = with_draft()
+  revised.shades.put("NAVY", navy(2, "sue"))
+  expect broken_by_edit("sam", revised, lot => lot.finish(0, shade, cancelled("sam"))) == rule
+}
+
+test "a cancelled lot isn't released or drafted afterwards" {
+  rule = "a finished lot never changes"
+  shade = navy(1, "sue")
+  var before = with_draft()
+  change_lot(edit before, lot => lot.finish(0, shade, cancelled("sam")))
+  release = Release { shade, signed: signed("sue") }
+  expect broken_by_edit("sue", before, lot => force_release(edit lot, release)) == rule
+  expect broken_by_edit("cora", before, lot => {
+    force_recipe(edit lot, Recipe { dyes: blue(1), drafted: signed("cora") })
+    force_version(edit lot, 3)
+  }) == rule
 }
 
 test "a finished lot never changes" {
   rule = "a finished lot never changes"
   var before = with_proposal()
-  change_lot(edit before, lot => lot.finish(0, passed("sam")))
+  change_lot(edit before, lot => lot.finish(0, navy(1, "sue"), passed("sam")))
   for finished in [none, some(passed("sue")), some(Finish { ..passed("sam"), outcome: :failed })] {
     expect broken_by_edit("sam", before, lot => force_finish(edit lot, finished)) == rule
   }
