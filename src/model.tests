@@ -50,14 +50,16 @@ data Lot is Json {
   top_ups: List<TopUp> = [],
 }
 
+fn Lot.is_cancelled(self) -> Bool { @finished?.outcome == "cancelled" }
+
 fn share_of(fabric: Kilograms, percent: Percent) -> Grams {
   one_percent = Grams.from_decimal(fabric * 10, :down) else panic("it fits")
   one_percent.mul(percent, :down) else panic("it fits")
 }
 
-// Works out the targets and the cap again, unless the lot has been released.
+// Works out the targets and the cap again, unless the lot has been released or cancelled.
 fn Lot.follow(edit self, shade: Shade) {
-  if @released is not none { return }
+  if @released is not none or @is_cancelled() { return }
   @shade_revision = shade.revision
   @cap_grams = share_of(@fabric_kg, shade.form.cap_percent_of_fabric)
   @targets = Map()
@@ -149,6 +151,7 @@ fn Ledger.weigh(edit self, code: Str) {
     person(by).post("/lots", json.encode(Entry { code, shade, fabric_kg }))
   }
 
+  if lot.is_cancelled() { return @refused(reply, "lot_finished") }
   if lot.released is not none { return @refused(reply, "already_released") }
   lot.follow(@shades[shade])
   @saved(reply, lot)
@@ -174,6 +177,7 @@ fn Ledger.draft(edit self, take lot: Lot) {
 
   by = @colorist()
   reply = person(by).put("/lots/{lot.code}/recipe", json.encode(DosesForm { dyes }))
+  if lot.is_cancelled() { return @refused(reply, "lot_finished") }
   if lot.released is not none { return @refused(reply, "already_released") }
   recipe = Recipe { dyes, drafted: Signer { by } }
   @saved(reply, Lot { ..lot, recipe, status: "drafted", version: lot.version + 1 })
@@ -187,6 +191,7 @@ fn Ledger.release(edit self, take lot: Lot) {
   revision = lot.shade_revision + @pick([0, 0, 0, 0, -1, 1])
   seen = json.object().put("version", version).put("shade_revision", revision).finish()
   reply = person(by).post("/lots/{lot.code}/release", seen)
+  if lot.is_cancelled() { return @refused(reply, "lot_finished") }
   if lot.released is not none { return @refused(reply, "already_released") }
   recipe = lot.recipe else return @refused(reply, "no_recipe")
   if version != lot.version { return @refused(reply, "lot_changed") }
@@ -291,14 +296,19 @@ fn Ledger.decline(edit self, take lot: Lot) {
 
 data FinishForm is Json { outcome: Text, topped_up_grams: Grams }
 
-fn Ledger.finish(edit self, take lot: Lot) {
-  (by, outcome) = (@supervisor(), if @rng.chance(0.5) { "passed" } else { "failed" })
+fn Ledger.finish(edit self, take lot: Lot, outcome: Str) {
+  by = @supervisor()
   topped_up_grams = lot.topped_up_grams + microgram * @pick([0, 0, -1, 1])
   form = FinishForm { outcome, topped_up_grams }
   reply = person(by).post("/lots/{lot.code}/finish", json.encode(form))
   if lot.finished is not none { return @refused(reply, "lot_finished") }
-  if lot.released is none { return @refused(reply, "not_released") }
-  if topped_up_grams != lot.topped_up_grams { return @refused(reply, "lot_changed") }
+  if outcome == "cancelled" {
+    if lot.released is not none { return @refused(reply, "already_released") }
+    if topped_up_grams != 0 { return @refused(reply, "lot_changed") }
+  } else {
+    if lot.released is none { return @refused(reply, "not_released") }
+    if topped_up_grams != lot.topped_up_grams { return @refused(reply, "lot_changed") }
+  }
 
   for edit top_up in lot.top_ups {
     if top_up.status != "waiting" { continue }
@@ -357,12 +367,33 @@ fn Ledger.take_step(edit self) {
     2 => @draft(lot)
     3 => @release(lot)
     4 => @propose(lot)
-    5 => @finish(lot)
+    5 => @finish(lot, @pick(["passed", "failed"]))
 
     // The rest suit the stage that the lot has reached, so that it gets somewhere.
     6..=13 => if lot.released is none { @draft(lot) } else { @propose(lot) }
     14..=20 => if lot.released is none { @release(lot) } else { @sign(lot) }
     else => if lot.released is none { @release(lot) } else { @decline(lot) }
+  }
+}
+
+// Cancels have lots of their own, or few of the others would last until their top-ups.
+fn Ledger.take_withdrawn_step(edit self) {
+  code = @pick(["W-1", "W-2"])
+  lot = @lots.get(code) else return @weigh(code)
+  match @rng.below(8) {
+    0 => @weigh(code)
+    1 | 2 => @draft(lot)
+    3 => @release(lot)
+    4 => @propose(lot)
+    5 => @finish(lot, @pick(["passed", "failed"]))
+    else => @finish(lot, "cancelled")
+  }
+
+  // Once one of the others is released, a cancel can only be refused.
+  if @lots.get(@pick(lot_codes)) is some(other)
+      and other.released is not none
+      and @rng.chance(0.2) {
+    @finish(copy other, "cancelled")
   }
 }
 
@@ -408,6 +439,7 @@ fn compare_with_server(seed: u64) -> Set<Text> {
     for code in shade_codes { ledger.approve(code) }
     for step in 1..=250 {
       ledger.take_step()
+      if step % 5 == 0 { ledger.take_withdrawn_step() }
       if step % 125 == 0 {
         power_loss()
         start([])
@@ -429,7 +461,7 @@ test "the server agrees with a plain ledger" (seed: u64) with scenarios {
 
 // A lot with too many top-ups takes more steps than a run has, so top_ups.tests has that one.
 test "one run of the plain ledger meets each kind of refusal" with scenarios {
-  expect compare_with_server(2).keys().sorted() == [
+  expect compare_with_server(5).keys().sorted() == [
     "already_declined", "already_proposed", "already_released", "already_signed", "lot_changed",
     "lot_finished", "no_recipe", "not_in_recipe", "not_released", "not_yours", "over_cap",
     "own_work", "recipe_mismatch", "shade_changed",
