@@ -1,8 +1,9 @@
-// The server on data from before there were declines and finishes. The program at commit 460e591
-// wrote the files in test/old_data, which only lack the zeros that padded the journal.
+// The server on files that earlier programs wrote, which only lack the zeros that padded the
+// journal.
 import server/scenarios
-import ./dyehouse { decline_top_up, list_codes, read_lot, with_server }
+import ./dyehouse { cancel_lot, decline_top_up, list_codes, person, read_lot, with_server }
 
+// These are from commit 460e591, before there were declines and finishes.
 const journal_0: [u8] = embed "../test/old_data/state.0"
 const journal_1: [u8] = embed "../test/old_data/state.1"
 const journal_end: [u8] = embed "../test/old_data/state.end"
@@ -26,5 +27,25 @@ test "old data opens with each unsigned top-up waiting, and no lot finished" wit
     expect declined.status() == 200 and list_codes("waiting=true").is_empty()
     scenarios.start([])
     expect read_lot().json_at("top_ups.1") == declined.body
+  })
+}
+
+// These are from commit 3c3d1c8.
+const before_cancels: [(Str, [u8])] = embed "../test/data_before_cancels/"
+
+// L-1 is drafted, and L-2 was released and then passed.
+test "a lot that was drafted before there were cancels can be cancelled" with scenarios {
+  paths = before_cancels.map(file => "data/{file.0}")
+  with_server(List.filled_by(paths.size, at => (paths[at][..], before_cancels[at].1)), () => {
+    expect list_codes("waiting=true") == ["L-1"]
+    lot = cancel_lot()
+    expect lot.status() == 200
+
+    if each(false, true) { scenarios.start([]) }
+    expect read_lot().body == lot.body and list_codes("waiting=true").is_empty()
+    expect list_codes("status=finished") == ["L-1", "L-2"]
+    listed = person("sue").get("/lots?status=finished")
+    expect listed.text_at("lots.0.outcome") == "cancelled"
+    expect listed.text_at("lots.1.outcome") == "passed"
   })
 }

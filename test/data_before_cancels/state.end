@@ -1,0 +1,2 @@
+
+506384165 2775 12 2 1772
