@@ -392,6 +392,20 @@ fn finish(caller: SignedIn<Text>, request: Request, code: Code, form: FinishForm
         and sends_lot(result, state, code)
     }
 
+    // A cancel leaves the lot as it was shown, and it waits for nobody.
+    claim if succeeds
+        and result.status == 200
+        and form.outcome == :cancelled
+        and (old state).lots.row(code) is some(was) {
+      state.lots.row(code) is some(now)
+        and now.shade == was.shade
+        and now.fabric_kg == was.fabric_kg
+        and now.entered == was.entered
+        and now.recipe == was.recipe
+        and now.shade_at_cancel == state.shades.row(was.shade)
+        and fits(now, :finished, false)
+    }
+
     Signature { by, at } = access.sign_as(:supervisor, tx)
     var lot = error.found(state.lots.get(code))
     shade = state.latest_shade(lot)

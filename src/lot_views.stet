@@ -92,6 +92,14 @@ pub fn detail(state: State, code: Str, lot: Lot) -> Detail {
     }
   }
 
+  // A cancelled lot puts no dye on record.
+  claim if result.finished?.outcome == :cancelled {
+    result.released is none
+      and result.bath_grams is none
+      and result.top_ups.is_empty()
+      and result.topped_up_grams.units == 0
+  }
+
   shade = lot.released?.shade else lot.shade_at_cancel else state.latest_shade(lot)
   Detail {
     code,
@@ -123,6 +131,13 @@ pub spec fn shows_lot(view: Detail, state: State, code: Str, lot: Lot) -> Bool {
     } else {
       state.shades.row(lot.shade) is some(latest) and shows_limits(view, lot, latest)
     }
+}
+
+// Whatever happens to the rest of the ledger, a finished lot is shown in the same way.
+pub proof fn finished_view_stays(view: Detail, then: State, now: State, code: Text, lot: Lot) {
+  claim if lot.finished is not none {
+    shows_lot(view, then, code, lot) == shows_lot(view, now, code, lot)
+  }
 }
 
 spec fn shows_record(view: Detail, lot: Lot) -> Bool {
