@@ -1,5 +1,5 @@
 #!/usr/bin/env python3
-"""Runs the built server on real sockets and files: bad settings, the largest lot, a race, a kill,
+"""Runs the built server on real sockets and files: bad settings, the largest lot, races, a kill,
 and 15,000 finished lots.
 
 It starts in an empty folder, with the program's path in PROGRAM and a free port in PORT.
@@ -158,6 +158,44 @@ def fill_with_declines():
     return lot
 
 
+def race_to_cancel(pool, number):
+    """Sends a release and a cancel of a largest lot at once, and returns the lot once finished."""
+    code = f"Z{number:039}"
+    path = f"/lots/{code}"
+    expect(201, COLORIST, "POST", "/lots", {"code": code, "shade": "S-0", "fabric_kg": 100_000})
+    expect(200, COLORIST, "PUT", f"{path}/recipe", doses(200_000_000))
+    steps = [
+        ("release", {"version": 2, "shade_revision": 1}),
+        ("finish", {"outcome": "cancelled", "topped_up_grams": 0}),
+    ]
+    sent = {
+        step: pool.submit(send, SUPERVISOR, "POST", f"{path}/{step}", body)
+        for step, body in (steps if number % 2 else reversed(steps))
+    }
+    replies = [sent[step].result() for step, _ in steps]
+    answers = [(status, body.get("error")) for status, body in replies]
+    lot = expect(200, COLORIST, "GET", path)
+    if "released" in lot:
+        assert answers == [(200, None), (409, "already_released")] and lot == replies[0][1], answers
+        seen = {"outcome": "failed", "topped_up_grams": 0}
+        return expect(200, SUPERVISOR, "POST", f"{path}/finish", seen)
+
+    assert answers == [(409, "lot_finished"), (200, None)] and lot == replies[1][1], answers
+    return lot
+
+
+def cancel_the_largest_lots():
+    """Returns the lots as they were before their shade was revised."""
+    with ThreadPoolExecutor(2) as pool:
+        lots = [race_to_cancel(pool, number) for number in range(50)]
+
+    assert any(lot["finished"]["outcome"] == "cancelled" for lot in lots)
+    blue = {"percent_of_fabric": 1, "tolerance_percent": 0}
+    revised = {"dyes": {"Blue": blue}, "cap_percent_of_fabric": 0}
+    expect(200, SUPERVISOR, "PUT", "/shades/S-0", revised)
+    return lots
+
+
 def add_lot(code, is_finished):
     expect(201, COLORIST, "POST", "/lots", {"code": code, "shade": PLAIN, "fabric_kg": 100})
     expect(200, COLORIST, "PUT", f"/lots/{code}/recipe", {"dyes": {"Blue": 2000}})
@@ -207,12 +245,13 @@ with running_server():
     lot = expect(200, COLORIST, "GET", LOT)
     assert [each["number"] for each in lot["top_ups"] if "signed" in each] == signed
     assert lot["topped_up_grams"] == lot["cap_grams"] == 100_000_000
-    finished_lot = fill_with_declines()
+    finished_lots = [fill_with_declines()] + cancel_the_largest_lots()
 
 with running_server() as server:
     assert expect(200, COLORIST, "GET", LOT) == lot, "the kill changed the lot"
     assert expect(200, COLORIST, "GET", "/lots")["lots"][0]["unsigned_top_ups"] == 50
-    assert expect(200, COLORIST, "GET", f"/lots/{finished_lot['code']}") == finished_lot
+    for finished_lot in finished_lots:
+        assert expect(200, COLORIST, "GET", f"/lots/{finished_lot['code']}") == finished_lot
     find_the_few_that_wait()
     server.terminate()
     assert server.wait(30) == 0, "the server didn't stop cleanly"
