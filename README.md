@@ -36,19 +36,24 @@ and put it behind a proxy that has TLS, since it speaks plain HTTP and each requ
     cora /lots/L-1/top-ups/2/decline --json '{"reason": "not needed"}'
     sue /lots/L-1/finish --json '{"outcome": "passed", "topped_up_grams": 200}'
 
+If an order is withdrawn before its lot is released, a supervisor cancels the lot:
+
+    cora /lots --json '{"code": "L-2", "shade": "NAVY", "fabric_kg": 50}'
+    sue /lots/L-2/finish --json '{"outcome": "cancelled", "topped_up_grams": 0}'
+
 ## Routes
 
 | Route | Who | What it does |
 |-|-|-|
 | `PUT /shades/:code` | supervisor | Approves a shade, or its next revision |
 | `POST /lots` | colorist | Enters a lot |
-| `PUT /lots/:code` | colorist | Corrects its `shade` and `fabric_kg`, until it's released |
-| `PUT /lots/:code/recipe` | colorist | Drafts or replaces its recipe, until it's released |
+| `PUT /lots/:code` | colorist | Corrects its `shade` and `fabric_kg`, until it's released or cancelled |
+| `PUT /lots/:code/recipe` | colorist | Drafts or replaces its recipe, until it's released or cancelled |
 | `POST /lots/:code/release` | supervisor | Releases it, given the `version` and `shade_revision` that it showed when they read it |
 | `POST /lots/:code/top-ups` | colorist | Proposes a top-up to a released lot |
 | `POST /lots/:code/top-ups/:number/sign` | supervisor | Signs it off |
 | `POST /lots/:code/top-ups/:number/decline` | supervisor, or its colorist | Declines it, given a `reason`. A top-up's `status` is `waiting`, `signed` or `declined`, and a declined one shows `declined`, with `by`, `at` and `reason` |
-| `POST /lots/:code/finish` | supervisor | Finishes a released lot for good, given its `outcome`, `passed` or `failed`, and the `topped_up_grams` that they read. It declines whatever is waiting, and the lot shows `finished`, with `by`, `at` and `outcome` |
+| `POST /lots/:code/finish` | supervisor | Finishes a released lot for good, given its `outcome`, `passed` or `failed`, and the `topped_up_grams` that they read. It declines whatever is waiting, and the lot shows `finished`, with `by`, `at` and `outcome`. With `cancelled` and 0 grams, it finishes a lot that hasn't been released |
 | `GET /shades/:code`, `GET /lots/:code` | either | Shows one. A lot has each dye's target and limits, its cap and all of its top-ups |
 | `GET /shades`, `GET /lots` | either | Lists them by code, at most `?limit=` to a page (50, or up to 200). While a page has a `next`, pass it as `?from=` |
 | `GET /lots?status=&waiting=` | either | Lists only the lots that fit each filter that's given. `status` is `entered`, `drafted`, `released` or `finished`. `waiting=true` is those that wait for a supervisor, being drafted or having a waiting top-up, and `false` is the rest. A finished lot's line in any list has its `outcome` |
@@ -57,8 +62,8 @@ and put it behind a proxy that has TLS, since it speaks plain HTTP and each requ
 - **Weights** of fabric are kilograms, to 3 places, and those of dye are grams, to 6. A percentage
   of fabric has up to 4 places, and a tolerance 2. More places are refused. Targets and caps are
   then exact, and nothing is rounded in a recipe's favor. Both ends of a tolerance pass.
-- **A released or finished lot shows `bath_grams`,** which is each dye's weight in the recipe plus
-  its signed top-ups.
+- **Once a lot is released, it shows `bath_grams`,** which is each dye's weight in the recipe plus
+  its signed top-ups. A cancelled lot has none.
 - **A signature** is `{"by", "at"}`: the name that the caller's token belongs to, and the server's
   time. It isn't cryptographic, so it's as trustworthy as the tokens and the data folder.
 - **A refusal** is `{"error", "message"}`. It's a 403 `wrong_role` or `not_yours`, a 422
@@ -83,10 +88,11 @@ These hold for every change that any route makes, taking the server library's st
 - A top-up has only dyes of the released recipe.
 - No lot or top-up is removed, no top-up is rewritten, and its signer is never replaced.
 - A top-up is never both signed and declined, and a decline keeps its name, time and reason.
-- A finished lot was released, has no top-up waiting, and never changes.
-- Approvals, releases, sign-offs and finishes bear the name of the supervisor who made the request,
-  and lots, drafts and proposals that of the colorist. A decline bears the caller's name too, and
-  they're a supervisor or the colorist who proposed it.
+- A finished lot has no top-up waiting, and never changes.
+- A lot that passed or failed was released, and no lot is both released and cancelled.
+- Approvals, releases, sign-offs, finishes and cancels bear the name of the supervisor who made the
+  request, and lots, drafts and proposals that of the colorist. A decline bears the caller's name
+  too, and they're a supervisor or the colorist who proposed it.
 - Nobody releases a lot that bears their name as entered or drafted, or signs a top-up that they
   proposed. That another spelling of a name counts as the same person is only tested.
 - A colorist's proposal is never added while they have a waiting one on that lot with the same
@@ -98,29 +104,32 @@ These hold for every change that any route makes, taking the server library's st
 These are proved of today's routes, from the request as it has been read to the reply that's made. A
 new route needs claims of its own.
 - **A valid request is accepted, and no other.** A lot is entered exactly when its code is new and
-  its shade exists. Until it's released, any draft is taken, and any correction to a shade that
-  exists. It's released exactly when its recipe matches, the version and shade revision given are
-  the latest, and it isn't the caller's own work. A proposal is taken exactly when it has only the
-  recipe's dyes, fits under the cap and repeats none that the caller has waiting, and the lot is
-  released, isn't finished, and has fewer than 100 top-ups waiting or signed and fewer than 200 in
-  all. A top-up is signed exactly when it's waiting, it fits and someone else proposed it. It's
-  declined exactly when it's waiting, and the caller is a supervisor or proposed it. A lot is
-  finished exactly when it's released, isn't yet finished, and the grams given are what its signed
-  top-ups come to. Each of those needs the right role, which is all that approving a shade needs.
-  Any other request gets a 409 or fails, and never a status that looks like success.
+  its shade exists. Until it's released or cancelled, any draft is taken, and any correction to a
+  shade that exists. Until then, it's released exactly when its recipe matches, the version and
+  shade revision given are the latest, and it isn't the caller's own work. A proposal is taken
+  exactly when it has only the recipe's dyes, fits under the cap and repeats none that the caller
+  has waiting, and the lot is released, isn't finished, and has fewer than 100 top-ups waiting or
+  signed and fewer than 200 in all. A top-up is signed exactly when it's waiting, it fits and
+  someone else proposed it. It's declined exactly when it's waiting, and the caller is a supervisor
+  or proposed it. A lot is passed or failed exactly when it's released, isn't yet finished, and the
+  grams given are what its signed top-ups come to. It's cancelled exactly when it's neither released
+  nor finished, and the grams are 0. Each of those needs the right role, which is all that approving
+  a shade needs. Any other request gets a 409 or fails, and never a status that looks like success.
 - **A lot is released only under the revision of its shade that the supervisor says they read.**
 - **A write stores what it was sent,** and touches no other lot or shade. A draft keeps the lot's
   shade and weight, a correction keeps its draft, and a sign-off or a decline touches only its own
   top-up. A finish declines each waiting top-up with its own name and time, for `lot finished`, and
-  keeps the other top-ups and the version.
+  keeps the other top-ups and the version. A cancel also keeps the lot's shade, weight and draft,
+  and the lot then waits for nobody.
 - **A release that's refused only because its draft doesn't match names every dye at fault,** in
   `message` and in `dyes`. `dyes` has no others, and has each one's problem, weight and target.
 - **A top-up that's refused only for the cap is told just how much room is left,** in `room_grams`.
 - **A reply that shows one shade, lot or top-up shows what's stored.** A lot's targets let through
   just the weights that a release does, and its cap and topped-up total leave just the room that a
-  signature gets. They come from the shade that it was released for, or until then from the latest.
-  Its `bath_grams` is there once it's released, and has just the recipe's dyes, each with exactly
-  its signed top-ups added.
+  signature gets. They come from the shade that it was released or cancelled under, or until then
+  from the latest, so no revision changes what a finished lot shows. Its `bath_grams` is there once
+  it's released, and has just the recipe's dyes, each with exactly its signed top-ups added. A
+  cancelled lot shows no release, no bath and no top-up.
 - **A filtered list has no lot that doesn't fit.** Every lot that does fit is in the store's index
   for that filter. That the pages, taken together, reach all of those is only tested.
 
@@ -141,17 +150,19 @@ that it found in that role's list.
 ## What's checked as it runs
 
 `State.rules` tests each change before it's saved, though it's proved to pass. That covers the first
-list above, apart from the cap, which each signature checks. Sizes and ranges are checked as a
-request is read.
+list above, apart from the cap, which each signature checks, and that a finished lot has nothing
+waiting and was released if it passed or failed, which each finish sees to. Sizes and ranges are
+checked as a request is read.
 
 ## What's only tested
 
 That each role's list comes from its setting, that nobody is on both, and that everyone on one can
 sign in; which names count as one person, and which as two; that reading needs a token; the order,
 paging and lines of the two lists; which error code each other refusal gets, and its wording;
-retries; requests at the same time; that data from before declines and finishes still opens; and
-that what was acknowledged survives a crash, a power loss or a full disk.
+retries; requests at the same time; that data from before declines, finishes and cancels still
+opens; and that what was acknowledged survives a crash, a power loss or a full disk.
 
 src/model.tests compares random runs of the server with a plain ledger that shares none of its code.
 src/state.tests breaks each of the store's rules on purpose. test/run.py takes the largest lot
-through the built program, and finds the few lots that wait among 15,000 finished ones.
+through the built program, races releases against cancels, and finds the few lots that wait among
+15,000 finished ones.
