@@ -94,73 +94,80 @@ These hold for every change that any route makes, taking the server library's st
   request, and lots, drafts and proposals that of the colorist. A decline bears the caller's name
   too, and they're a supervisor or the colorist who proposed it.
 - Nobody releases a lot that bears their name as entered or drafted, or signs a top-up that they
-  proposed. That another spelling of a name counts as the same person is only tested.
+  proposed.
 - A colorist's proposal is never added while they have a waiting one on that lot with the same
   dyes and weights.
 - A lot's version goes up whenever its shade code, weight or recipe changes.
-- A route that has asked the store for a write either sends the store's answer or fails, so it can't
-  report a failed save as done. That wouldn't cover a streaming route, and there are none.
+- No route reports a failed save as done. That wouldn't cover a streaming route, and there are none.
 
 These are proved of today's routes, from the request as it has been read to the reply that's made. A
 new route needs claims of its own.
-- **A valid request is accepted, and no other.** A lot is entered exactly when its code is new and
-  its shade exists. Until it's released or cancelled, any draft is taken, and any correction to a
-  shade that exists. Until then, it's released exactly when its recipe matches, the version and
-  shade revision given are the latest, and it isn't the caller's own work. A proposal is taken
-  exactly when it has only the recipe's dyes, fits under the cap and repeats none that the caller
-  has waiting, and the lot is released, isn't finished, and has fewer than 100 top-ups waiting or
-  signed and fewer than 200 in all. A top-up is signed exactly when it's waiting, it fits and
-  someone else proposed it. It's declined exactly when it's waiting, and the caller is a supervisor
-  or proposed it. A lot is passed or failed exactly when it's released, isn't yet finished, and the
-  grams given are what its signed top-ups come to. It's cancelled exactly when it's neither released
-  nor finished, and the grams are 0. Each of those needs the right role, which is all that approving
-  a shade needs. Any other request gets a 409 or fails, and never a status that looks like success.
+- **A valid write is accepted, and any other gets an error.** It's valid if the caller has the role
+  that's given under Routes, and:
+  - To approve a shade, nothing more is needed.
+  - To enter a lot, its code is new and its shade exists.
+  - To draft or correct it, it's neither released nor cancelled, and a correction's shade exists.
+  - To release it, it's neither released nor cancelled, its recipe matches, the version and shade
+    revision given are the latest, and it isn't the caller's own work.
+  - To cancel it, it's neither released nor cancelled, and the grams given are 0.
+  - To pass or fail it, it's released and not yet finished, and the grams given are what its signed
+    top-ups come to.
+  - To propose a top-up, the lot is released and not yet finished, with fewer than 100 top-ups
+    waiting or signed and fewer than 200 in all. The top-up has only the recipe's dyes, fits under
+    the cap and repeats none that the caller has waiting.
+  - To sign a top-up, it's waiting, it fits under the cap, and someone else proposed it.
+  - To decline a top-up, it's waiting, and the caller is a supervisor or proposed it.
 - **A lot is released only under the revision of its shade that the supervisor says they read.**
-- **A write stores what it was sent,** and touches no other lot or shade. A draft keeps the lot's
-  shade and weight, a correction keeps its draft, and a sign-off or a decline touches only its own
-  top-up. A finish declines each waiting top-up with its own name and time, for `lot finished`, and
-  keeps the other top-ups and the version. A cancel also keeps the lot's shade, weight and draft,
-  and the lot then waits for nobody.
+- **A write stores what it was sent,** and touches no other lot or shade.
+  - A draft keeps the lot's shade and weight, and a correction keeps its draft.
+  - A sign-off or a decline changes no other top-up.
+  - A finish keeps the version. It declines each waiting top-up with its own name and time, for
+    `lot finished`, and keeps the other top-ups.
+  - A cancel also keeps the lot's shade, weight and draft, and the lot then waits for nobody.
 - **A release that's refused only because its draft doesn't match names every dye at fault,** in
   `message` and in `dyes`. `dyes` has no others, and has each one's problem, weight and target.
 - **A top-up that's refused only for the cap is told just how much room is left,** in `room_grams`.
-- **A reply that shows one shade, lot or top-up shows what's stored.** A lot's targets let through
-  just the weights that a release does, and its cap and topped-up total leave just the room that a
-  signature gets. They come from the shade that it was released or cancelled under, or until then
-  from the latest, so no revision changes what a finished lot shows. Its `bath_grams` is there once
-  it's released, and has just the recipe's dyes, each with exactly its signed top-ups added. A
-  cancelled lot shows no release, no bath and no top-up.
-- **A filtered list has no lot that doesn't fit.** Every lot that does fit is in the store's index
-  for that filter. That the pages, taken together, reach all of those is only tested.
-
-Of the lot's own methods, it's also proved that each changes nothing else about the lot, and nothing
-at all if it refuses, and that a proposal which is refused as a repeat is given the lowest number of
-a waiting copy. That the reply has that number is only tested. Targets and caps come to the right
-grams for a weight in kilograms and a percentage. Sign-in gives a name and a role only for a token
-that it found in that role's list.
+- **A reply that shows one shade, lot or top-up shows what's stored.**
+  - A lot's targets show just the weights that a release accepts, and its cap less its topped-up
+    total is just the room that's left.
+  - Its targets and cap come from the shade that it was released or cancelled under, or until then
+    from the latest. So no revision changes what a finished lot shows.
+  - Once it's released, `bath_grams` has just the recipe's dyes, each with its signed top-ups added.
+  - A cancelled lot shows no release, no bath and no top-up.
+- **Targets and caps come to the right grams** for a weight in kilograms and a percentage.
+- **A filtered list has no lot that doesn't fit.** That it has every lot that does fit is only
+  partly proved: each is in the store's index for that filter, but listing them is only tested.
+- **Nobody signs in to a role without a token from that role's list,** or under another's name.
 
 ### Where the proofs stop
 
-- A route's claims are about its one read or change of the store. It's only tested that a request
-  gets there, with its path and body as they were sent, that a read's result is what's replied, and
-  that the library sends a reply as it is. A retry's reply is the library's copy of the first.
-- They're about calls that return. They don't rule out a panic, a time limit or a failing disk.
+- Which names count as one person, and which as two, is only tested, except that the very same
+  spelling is proved to be one person. The rules on one's own work, on repeated proposals and on
+  which colorist may decline all depend on that.
+- It's only tested that a request's path, query and body are read as they were sent, so that
+  `?waiting=true` asks for the lots that wait, and that the route's answer is what the caller gets.
+- It's proved that each step on a lot, such as a sign-off, changes nothing else about it, and
+  nothing at all if it's refused. That a request takes no second step, such as finishing the lot
+  too, is only tested.
+- A repeated proposal is proved to be matched with its lowest waiting copy. That the refusal has
+  that `number` is only tested.
+- The proofs don't rule out a panic, a time limit or a failing disk.
 - The names of the fields in the JSON are only tested.
 
 ## What's checked as it runs
 
-`State.rules` tests each change before it's saved, though it's proved to pass. That covers the first
-list above, apart from the cap, which each signature checks, and that a finished lot has nothing
-waiting and was released if it passed or failed, which each finish sees to. Sizes and ranges are
-checked as a request is read.
+`State.rules` tests each change against the first list above before it's saved, though it's proved
+to pass. It leaves the cap to each sign-off, and failed saves to the server library. Each finish
+sees to it that nothing is left waiting, and that a lot which passed or failed was released. Sizes
+and ranges are checked as a request is read.
 
 ## What's only tested
 
 That each role's list comes from its setting, that nobody is on both, and that everyone on one can
-sign in; which names count as one person, and which as two; that reading needs a token; the order,
-paging and lines of the two lists; which error code each other refusal gets, and its wording;
-retries; requests at the same time; that data from before declines, finishes and cancels still
-opens; and that what was acknowledged survives a crash, a power loss or a full disk.
+sign in; that reading needs a token; the order, paging and lines of the two lists; which error code
+each other refusal gets, and its wording; retries; requests at the same time; that data from before
+declines, finishes and cancels still opens; and that what was acknowledged survives a crash, a power
+loss or a full disk.
 
 src/model.tests compares random runs of the server with a plain ledger that shares none of its code.
 src/state.tests breaks each of the store's rules on purpose. test/run.py takes the largest lot
