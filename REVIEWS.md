@@ -1,5 +1,52 @@
 # Reviews
 
+## 2027-01-06, second review, of 1eed9d5
+
+I looked where the review below didn't, and found no new bug. The code hasn't changed since then, so
+its three bugs are still open.
+
+### For the owner to decide
+I saw each of these, and count none as a bug. The first two follow from NOTES.md's rule that only a
+shade's latest revision is kept.
+- **Should a lot show who approved the shade that it was released under?** Sam revised NAVY to
+  tolerances and a cap of 100%, and released a lot with 3,900 g of Blue against a target of 2,000 g.
+  Sue then put NAVY back. The lot shows revision 2 and its wide limits, but no route can now say who
+  approved that revision. So one supervisor can loosen a shade and release under it alone.
+- **Should approving a new shade be able to replace an old one?** Sam sent another formula to
+  `PUT /shades/TEAL`, as he would if he took that code to be free. He got 200 and revision 2, and
+  Sue's formula was gone for good. `If-None-Match: *` and `If-Match` are ignored, so he had no way
+  to ask for a refusal.
+- **Is someone whose name is respelled still the same person?** `cora` proposed a top-up, was
+  relisted with the same token as the supervisor `cora.lee`, and signed it herself. The server also
+  starts with `O'Neil` as a colorist and `O’Neil` as a supervisor, or with `Νίκος` and `ΝΙΚΟΣ`,
+  which is how Greek writes that name in capitals. That last is close to bug 2 below.
+- **Should README.md tell operators to set `DATA_THERE=1`?** With a mistyped `DATA`, the server
+  starts an empty ledger, `/healthz` says `ok`, and only the log warns. With that setting, it
+  refuses to start.
+
+Two smaller things: a 400 spells the dye `活性蓝` as `\\u6d3b\\u6027\\u84dd` in its JSON, though a
+`recipe_mismatch` names it properly. And a misspelled filter, such as `?wating=true`, is ignored.
+
+### What I tried, with no fault
+All but the clock was on the built server.
+- **Upgrades.** Data from c0d0517, with copied proposals and a top-up signed by its proposer, opens
+  and can be signed, declined, finished and cancelled. Three older builds then refuse that data, and
+  lose nothing. The filters are right after going back to 460e591, writing, and coming forward.
+- **The clock,** in scenes that I didn't commit. A key holds for 23 h 58 min and a power loss, and
+  has lapsed two hours later. Retries still work with the clock set back three days, or 4,000 days
+  ahead and then put right. A sign-off can then be dated before its proposal.
+- **No room.** At a limit on file size, and with 128 MB of memory, writes got 507 and reads went on.
+  After a kill, just the accepted lots were there.
+- **Races.** 600 of a release against a revision and a correction, 400 of a sign-off against a
+  decline and a finish, 24 copies of one request and key at once, and 20,000 revisions of one shade
+  from 8 callers, followed by a kill.
+- **Paging** through 853 waiting lots while releasing and cancelling them, including each page's
+  last, and with cursors that were damaged or from before a restart.
+- **Sign-in.** About 30 odd token lists, a replaced token, a proxy's headers, and 3,000 wrong tokens,
+  which didn't lock out a right one.
+- **Requests.** Bodies that were cut short, chunked or doubled, 600 stalled uploads, odd keys and
+  content types, numbers in quotes, control characters in a reason, and README.md's own example.
+
 ## 2027-01-06, of e894ebe
 
 I found three small bugs, each of which takes unusual input. I found no fault in cancelling, and no
