@@ -40,6 +40,11 @@ pub const deeper_navy =
 
 pub fn approve_navy(shade: Str = navy) -> Reply { person("sue").put("/shades/NAVY", shade) }
 
+// A shade's JSON, along with the revision that its supervisor read.
+pub fn revising(revision: Int, shade: Str) -> Text {
+  `{"revision":` + "{revision}," + shade.trim_prefix(`{`)
+}
+
 pub const good_recipe = `{"dyes":{"Blue":2000,"Red":500}}`
 
 // Enters 100 kg of navy.
