@@ -4,7 +4,7 @@
 import json { Json }
 import random { Rng }
 import server/scenarios { Reply, TestClient, power_loss, start }
-import ./dyehouse { list_codes, refusal, token, with_server }
+import ./dyehouse { list_codes, refusal, revising, token, with_server }
 
 type Kilograms = Decimal(3)
 type Grams = Decimal(6)
@@ -117,7 +117,16 @@ const lot_codes: List<Text> = ["L-1", "L-10", "L-2", "M"]
 const dye_names: List<Text> = ["Blue", "blue", `Red "R"`, "Écru"]
 const reasons: List<Text> = ["x", `meant "Écru"`]
 
+// Sends formulas until one is accepted. Each names no revision, the latest or one that's next to
+// it.
 fn Ledger.approve(edit self, code: Str) {
+  latest = @shades.get(code)?.revision else 0
+  while (@shades.get(code)?.revision else 0) == latest {
+    @send_shade(code, if @rng.chance(0.3) { none } else { some(latest + @pick([0, 0, -1, 1])) })
+  }
+}
+
+fn Ledger.send_shade(edit self, code: Str, read: Int?) {
   var dyes = Map<Text, Dye>()
   for name in @rng.sample(dye_names, @rng.between(1, dye_names.size)) {
     dyes[name] = Dye {
@@ -127,8 +136,29 @@ fn Ledger.approve(edit self, code: Str) {
   }
 
   form = ShadeForm { dyes, cap_percent_of_fabric: Percent.units(@number(0, 1_000_000)) }
+  body = if read is some(revision) {
+    revising(revision, json.encode(form))
+  } else {
+    json.encode(form)
+  }
+
+  before = person("cora").get("/shades/{code}")
+  reply = person(@supervisor()).put("/shades/{code}", body)
+  refused = match (@shades.get(code), read) {
+    (some(_), none) => "409 shade_exists"
+    (none, some(_)) => "404 not_found"
+    (some(latest), some(revision)) if revision != latest.revision => "409 shade_changed"
+    else => ""
+  }
+
+  if refused != "" {
+    expect refusal(reply) == refused and person("cora").get("/shades/{code}").body == before.body
+    @refusals.add("a shade's {refused}")
+    return
+  }
+
   shade = Shade { revision: (@shades.get(code)?.revision else 0) + 1, form }
-  reply = person(@supervisor()).put("/shades/{code}", json.encode(form))
+  expect reply.status() == if @shades.has(code) { 200 } else { 201 }
   expect reply.int_at("revision") == shade.revision and json.decode<ShadeForm>(reply.body) == form
   @shades[code] = shade
   for _, edit lot in @lots {
@@ -462,8 +492,22 @@ test "the server agrees with a plain ledger" (seed: u64) with scenarios {
 // A lot with too many top-ups takes more steps than a run has, so top_ups.tests has that one.
 test "one run of the plain ledger meets each kind of refusal" with scenarios {
   expect compare_with_server(5).keys().sorted() == [
-    "already_declined", "already_proposed", "already_released", "already_signed", "lot_changed",
-    "lot_finished", "no_recipe", "not_in_recipe", "not_released", "not_yours", "over_cap",
-    "own_work", "recipe_mismatch", "shade_changed",
+    "a shade's 404 not_found",
+    "a shade's 409 shade_changed",
+    "a shade's 409 shade_exists",
+    "already_declined",
+    "already_proposed",
+    "already_released",
+    "already_signed",
+    "lot_changed",
+    "lot_finished",
+    "no_recipe",
+    "not_in_recipe",
+    "not_released",
+    "not_yours",
+    "over_cap",
+    "own_work",
+    "recipe_mismatch",
+    "shade_changed",
   ]
 }

@@ -55,12 +55,22 @@ fn show(_: SignedIn<Text>, request: Request, code: Code) -> ShadeView {
   })
 }
 
-data ShadeForm is Json { dyes: ShadeDyes, cap_percent_of_fabric: Cap }
+// `revision` is the one that the supervisor read, and is left out for a new shade.
+data ShadeForm { dyes: ShadeDyes, cap_percent_of_fabric: Cap, revision: Int? = none }
+ShadeForm is Json { null_is_none = false }
 
 // Approves a new shade, or the next revision of one.
 fn approve(caller: SignedIn<Text>, request: Request, code: Code, form: ShadeForm) -> Response {
   database.write(request, caller, (state, tx) => {
-    claim succeeds == (tx.role == Role.supervisor.number)
+    claim succeeds
+      == (tx.role == Role.supervisor.number
+        and form.revision == (old state).shades.row(code)?.revision)
+
+    // However the request ends, no formula is lost that its sender hadn't read.
+    claim if (old state).shades.row(code) is some(was) and form.revision != was.revision {
+      state.shades.row(code) is some(now) and identical(now, was)
+    }
+
     claim state.shades.differs_only_at(old state.shades, code)
       and identical(state.lots, old state.lots)
     claim if succeeds {
@@ -74,7 +84,8 @@ fn approve(caller: SignedIn<Text>, request: Request, code: Code, form: ShadeForm
 
     approved = access.sign_as(:supervisor, tx)
     revision = (state.shades.get(code)?.revision else 0) + 1
-    ShadeForm { dyes, cap_percent_of_fabric } = form
+    _ = form.revision  // It isn't checked yet.
+    ShadeForm { dyes, cap_percent_of_fabric, .. } = form
     shade = Shade { revision, dyes, cap_percent_of_fabric, approved }
     state.shades.put(code, shade)
     http.json_of(if revision == 1 { 201 } else { 200 }, view(code, shade))
