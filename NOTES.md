@@ -25,6 +25,8 @@ None.
 13. A filtered list has every lot that fits, and no other.
 14. A lot is finished only at the topped-up total that the supervisor says they read.
 15. No lot is ever both released and cancelled, even when the two come at once.
+16. A shade is replaced only by a supervisor who names its latest revision, even when two write at
+    once.
 
 ## Other rules
 - A tolerance is a share of that dye's own target weight, so 2 lets 1,000 g be 980 g to 1,020 g.
@@ -32,6 +34,9 @@ None.
 - A lot is judged by the latest revision of its shade at the moment of release, and not by the one
   that the colorist drafted from. A later revision changes neither the recipe nor the cap.
 - Supervisors approve shades. They don't enter lots, draft or propose.
+- A shade's `revision` may be any whole number, so 0 or -1 is `shade_changed`, or 404 if there's no
+  such shade. A null gets 400. `wrong_role` comes ahead of that 404, `shade_exists` and
+  `shade_changed`.
 - Dye names are compared byte for byte. "Red" and "red" are two dyes, and so are names that differ
   in an invisible character, or in how an accent was typed. A shade may list both.
 - The server won't start if a name or a token is listed as both a colorist's and a supervisor's.

@@ -45,7 +45,7 @@ If an order is withdrawn before its lot is released, a supervisor cancels the lo
 
 | Route | Who | What it does |
 |-|-|-|
-| `PUT /shades/:code` | supervisor | Approves a shade, or its next revision |
+| `PUT /shades/:code` | supervisor | Approves a new shade, and a taken code gets 409 `shade_exists`. Given the `revision` that they read, it only revises one: an unknown shade gets 404, and any revision but the latest gets 409 `shade_changed` |
 | `POST /lots` | colorist | Enters a lot |
 | `PUT /lots/:code` | colorist | Corrects its `shade` and `fabric_kg`, until it's released or cancelled |
 | `PUT /lots/:code/recipe` | colorist | Drafts or replaces its recipe, until it's released or cancelled |
@@ -67,7 +67,7 @@ If an order is withdrawn before its lot is released, a supervisor cancels the lo
 - **A signature** is `{"by", "at"}`: the name that the caller's token belongs to, and the server's
   time. It isn't cryptographic, so it's as trustworthy as the tokens and the data folder.
 - **A refusal** is `{"error", "message"}`. It's a 403 `wrong_role` or `not_yours`, a 422
-  `unknown_shade`, or a 409: `lot_exists`, `no_recipe`, `lot_changed`, `shade_changed`,
+  `unknown_shade`, or a 409: `shade_exists`, `lot_exists`, `no_recipe`, `lot_changed`, `shade_changed`,
   `recipe_mismatch`, `already_released`, `not_released`, `not_in_recipe`, `over_cap`,
   `already_proposed`, `too_many_top_ups`, `already_signed`, `already_declined`, `own_work` or
   `lot_finished`. A `recipe_mismatch` has `dyes`, with what's wrong with each, an `over_cap` has
@@ -104,7 +104,8 @@ These are proved of today's routes, from the request as it has been read to the 
 new route needs claims of its own.
 - **A valid write is accepted, and any other gets an error.** It's valid if the caller has the role
   that's given under Routes, and:
-  - To approve a shade, nothing more is needed.
+  - To approve a new shade, its code is new and no revision is given.
+  - To revise a shade, the revision given is its latest.
   - To enter a lot, its code is new and its shade exists.
   - To draft or correct it, it's neither released nor cancelled, and a correction's shade exists.
   - To release it, it's neither released nor cancelled, its recipe matches, the version and shade
@@ -117,6 +118,7 @@ new route needs claims of its own.
     the cap and repeats none that the caller has waiting.
   - To sign a top-up, it's waiting, it fits under the cap, and someone else proposed it.
   - To decline a top-up, it's waiting, and the caller is a supervisor or proposed it.
+- **A shade is replaced only by a request that names its latest revision.**
 - **A lot is released only under the revision of its shade that the supervisor says they read.**
 - **A write stores what it was sent,** and touches no other lot or shade.
   - A draft keeps the lot's shade and weight, and a correction keeps its draft.

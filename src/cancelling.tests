@@ -2,8 +2,8 @@
 import tasks
 import server/scenarios
 import ./dyehouse {
-  approve_navy, cancel_lot, decline_top_up, deeper_navy, draft_recipe, finish_lot, list_codes,
-  person, promote_cora, propose_top_up, read_lot, refusal, release_lot, sign_top_up,
+  cancel_lot, decline_top_up, deeper_navy, draft_recipe, finish_lot, list_codes, navy, person,
+  promote_cora, propose_top_up, read_lot, refusal, release_lot, revise_navy, sign_top_up,
   with_drafted_lot, with_released_lot,
 }
 
@@ -34,12 +34,12 @@ test "a cancelled lot is finished, waits for nobody, and is otherwise as it was"
 
 test "a cancelled lot keeps the targets and cap that it last showed" with scenarios {
   with_drafted_lot(() => {
-    expect approve_navy(deeper_navy).int_at("revision") == 2
+    expect revise_navy(deeper_navy).int_at("revision") == 2
     lot = cancel_lot()
     expect lot.int_at("shade_revision") == 2 and lot.json_at("cap_grams") == "1000.000000"
     expect lot.json_at("targets.Blue.grams") == "3000.000000"
 
-    expect approve_navy().int_at("revision") == 3
+    expect revise_navy(navy, 2).int_at("revision") == 3
     if each(false, true) { scenarios.start([]) }
     expect read_lot().body == lot.body
   })

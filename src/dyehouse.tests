@@ -40,9 +40,20 @@ pub const deeper_navy =
 
 pub fn approve_navy(shade: Str = navy) -> Reply { person("sue").put("/shades/NAVY", shade) }
 
+// `revision` is the one that's replaced.
+pub fn revise_navy(shade: Str, revision: Int = 1, supervisor: Str = "sue") -> Reply {
+  person(supervisor).put("/shades/NAVY", revising(revision, shade))
+}
+
 // A shade's JSON, along with the revision that its supervisor read.
 pub fn revising(revision: Int, shade: Str) -> Text {
   `{"revision":` + "{revision}," + shade.trim_prefix(`{`)
+}
+
+// Sam reads the shade, and revises it.
+pub fn revise_latest(code: Str, shade: Str) -> Reply {
+  (sam, path) = (person("sam"), "/shades/{code}")
+  sam.put(path, revising(sam.get(path).int_at("revision"), shade))
 }
 
 pub const good_recipe = `{"dyes":{"Blue":2000,"Red":500}}`

@@ -3,7 +3,8 @@ import tasks
 import server/scenarios
 import ./dyehouse {
   decline_top_up, deeper_navy, draft_recipe, enter_lot, finish_lot, good_recipe, person,
-  promote_cora, propose_top_up, read_lot, refusal, release_lot, sign_top_up, with_released_lot,
+  promote_cora, propose_top_up, read_lot, refusal, release_lot, revise_navy, sign_top_up,
+  with_released_lot,
 }
 
 test "a lot is finished at the total that was read, and then never changes" with scenarios {
@@ -51,7 +52,7 @@ test "a lot is finished at the total that was read, and then never changes" with
     expect refusal(decline_top_up(2, "cora")) == "403 not_yours"
     expect sign_top_up(3).status() == 404 and decline_top_up(3).status() == 404
 
-    expect person("sam").put("/shades/NAVY", deeper_navy).status() == 200
+    expect revise_navy(deeper_navy, supervisor: "sam").status() == 200
     scenarios.start([])
     expect read_lot().body == lot.body
   })

@@ -2,7 +2,7 @@ import tasks
 import server/scenarios
 import ./dyehouse {
   approve_navy, deeper_navy, draft_recipe, enter_lot, good_recipe, navy, person, promote_cora,
-  read_lot, refusal, release_lot, with_drafted_lot, with_server,
+  read_lot, refusal, release_lot, revise_latest, revise_navy, with_drafted_lot, with_server,
 }
 
 test "a new lot shows what its shade comes to for its weight" with scenarios {
@@ -16,7 +16,7 @@ test "a new lot shows what its shade comes to for its weight" with scenarios {
       == `{"grams":500.000000,"min_grams":475.000000,"max_grams":525.000000}`
     expect refusal(enter_lot()) == "409 lot_exists"
 
-    _ = approve_navy(deeper_navy)
+    _ = revise_navy(deeper_navy)
     expect read_lot().json_at("targets.Blue.grams") == "3000.000000"
   })
 }
@@ -112,7 +112,7 @@ test "a draft is judged by the shade and the weight at its release" with scenari
     _ = person("cora").put("/lots/L-1", `{"shade":"NAVY","fabric_kg":103}`)
     expect release_lot(3).text_at("message") == "Blue is outside tolerance"
 
-    _ = approve_navy(deeper_navy)
+    _ = revise_navy(deeper_navy)
     expect release_lot(3, shade_revision: 2).text_at("message")
       == "Blue is outside tolerance; Red isn't in the shade"
     _ = draft_recipe(`{"dyes":{"Blue":3090}}`)
@@ -123,7 +123,7 @@ test "a draft is judged by the shade and the weight at its release" with scenari
 test "a released lot stays as it was, even if its shade is revised" with scenarios {
   with_drafted_lot(() => {
     released = release_lot(2)
-    expect approve_navy(deeper_navy).status() == 200
+    expect revise_navy(deeper_navy).status() == 200
     expect refusal(draft_recipe(`{"dyes":{"Blue":3000}}`)) == "409 already_released"
     expect refusal(person("cora").put("/lots/L-1", `{"shade":"NAVY","fabric_kg":200}`))
       == "409 already_released"
@@ -159,7 +159,7 @@ test "a release at the same time as a revision is judged by one shade, and keeps
     with scenarios {
   with_drafted_lot(() => {
     (released, revised) = simulate(only: [], () => {
-      tasks.all(() => release_lot(2), () => approve_navy(deeper_navy))
+      tasks.all(() => release_lot(2), () => revise_navy(deeper_navy))
     })
 
     expect revised.status() == 200
@@ -199,7 +199,7 @@ test "a request can't say who signed it" with scenarios {
 test "a lot isn't released under a cap that its supervisor hasn't read" with scenarios {
   with_drafted_lot(() => {
     expect read_lot().json_at("cap_grams") == "300.000000"
-    expect person("sam").put("/shades/NAVY", navy.replace("0.3", "30")).status() == 200
+    expect revise_navy(navy.replace("0.3", "30"), supervisor: "sam").status() == 200
 
     refused = release_lot(2)
     expect refusal(refused) == "409 shade_changed"
@@ -214,7 +214,7 @@ test "a lot isn't released under a cap that its supervisor hasn't read" with sce
 test "a release is refused for its version, then for its revision, then for its dyes"
     with scenarios {
   with_drafted_lot(() => {
-    expect approve_navy(navy.replace(`fabric":2`, `fabric":3`)).status() == 200
+    expect revise_navy(navy.replace(`fabric":2`, `fabric":3`)).status() == 200
     expect refusal(release_lot(1)) == "409 lot_changed"
     expect refusal(release_lot(2)) == "409 shade_changed"
 
@@ -255,10 +255,10 @@ test "a lot is released only if it's still just as its supervisor read it" (even
     var seen = read_lot()
     for event in events {
       reply = match event {
-        :revise_cap => approve_navy(navy.replace("0.3", "30"))
-        :revise_tolerance => approve_navy(navy.replace(":5}", ":50}"))
-        :approve_unchanged => approve_navy()
-        :revise_ink => sam.put("/shades/INK", navy.replace("0.3", "7"))
+        :revise_cap => revise_latest("NAVY", navy.replace("0.3", "30"))
+        :revise_tolerance => revise_latest("NAVY", navy.replace(":5}", ":50}"))
+        :approve_unchanged => revise_latest("NAVY", navy)
+        :revise_ink => revise_latest("INK", navy.replace("0.3", "7"))
         :move_to_ink => colin.put("/lots/L-1", `{"shade":"INK","fabric_kg":100}`)
         :reweigh => colin.put("/lots/L-1", `{"shade":"NAVY","fabric_kg":101}`)
         :redraft => draft_recipe(good_recipe.replace("2000", "2001"))
@@ -309,11 +309,12 @@ test "a release is refused as one's own work only where nothing else is wrong" w
   with_drafted_lot(() => {
     promote_cora()
     expect refusal(release_lot(1, "cora")) == "409 lot_changed"
-    expect approve_navy(deeper_navy).status() == 200
+    expect revise_navy(deeper_navy).status() == 200
     expect refusal(release_lot(2, "cora")) == "409 shade_changed"
     expect refusal(release_lot(2, "cora", shade_revision: 2)) == "409 recipe_mismatch"
 
-    expect approve_navy().status() == 200 and release_lot(2, shade_revision: 3).status() == 200
+    expect revise_navy(navy, 2).status() == 200
+      and release_lot(2, shade_revision: 3).status() == 200
     expect refusal(release_lot(2, "cora", shade_revision: 3)) == "409 already_released"
   })
 }

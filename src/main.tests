@@ -5,9 +5,9 @@ import server/access_test { Customer }
 import server/request_search
 import server/scenarios { Reply, power_loss, start }
 import ./dyehouse {
-  approve_navy, decline_top_up, deeper_navy, draft_recipe, finish_lot, good_recipe, navy, person,
-  propose_top_up, read_lot, refusal, release_lot, sign_top_up, token, with_drafted_lot,
-  with_released_lot, with_server,
+  decline_top_up, deeper_navy, draft_recipe, finish_lot, good_recipe, navy, person, propose_top_up,
+  read_lot, refusal, release_lot, revise_latest, revise_navy, revising, sign_top_up, token,
+  with_drafted_lot, with_released_lot, with_server,
 }
 
 test "whatever fails, an acknowledged release is kept" with scenarios {
@@ -46,12 +46,12 @@ test "whatever fails, a revision that a supervisor has read never means another 
   set_time_limit(120s)
   with_drafted_lot(() => {
     (_, seen) = simulate(() => {
-      tasks.all(() => approve_navy(navy.replace("0.3", "0.4")), () => read_lot())
+      tasks.all(() => revise_navy(navy.replace("0.3", "0.4")), () => read_lot())
     })
 
     power_loss()
     start([])
-    expect approve_navy(navy.replace("0.3", "30")).status() == 200
+    expect revise_latest("NAVY", navy.replace("0.3", "30")).status() == 200
     if seen.end is :status(200) {
       released = release_lot(2, shade_revision: seen.int_at("shade_revision"))
       expect refusal(released) == "409 shade_changed"
@@ -111,7 +111,7 @@ test "whatever fails, no lot is released by the old shade once a revision is ack
     with scenarios {
   set_time_limit(120s)
   with_drafted_lot(() => {
-    revised = simulate(() => approve_navy(deeper_navy))
+    revised = simulate(() => revise_navy(deeper_navy))
 
     power_loss()
     start([])
@@ -172,6 +172,8 @@ fn set_up_dyehouse(name: Str) -> Customer {
   (sue, cora) = (person("sue"), person("cora"))
   code = name.upper_ascii()
   expect sue.put("/shades/{code}", navy).status() == 201
+  expect sue.put("/shades/2-{code}", navy).status() == 201
+  expect sue.put("/shades/2-{code}", revising(1, deeper_navy)).status() == 200
   lot = json.object().put("code", code).put("shade", code).put("fabric_kg", 100).finish()
   expect cora.post("/lots", lot).status() == 201
   expect cora.put("/lots/{code}/recipe", good_recipe).status() == 200

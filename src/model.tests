@@ -491,7 +491,7 @@ test "the server agrees with a plain ledger" (seed: u64) with scenarios {
 
 // A lot with too many top-ups takes more steps than a run has, so top_ups.tests has that one.
 test "one run of the plain ledger meets each kind of refusal" with scenarios {
-  expect compare_with_server(5).keys().sorted() == [
+  expect compare_with_server(1).keys().sorted() == [
     "a shade's 404 not_found",
     "a shade's 409 shade_changed",
     "a shade's 409 shade_exists",

@@ -83,11 +83,28 @@ fn approve(caller: SignedIn<Text>, request: Request, code: Code, form: ShadeForm
     }
 
     approved = access.sign_as(:supervisor, tx)
-    revision = (state.shades.get(code)?.revision else 0) + 1
-    _ = form.revision  // It isn't checked yet.
+    check_latest(form.revision, state.shades.get(code)?.revision)
+    revision = (form.revision else 0) + 1
     ShadeForm { dyes, cap_percent_of_fabric, .. } = form
     shade = Shade { revision, dyes, cap_percent_of_fabric, approved }
     state.shades.put(code, shade)
     http.json_of(if revision == 1 { 201 } else { 200 }, view(code, shade))
   })
+}
+
+// Each is none where there's no such shade.
+fn check_latest(seen: Int?, latest: Int?) {
+  if seen == latest { return }
+  if latest is none { fail error.not_found() }
+  if seen is none {
+    fail error.conflict(
+      "that shade exists, so to revise it, send its revision",
+      code: "shade_exists",
+    )
+  }
+
+  fail error.conflict(
+    "that isn't the shade's latest revision, so read it again",
+    code: "shade_changed",
+  )
 }

@@ -1,6 +1,8 @@
 import tasks
 import server/scenarios { anonymous }
-import ./dyehouse { approve_navy, deeper_navy, navy, person, refusal, revising, with_server }
+import ./dyehouse {
+  approve_navy, deeper_navy, navy, person, refusal, revise_navy, revising, with_server,
+}
 
 test "a supervisor approves a shade, and another revises it" with scenarios {
   with_server(() => {
@@ -9,7 +11,7 @@ test "a supervisor approves a shade, and another revises it" with scenarios {
     expect first.text_at("approved.by") == "sue"
     expect first.json_at("dyes.Red") == `{"percent_of_fabric":0.5000,"tolerance_percent":5.00}`
 
-    second = person("sam").put("/shades/NAVY", deeper_navy)
+    second = revise_navy(deeper_navy, supervisor: "sam")
     expect second.status() == 200 and second.int_at("revision") == 2
     expect second.text_at("approved.by") == "sam" and not second.contains("Red")
   })
@@ -50,7 +52,7 @@ test "a colorist reads the latest revisions, a page at a time" with scenarios {
     cora = person("cora")
     expect cora.get("/shades/NAVY").status() == 404
     _ = approve_navy()
-    revised = approve_navy(deeper_navy)
+    revised = revise_navy(deeper_navy)
     _ = person("sue").put("/shades/INK", navy)
     expect cora.get("/shades/NAVY").body == revised.body
 

@@ -2,8 +2,8 @@
 import tasks
 import server/scenarios { Reply }
 import ./dyehouse {
-  approve_navy, decline_top_up, deeper_navy, person, sign_top_up, propose_top_up, read_lot, refusal,
-  promote_cora, token, with_drafted_lot, with_released_lot,
+  decline_top_up, deeper_navy, person, promote_cora, propose_top_up, read_lot, refusal, revise_navy,
+  sign_top_up, token, with_drafted_lot, with_released_lot,
 }
 
 test "a proposed top-up is on record, and doesn't count yet" with scenarios {
@@ -86,7 +86,7 @@ test "signed top-ups may reach the cap, in all dyes together, and not pass it" w
 
 test "revising the shade changes neither a released lot's cap nor its dyes" with scenarios {
   with_released_lot(() => {
-    _ = approve_navy(deeper_navy)
+    expect revise_navy(deeper_navy).status() == 200
     expect refusal(propose_top_up(`"Blue":301`)) == "409 over_cap"
     for colorist in ["cora", "colin"] {
       expect propose_top_up(`"Red":200`, colorist).status() == 201

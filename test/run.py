@@ -191,7 +191,7 @@ def cancel_the_largest_lots():
 
     assert any(lot["finished"]["outcome"] == "cancelled" for lot in lots)
     blue = {"percent_of_fabric": 1, "tolerance_percent": 0}
-    revised = {"dyes": {"Blue": blue}, "cap_percent_of_fabric": 0}
+    revised = {"dyes": {"Blue": blue}, "cap_percent_of_fabric": 0, "revision": 1}
     expect(200, SUPERVISOR, "PUT", "/shades/S-0", revised)
     return lots
 
