@@ -1,6 +1,12 @@
 // Scenes about writes that are sent again with their Idempotency-Key.
+import json
+import tasks
 import server/scenarios { Reply }
-import ./dyehouse { person, read_lot, refusal, sign_top_up, token, with_released_lot }
+import ./dyehouse {
+  enter_lot, good_recipe, navy, person, propose_top_up, read_lot, refusal, revising, sign_top_up,
+  token, with_released_lot,
+}
+import ./signature { Role }
 
 fn propose_blue(grams: Int, key: Str, colorist: Str = "cora") -> Reply {
   person(colorist)
@@ -28,5 +34,131 @@ test "a colorist's retry adds no top-up once her name has changed case" with sce
     expect refusal(propose_blue(50, "p")) == "409 key_reused"
     expect added(propose_blue(50, "q")) == "2 by Cora"
     expect added(propose_blue(100, "p", "colin")) == "3 by colin"
+  })
+}
+
+// One of each kind of write. `signature` is where its reply has its signer.
+data Write { role: Role, route: Text, body: Text, signature: Text }
+
+fn write(role: Role, route: Str, body: Str, signature: Str) -> Write {
+  Write { role, route, body, signature }
+}
+
+const writes: List<Write> = [
+  write(:supervisor, "PUT /shades/TEAL", navy, "approved"),
+  write(:supervisor, "PUT /shades/NAVY", revising(1, navy), "approved"),
+  write(:colorist, "POST /lots", `{"code":"L-3","shade":"NAVY","fabric_kg":1}`, "entered"),
+  write(:colorist, "PUT /lots/L-2", `{"shade":"NAVY","fabric_kg":1}`, "entered"),
+  write(:colorist, "PUT /lots/L-2/recipe", good_recipe, "recipe.drafted"),
+  write(:supervisor, "POST /lots/L-2/release", `{"version":2,"shade_revision":1}`, "released"),
+  write(
+    :supervisor,
+    "POST /lots/L-2/finish",
+    `{"outcome":"cancelled","topped_up_grams":0}`,
+    "finished",
+  ),
+  write(:colorist, "POST /lots/L-1/top-ups", `{"dyes":{"Red":1}}`, "proposed"),
+  write(:supervisor, "POST /lots/L-1/top-ups/1/sign", "", "signed"),
+  write(:supervisor, "POST /lots/L-1/top-ups/1/decline", `{"reason":"a slip"}`, "declined"),
+  write(
+    :supervisor,
+    "POST /lots/L-1/finish",
+    `{"outcome":"passed","topped_up_grams":0}`,
+    "finished",
+  ),
+]
+
+// Starts with a ledger that would accept any one of those.
+fn with_work_to_do(scene: fn()) {
+  with_released_lot(() => {
+    expect propose_top_up(`"Blue":1`).status() == 201 and enter_lot("L-2").status() == 201
+    expect person("cora").put("/lots/L-2/recipe", good_recipe).status() == 200
+    scene()
+  })
+}
+
+// Restarts the server with Pat's token alone in this role. The JSON form can hold any name.
+fn list_pat(role: Role, name: Str) {
+  tokens = json.object().put(token("pat"), name).finish()
+  scenarios.start(["{role.name.upper_ascii()}_TOKENS={tokens}"])
+}
+
+fn Write.send(self, key: Str = "k") -> Reply {
+  (method, path) = @route.cut(' ')
+  person("pat")
+    .with_header("idempotency-key", key)
+    .call(method, path else panic("it has one"), @body)
+}
+
+fn whole_ledger() -> List<Text> {
+  ["/shades", "/lots", "/lots/L-1", "/lots/L-2"].map(path => person("pat").get(path).body)
+}
+
+test "every write is done once for one person, whichever way their name is spelled" with scenarios {
+  set_time_limit(120s)
+  sent = each(writes)
+  (then, now) =
+    each(("pat", "Pat"), ("PAT", "pat"), ("Zo\u{eb}", "ZOE\u{308}"), ("Strauß", "STRAUSS"))
+
+  with_work_to_do(() => {
+    list_pat(sent.role, then)
+    first = sent.send()
+    expect first.status() < 300 and first.text_at("{sent.signature}.by") == then
+    ledger = whole_ledger()
+
+    list_pat(sent.role, now)
+    repeat = sent.send()
+    expect repeat.status() == first.status() and repeat.body == first.body
+    expect refusal(Write { ..sent, route: "{sent.route}?again" }.send()) == "409 key_reused"
+    expect whole_ledger() == ledger
+  })
+}
+
+test "no write gets the reply that another person's key has" with scenarios {
+  set_time_limit(120s)
+  sent = each(writes)
+  (then, now) = each(("pat", "pat.lee"), ("zo\u{eb}", "zoe"))
+  with_work_to_do(() => {
+    list_pat(sent.role, then)
+    expect sent.send().status() < 300
+
+    // It's either done in the new name, or refused just as it is under a new key.
+    list_pat(sent.role, now)
+    reply = sent.send()
+    if reply.status() < 300 {
+      expect reply.text_at("{sent.signature}.by") == now
+    } else {
+      expect reply.status() == 409 and reply.body == sent.send("new").body
+    }
+  })
+}
+
+// In lower case, the server library would refuse the first two as ids. The third is all space, and
+// the last, which is as long as a name can be, grows as its case is folded.
+test "odd names sign in, and share their keys too" with scenarios {
+  (then, now) = each(
+    ("Key:Ann", "KEY:ANN"),
+    ("Visitor:Bo", "VISITOR:BO"),
+    ("\u{a0}", "\u{2003}"),
+    ("\u{149}".repeat(127) + "a", "\u{149}".repeat(127) + "A"),
+  )
+
+  with_released_lot(() => {
+    list_pat(:colorist, then)
+    expect added(propose_blue(1, "k", "pat")) == "1 by {then}"
+    list_pat(:colorist, now)
+    expect added(propose_blue(1, "k", "pat")) == "1 by {then}"
+  })
+}
+
+test "one person with two tokens, who sends a write by both at once, does it once" with scenarios {
+  with_released_lot(() => {
+    scenarios.start(["COLORIST_TOKENS=cora:{token("cora")},CORA:{token("colin")}"])
+    (first, second) = simulate(only: [], () => {
+      tasks.all(() => propose_blue(1, "k", "cora"), () => propose_blue(1, "k", "colin"))
+    })
+
+    expect first.status() == 201 and second.body == first.body
+    expect read_lot().int_at("top_ups.size") == 1
   })
 }
