@@ -27,6 +27,9 @@ None.
 15. No lot is ever both released and cancelled, even when the two come at once.
 16. A shade is replaced only by a supervisor who names its latest revision, even when two write at
     once.
+17. For a day, one person's repeat of an accepted write, with its key, is never carried out again,
+    however their name is listed by then. Nobody gets the reply to another person's key. README.md
+    lists the keys from an earlier version that this can't cover.
 
 ## Other rules
 - A tolerance is a share of that dye's own target weight, so 2 lets 1,000 g be 980 g to 1,020 g.
@@ -42,6 +45,7 @@ None.
 - The server won't start if a name or a token is listed as both a colorist's and a supervisor's.
   Names that differ only in case, or in how an accent was typed, count as one, there and
   wherever else people are compared.
+- A signature has the name just as it was listed when it was made.
 - The code of a shade or a lot has 1 to 40 of A to Z, 0 to 9 and -. In a path, any other gets 404.
 - A dye's name has 1 to 80 bytes, with no space at either end. One that's given twice is refused.
 - A lot weighs at most 100,000 kg, and a percentage is at most 100. A shade, a recipe or a top-up

@@ -14,6 +14,19 @@ bytes, and restart to add or remove someone. It listens on `HOST` and `PORT` (12
 and saves in the folder `DATA` (./data). When you deploy it, list its host names in `HOSTS`,
 and put it behind a proxy that has TLS, since it speaks plain HTTP and each request has a token.
 
+### Upgrading
+
+Old data opens as it is. But versions up to commit 1e35c5f kept each `Idempotency-Key` under the
+name just as it was listed. Those keys are honored only if that name was already in the form in
+which people are compared: all in lower case, with each accented letter typed as one character, and
+with no letter such as `ß`, `ς` or `ﬁ` that's compared as another. So `cora`'s and `zoë`'s are
+honored, and `Cora`'s aren't: her repeat is judged afresh, and could add a second top-up.
+
+If anyone has had such a name in the day before you upgrade, first let each of their writes get its
+reply, so that no retry is outstanding. If you can't be sure of that, have them make no writes for
+that day. After the upgrade, they should read the lot or shade instead of resending an older write.
+Respelling their name at the upgrade doesn't help.
+
 ## A lot from start to finish
 
     cora() { curl -s -w '\n' -H 'Authorization: Bearer [REDACTED]' "127.0.0.1:8080$@"; }
@@ -74,7 +87,8 @@ If an order is withdrawn before its lot is released, a supervisor cancels the lo
   `room_grams`, and an `already_proposed` has the `number` of the waiting top-up.
 - **To retry a write safely,** send an `Idempotency-Key` header. For a day, a repeat of an accepted
   write gets the first reply, even if the lot has changed since, and another request with that key
-  gets 409 `key_reused`. A repeat of a refused write is judged afresh. Without a key, a repeated
+  gets 409 `key_reused`. Names that count as one person share their keys, and other names don't.
+  A repeat of a refused write is judged afresh. Without a key, a repeated
   proposal is refused while the first is waiting, and is a second top-up once that's signed or
   declined.
 
@@ -92,7 +106,8 @@ These hold for every change that any route makes, taking the server library's st
 - A lot that passed or failed was released, and no lot is both released and cancelled.
 - Approvals, releases, sign-offs, finishes and cancels bear the name of the supervisor who made the
   request, and lots, drafts and proposals that of the colorist. A decline bears the caller's name
-  too, and they're a supervisor or the colorist who proposed it.
+  too, and they're a supervisor or the colorist who proposed it. That the name which a route signs
+  with is its caller's is checked on every call.
 - Nobody releases a lot that bears their name as entered or drafted, or signs a top-up that they
   proposed.
 - A colorist's proposal is never added while they have a waiting one on that lot with the same
@@ -121,6 +136,7 @@ new route needs claims of its own.
 - **A shade is replaced only by a request that names its latest revision.**
 - **A lot is released only under the revision of its shade that the supervisor says they read.**
 - **A write stores what it was sent,** and touches no other lot or shade.
+  - Its signature has the caller's name just as it's listed.
   - A draft keeps the lot's shade and weight, and a correction keeps its draft.
   - A sign-off or a decline changes no other top-up.
   - A finish keeps the version. It declines each waiting top-up with its own name and time, for

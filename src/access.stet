@@ -3,9 +3,9 @@ import error
 import settings
 import server/auth
 import server/config
-import server/http
+import server/http { SignedIn }
 import server/saved_state { Tx }
-import ./signature { Role, Signature, person_key }
+import ./signature { Role, Signature, account_id, person_key }
 
 pub type People { colorists: config.Tokens, supervisors: config.Tokens }
 
@@ -35,25 +35,35 @@ pub fn People.sign_in(self, request: http.SignInRequest) -> auth.SignIn<Text> {
   }
 
   if auth.verify_token(request.bearer(), @supervisors) is some(proof) {
-    return auth.by_proof(proof, Role.supervisor.number)
+    return admit(proof, :supervisor)
   }
 
-  auth.by_proof(auth.verify_token(request.bearer(), @colorists), Role.colorist.number)
+  admit(auth.verify_token(request.bearer(), @colorists), :colorist)
+}
+
+// The caller's `id` is their name as it's listed, and every spelling of it has the same account.
+fn admit(proof: auth.Proof?, role: Role) -> auth.SignIn<Text> {
+  auth.by_proof_lookup_with_id(
+    proof,
+    listed => :found(listed.id, role.number),
+    name => account_id(name),
+  )
 }
 
 // Returns the caller's signature for this change, or fails with 403 if they have another role.
-pub fn sign_as(role: Role, tx: Tx) -> Signature {
+pub fn sign_as(role: Role, caller: SignedIn<Text>, tx: Tx) -> Signature {
+  if account_id(caller.id) != tx.user_id { panic("a change is made for its route's caller") }
   if tx.role != role.number {
     fail error.forbidden("only a {role} may do that", code: "wrong_role")
   }
 
-  Signature { by: tx.user_id, at: tx.now }
+  Signature { by: caller.id, at: tx.now }
 }
 
 // The same for a decline, which a supervisor may make of any top-up, and a colorist of their own.
-pub fn sign_decline(proposed: Signature, tx: Tx) -> Signature {
-  if tx.role == Role.supervisor.number { return sign_as(:supervisor, tx) }
-  signature = sign_as(:colorist, tx)
+pub fn sign_decline(proposed: Signature, caller: SignedIn<Text>, tx: Tx) -> Signature {
+  if tx.role == Role.supervisor.number { return sign_as(:supervisor, caller, tx) }
+  signature = sign_as(:colorist, caller, tx)
   if not proposed.is_by(signature.by) {
     fail error.forbidden("a colorist may decline only their own top-up", code: "not_yours")
   }

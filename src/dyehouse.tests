@@ -4,9 +4,10 @@ import server/scenarios { Reply, TestClient, as_user }
 import ./main
 
 // Cora and Colin are colorists, and Sue and Sam are supervisors.
-pub fn with_server(files: [(Str, [u8])] = [], scene: fn()) {
+pub fn with_server(files: [(Str, [u8])] = [], autostart: Bool = true, scene: fn()) {
   scenarios.run(
     main.main,
+    autostart: autostart,
     settings: [
       "COLORIST_TOKENS=cora:{token("cora")},colin:{token("colin")}",
       "SUPERVISOR_TOKENS=sue:{token("sue")},sam:{token("sam")}",

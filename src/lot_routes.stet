@@ -131,11 +131,12 @@ fn enter(caller: SignedIn<Text>, request: Request, form: NewLot) -> Response {
       state.lots.row(form.code) is some(now)
         and now.shade == form.shade
         and now.fabric_kg == form.fabric_kg
+        and now.entered.by == caller.id
         and now.recipe is none
         and sends_lot(result, state, form.code)
     }
 
-    entered = access.sign_as(:colorist, tx)
+    entered = access.sign_as(:colorist, caller, tx)
     if state.lots.has(form.code) { fail error.conflict("that lot exists", code: "lot_exists") }
     check_shade(state, form.shade)
     lot = Lot(form.shade, form.fabric_kg, entered)
@@ -159,11 +160,12 @@ fn correct(caller: SignedIn<Text>, request: Request, code: Code, form: Correctio
       state.lots.row(code) is some(now)
         and now.shade == form.shade
         and now.fabric_kg == form.fabric_kg
+        and now.entered.by == caller.id
         and now.recipe == (old state).lots.row(code)?.recipe
         and sends_lot(result, state, code)
     }
 
-    entered = access.sign_as(:colorist, tx)
+    entered = access.sign_as(:colorist, caller, tx)
     var lot = error.found(state.lots.get(code))
     check_shade(state, form.shade)
     lot.correct(form.shade, form.fabric_kg, entered) catch refusal { return refusal.response() }
@@ -191,12 +193,13 @@ fn draft(caller: SignedIn<Text>, request: Request, code: Code, form: DosesForm) 
     claim if succeeds and result.status == 200 and (old state).lots.row(code) is some(was) {
       state.lots.row(code) is some(now)
         and now.recipe?.dyes == form.dyes
+        and now.recipe?.drafted.by == caller.id
         and now.shade == was.shade
         and now.fabric_kg == was.fabric_kg
         and sends_lot(result, state, code)
     }
 
-    drafted = access.sign_as(:colorist, tx)
+    drafted = access.sign_as(:colorist, caller, tx)
     var lot = error.found(state.lots.get(code))
     lot.draft(Recipe { dyes: form.dyes, drafted }) catch refusal { return refusal.response() }
     state.lots.put(code, lot)
@@ -216,10 +219,10 @@ fn release(caller: SignedIn<Text>, request: Request, code: Code, seen: Seen) -> 
         and state.shades.row(was.shade) is some(latest)
         and latest.revision == seen.shade_revision
         and was.is_match(latest)
-        and not was.bears_name(tx.user_id))
+        and not was.bears_name(caller.id))
     claim if succeeds and result.status == 200 {
       state.lots.row(code) is some(now)
-        and now.released is not none
+        and now.released?.signed.by == caller.id
         and now.version == seen.version
         and sends_lot(result, state, code)
     }
@@ -245,7 +248,7 @@ fn release(caller: SignedIn<Text>, request: Request, code: Code, seen: Seen) -> 
       }
     }
 
-    signed = access.sign_as(:supervisor, tx)
+    signed = access.sign_as(:supervisor, caller, tx)
     var lot = error.found(state.lots.get(code))
     shade = state.latest_shade(lot)
     lot.release(seen, shade, signed) catch refusal { return refusal.response() }
@@ -261,11 +264,12 @@ fn propose(caller: SignedIn<Text>, request: Request, code: Code, form: DosesForm
     claim (succeeds and result.status == 201)
       == (tx.role == Role.colorist.number
         and (old state).lots.row(code) is some(was)
-        and was.is_valid_proposal(form.dyes, tx.user_id))
+        and was.is_valid_proposal(form.dyes, caller.id))
     claim if succeeds and result.status == 201 and (old state).lots.row(code) is some(was) {
       state.lots.row(code) is some(now)
         and now.top_ups.size == was.top_ups.size + 1
         and now.top_ups.last()?.dyes == form.dyes
+        and now.top_ups.last()?.proposed.by == caller.id
         and sends_top_up(result, now, now.top_ups.size)
     }
 
@@ -280,7 +284,7 @@ fn propose(caller: SignedIn<Text>, request: Request, code: Code, form: DosesForm
       succeeds and gives_room(result, was.spare_micrograms())
     }
 
-    proposed = access.sign_as(:colorist, tx)
+    proposed = access.sign_as(:colorist, caller, tx)
     var lot = error.found(state.lots.get(code))
     number = lot.propose(form.dyes, proposed) catch refusal { return refusal.response() }
     state.lots.put(code, lot)
@@ -298,13 +302,13 @@ fn sign(caller: SignedIn<Text>, request: Request, code: Code, number: Int) -> Re
         and 1 <= number <= was.top_ups.size
         and was.top_ups[number - 1].is_waiting()
         and was.has_room_for(was.top_ups[number - 1].dyes)
-        and not was.top_ups[number - 1].proposed.is_by(tx.user_id))
+        and not was.top_ups[number - 1].proposed.is_by(caller.id))
     claim if succeeds and result.status == 200 and (old state).lots.row(code) is some(was) {
       state.lots.row(code) is some(now)
         and sends_top_up(result, now, number)
         and every at, each in was.top_ups {
           if at == number - 1 {
-            now.top_ups.get(at)?.signed is not none
+            now.top_ups.get(at)?.signed?.by == caller.id
           } else {
             now.top_ups.get(at) == each
           }
@@ -320,7 +324,7 @@ fn sign(caller: SignedIn<Text>, request: Request, code: Code, number: Int) -> Re
       succeeds and gives_room(result, was.spare_micrograms())
     }
 
-    signed = access.sign_as(:supervisor, tx)
+    signed = access.sign_as(:supervisor, caller, tx)
     var lot = error.found(state.lots.get(code))
     if not (1 <= number <= lot.top_ups.size) { fail error.not_found() }
     lot.sign(number, signed) catch refusal { return refusal.response() }
@@ -347,13 +351,15 @@ fn decline(
         and was.top_ups[number - 1].is_waiting()
         and (tx.role == Role.supervisor.number
           or (tx.role == Role.colorist.number
-            and was.top_ups[number - 1].proposed.is_by(tx.user_id))))
+            and was.top_ups[number - 1].proposed.is_by(caller.id))))
     claim if succeeds and result.status == 200 and (old state).lots.row(code) is some(was) {
       state.lots.row(code) is some(now)
         and sends_top_up(result, now, number)
         and every at, each in was.top_ups {
           if at == number - 1 {
-            now.top_ups.get(at)?.declined?.reason == form.reason
+            now.top_ups.get(at)?.declined is some(declined)
+              and declined.reason == form.reason
+              and declined.by == caller.id
           } else {
             now.top_ups.get(at) == each
           }
@@ -362,7 +368,7 @@ fn decline(
 
     var lot = error.found(state.lots.get(code))
     if not (1 <= number <= lot.top_ups.size) { fail error.not_found() }
-    Signature { by, at } = access.sign_decline(lot.top_ups[number - 1].proposed, tx)
+    Signature { by, at } = access.sign_decline(lot.top_ups[number - 1].proposed, caller, tx)
     lot.decline(number, Decline { by, at, reason: form.reason }) catch refusal {
       return refusal.response()
     }
@@ -386,6 +392,7 @@ fn finish(caller: SignedIn<Text>, request: Request, code: Code, form: FinishForm
       state.lots.row(code) is some(now)
         and now.finished is some(finished)
         and finished.outcome == form.outcome
+        and finished.by == caller.id
         and now.version == was.version
         and now.signed_micrograms() == form.topped_up_grams.units
         and declines_waiting(was.top_ups, now.top_ups, finished)
@@ -406,7 +413,7 @@ fn finish(caller: SignedIn<Text>, request: Request, code: Code, form: FinishForm
         and fits(now, :finished, false)
     }
 
-    Signature { by, at } = access.sign_as(:supervisor, tx)
+    Signature { by, at } = access.sign_as(:supervisor, caller, tx)
     var lot = error.found(state.lots.get(code))
     shade = state.latest_shade(lot)
     lot.finish(form.topped_up_grams, shade, Finish {

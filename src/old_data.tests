@@ -1,7 +1,10 @@
 // The server on files that earlier programs wrote, which only lack the zeros that padded the
 // journal.
 import server/scenarios
-import ./dyehouse { cancel_lot, decline_top_up, list_codes, person, read_lot, with_server }
+import ./dyehouse {
+  cancel_lot, decline_top_up, deeper_navy, list_codes, person, read_lot, refusal, token,
+  with_server,
+}
 
 // These are from commit 460e591, before there were declines and finishes.
 const journal_0: [u8] = embed "../test/old_data/state.0"
@@ -30,13 +33,17 @@ test "old data opens with each unsigned top-up waiting, and no lot finished" wit
   })
 }
 
+fn with_data(folder: [(Str, [u8])], autostart: Bool = true, scene: fn()) {
+  paths = folder.map(file => "data/{file.0}")
+  with_server(List.filled_by(paths.size, at => (paths[at][..], folder[at].1)), autostart, scene)
+}
+
 // These are from commit 3c3d1c8.
 const before_cancels: [(Str, [u8])] = embed "../test/data_before_cancels/"
 
 // L-1 is drafted, and L-2 was released and then passed.
 test "a lot that was drafted before there were cancels can be cancelled" with scenarios {
-  paths = before_cancels.map(file => "data/{file.0}")
-  with_server(List.filled_by(paths.size, at => (paths[at][..], before_cancels[at].1)), () => {
+  with_data(before_cancels, () => {
     expect list_codes("waiting=true") == ["L-1"]
     lot = cancel_lot()
     expect lot.status() == 200
@@ -47,5 +54,26 @@ test "a lot that was drafted before there were cancels can be cancelled" with sc
     listed = person("sue").get("/lots?status=finished")
     expect listed.text_at("lots.0.outcome") == "cancelled"
     expect listed.text_at("lots.1.outcome") == "passed"
+  })
+}
+
+// These are from commit 1e35c5f, on 2027-01-06 at 14:38. L-1 was released and passed, L-2 was
+// cancelled, and Sam then revised NAVY.
+const before_shared_keys: [(Str, [u8])] = embed "../test/data_before_shared_keys/"
+
+// `cora` proposed Blue 100 and `Colin` Blue 50, both with the key p. Sam's revision had the key s.
+test "a key from before the upgrade holds only if its name was in lower case" with scenarios {
+  with_data(before_shared_keys, autostart: false, () => {
+    scenarios.move_clock(scenarios.day * -53)  // to the next morning
+    scenarios.start(["COLORIST_TOKENS=Cora:{token("cora")},Colin:{token("colin")}"])
+    path = "/lots/L-1/top-ups"
+    repeat = person("cora").with_header("idempotency-key", "p").post(path, `{"dyes":{"Blue":100}}`)
+    expect repeat.status() == 201 and repeat.int_at("number") == 1
+
+    revised = person("sam").with_header("idempotency-key", "s").put("/shades/NAVY", deeper_navy)
+    expect revised.status() == 200 and revised.int_at("revision") == 2
+
+    afresh = person("colin").with_header("idempotency-key", "p").post(path, `{"dyes":{"Blue":50}}`)
+    expect refusal(afresh) == "409 lot_finished"
   })
 }

@@ -78,11 +78,12 @@ fn approve(caller: SignedIn<Text>, request: Request, code: Code, form: ShadeForm
         and state.shades.row(code) is some(now)
         and now.dyes == form.dyes
         and now.cap_percent_of_fabric == form.cap_percent_of_fabric
+        and now.approved.by == caller.id
         and result.bytes() is some(sent)
         and any shown: ShadeView { json.spells(sent, shown) and shows_shade(shown, state, code) }
     }
 
-    approved = access.sign_as(:supervisor, tx)
+    approved = access.sign_as(:supervisor, caller, tx)
     check_latest(form.revision, state.shades.get(code)?.revision)
     revision = (form.revision else 0) + 1
     ShadeForm { dyes, cap_percent_of_fabric, .. } = form

@@ -17,6 +17,15 @@ pub data Signature is Json { by: Text, at: Moment }
 // Someone who reads the ledger would take "cora" and "Cora" for one person.
 pub fn person_key(name: Str) -> Text { unicode.name_key(name) }
 
+// What the server library knows a person by, and keeps their idempotency keys under. It's the
+// `tx.user_id` of their changes. The library refuses a few ids, so those get a space in front,
+// which no `person_key` has.
+pub fn account_id(name: Str) -> Text {
+  key = person_key(name)
+  is_refused = key.is_empty() or key.starts_with("key:") or key.starts_with("visitor:")
+  if is_refused { " {key}" } else { key }
+}
+
 pub fn Signature.is_by(self, name: Str) -> Bool {
   claim if @by == name { result }
 

@@ -4,7 +4,7 @@ import server/store
 import ./lot { Lot, TopUp }
 import ./recipe
 import ./shade { Shade }
-import ./signature { Role, Signature }
+import ./signature { Role, Signature, account_id }
 
 pub type State {
   pub shades: store.Table<Text, Shade> = store.Table(),  // the latest revision, by its code
@@ -259,5 +259,5 @@ fn is_sound_cancel(was: Lot?, now: Lot?, state: State) -> Bool {
 
 // Whether this is the signature of whoever is making the change, and they have that role.
 fn is_signed(signature: Signature, role: Role, tx: Tx) -> Bool {
-  tx.role == role.number and signature.by == tx.user_id and signature.at == tx.now
+  tx.role == role.number and account_id(signature.by) == tx.user_id and signature.at == tx.now
 }

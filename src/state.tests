@@ -15,7 +15,7 @@ fn signed(name: Str) -> Signature { Signature { by: name, at: Moment.epoch() } }
 // supervisors, and the others are colorists.
 fn broken_by(name: Str, before: State, make_edit: fn(edit State)) -> Text {
   role: Role = if name is "sue" | "sam" { :supervisor } else { :colorist }
-  var after = copy before, tx = saved_state.fake_tx(name, Moment.epoch(), role.number)
+  var after = copy before, tx = saved_state.fake_tx(account_id(name), Moment.epoch(), role.number)
   make_edit(edit after)
   saved_state.run_rules(before, after, edit tx)
   if tx.broken_rule is some(broken) { "{broken.text()}" } else { "" }
