@@ -26,8 +26,9 @@ idle_connections = []
 
 
 @contextmanager
-def running_server():
-    server = subprocess.Popen([os.environ["PROGRAM"]], env=SETTINGS, stdout=subprocess.PIPE)
+def running_server(**changes):
+    settings = dict(SETTINGS, **changes)
+    server = subprocess.Popen([os.environ["PROGRAM"]], env=settings, stdout=subprocess.PIPE)
     try:
         assert server.stdout.readline(), "the server didn't start"
         yield server
@@ -67,10 +68,24 @@ def check_that_nobody_holds_both_roles():
         (f"cora:{COLORIST}", f"Cora:{SUPERVISOR}"),
         (f"CORA:{COLORIST}", f"cora:{SUPERVISOR}"),
         (f"zo\u00eb:{COLORIST}", f"zoe\u0308:{SUPERVISOR}"),  # the two ways to type its accent
+        (f"zoë:{COLORIST}", f"ZOË:{SUPERVISOR}"),
+        (f"ipek:{COLORIST}", f"İPEK:{SUPERVISOR}"),
+        (f"ipek:{COLORIST}", f"I\u0307pek:{SUPERVISOR}"),
+        (f"Işık:{COLORIST}", f"IŞIK:{SUPERVISOR}"),
+        (f"Sila:{COLORIST}", f"Sıla:{SUPERVISOR}"),
     ]:
         settings = dict(SETTINGS, COLORIST_TOKENS=colorists, SUPERVISOR_TOKENS=supervisors)
         run = subprocess.run([os.environ["PROGRAM"]], env=settings, capture_output=True, timeout=30)
         assert run.returncode == 2 and b"shares a name or a token" in run.stderr, run
+
+
+def check_that_other_spellings_are_other_people():
+    for colorist, supervisor in [("zoë", "zoe"), ("Νίκος", "ΝΙΚΟΣ"), ("cora", "cora.lee")]:
+        with running_server(
+            COLORIST_TOKENS=f"{colorist}:{COLORIST}", SUPERVISOR_TOKENS=f"{supervisor}:{SUPERVISOR}"
+        ):
+            for token in [COLORIST, SUPERVISOR]:
+                expect(200, token, "GET", "/lots")
 
 
 def list_shades():
@@ -237,6 +252,7 @@ def find_the_few_that_wait():
 
 
 check_that_nobody_holds_both_roles()
+check_that_other_spellings_are_other_people()
 
 with running_server():
     release_the_largest_lot()
