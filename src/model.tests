@@ -93,13 +93,15 @@ fn Lot.room(self) -> Grams { @cap_grams - @topped_up_grams }
 
 fn total(doses: Doses) -> Grams { doses.values().sum() }
 
-// A name may be listed in either case, and has the same token in both.
-fn person(name: Str) -> TestClient { dyehouse.person(name.lower_ascii()) }
+// A name may be listed in either case, with a Turkish capital, and has the same token in both.
+fn plain(name: Str) -> Text { name.replace("İ", "i").lower_ascii() }
 
-fn Signer.is_named(self, name: Str) -> Bool { @by.lower_ascii() == name.lower_ascii() }
+fn person(name: Str) -> TestClient { dyehouse.person(plain(name)) }
+
+fn Signer.is_named(self, name: Str) -> Bool { plain(@by) == plain(name) }
 
 fn tokens(names: [Text]) -> Text {
-  names.map(name => "{name}:{token(name.lower_ascii())}").join(",")
+  names.map(name => "{name}:{token(plain(name))}").join(",")
 }
 
 // Each of the next methods sends one random request, checks the reply and updates the model.
@@ -382,7 +384,7 @@ fn Ledger.supervisor(edit self) -> Text { @staff[@rng.between(2, 3)] }
 fn Ledger.change_roles(edit self) {
   @rng.shuffle(edit @staff)
   for edit name in @staff {
-    name = if @rng.chance(0.5) { name.upper_ascii() } else { name.lower_ascii() }
+    name = if @rng.chance(0.5) { name.replace("i", "İ").upper_ascii() } else { plain(name) }
   }
 
   start(["COLORIST_TOKENS={tokens(@staff[..2])}", "SUPERVISOR_TOKENS={tokens(@staff[2..])}"])

@@ -28,6 +28,7 @@ pub fn account_id(name: Str) -> Text {
 
 pub fn Signature.is_by(self, name: Str) -> Bool {
   claim if @by == name { result }
+  claim if unicode.name_key(@by) == unicode.name_key(name) { result }
 
   person_key(@by) == person_key(name)
 }
