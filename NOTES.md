@@ -43,8 +43,9 @@ None.
 - Dye names are compared byte for byte. "Red" and "red" are two dyes, and so are names that differ
   in an invisible character, or in how an accent was typed. A shade may list both.
 - The server won't start if a name or a token is listed as both a colorist's and a supervisor's.
-  Names that differ only in case, or in how an accent was typed, count as one, there and
-  wherever else people are compared.
+  README.md says which names count as one, there and wherever else people are compared.
+- An i with an accent is one letter whichever of `i`, `I`, `İ` and `ı` it's typed on. A dot above
+  any other letter is an accent, so `żak` and `zak` are two people.
 - A signature has the name just as it was listed when it was made.
 - The code of a shade or a lot has 1 to 40 of A to Z, 0 to 9 and -. In a path, any other gets 404.
 - A dye's name has 1 to 80 bytes, with no space at either end. One that's given twice is refused.

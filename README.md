@@ -14,18 +14,33 @@ bytes, and restart to add or remove someone. It listens on `HOST` and `PORT` (12
 and saves in the folder `DATA` (./data). When you deploy it, list its host names in `HOSTS`,
 and put it behind a proxy that has TLS, since it speaks plain HTTP and each request has a token.
 
+### Names
+
+A person is known by their name, and not by their token. Names that differ only in case, or in how
+an accent was typed, count as one person, and `i`, `I`, `İ` and `ı` count as one letter. The server
+won't start with one person in both roles.
+
+Any other respelling is another person, such as a dropped accent (`zoe` for `zoë`, or `ΝΙΚΟΣ` for
+`Νίκος`), another apostrophe, or `cora.lee` for `cora`. Under it, they could sign their own earlier
+work, and their retries would be done again. **So keep a person's name when their role changes.**
+
 ### Upgrading
 
 Old data opens as it is. But versions up to commit 1e35c5f kept each `Idempotency-Key` under the
 name just as it was listed. Those keys are honored only if that name was already in the form in
 which people are compared: all in lower case, with each accented letter typed as one character, and
-with no letter such as `ß`, `ς` or `ﬁ` that's compared as another. So `cora`'s and `zoë`'s are
-honored, and `Cora`'s aren't: her repeat is judged afresh, and could add a second top-up.
+with no letter such as `ı`, `ß` or `ς` that's compared as another, and no extra dot on an `i`. So
+the keys of `cora` and `zoë` are honored. Those of `Cora` and `ışık` aren't: their repeats are judged
+afresh, and could add a second top-up.
 
 If anyone has had such a name in the day before you upgrade, first let each of their writes get its
 reply, so that no retry is outstanding. If you can't be sure of that, have them make no writes for
 that day. After the upgrade, they should read the lot or shade instead of resending an older write.
 Respelling their name at the upgrade doesn't help.
+
+Those versions also took `Sila` and `Sıla` for two people. If you have two such people, rename one,
+or they'll share their keys and their own work, and can't hold different roles. Stored signatures
+stand.
 
 ## A lot from start to finish
 
@@ -160,8 +175,9 @@ new route needs claims of its own.
 ### Where the proofs stop
 
 - Which names count as one person, and which as two, is only tested, except that the very same
-  spelling is proved to be one person. The rules on one's own work, on repeated proposals and on
-  which colorist may decline all depend on that.
+  spelling is proved to be one person, as are names that the Unicode library's `name_key` takes for
+  one. The rules on one's own work, on repeated proposals and on which colorist may decline all
+  depend on that.
 - It's only tested that a request's path, query and body are read as they were sent, so that
   `?waiting=true` asks for the lots that wait, and that the route's answer is what the caller gets.
 - It's proved that each step on a lot, such as a sign-off, changes nothing else about it, and

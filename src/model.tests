@@ -100,9 +100,7 @@ fn person(name: Str) -> TestClient { dyehouse.person(plain(name)) }
 
 fn Signer.is_named(self, name: Str) -> Bool { plain(@by) == plain(name) }
 
-fn tokens(names: [Text]) -> Text {
-  names.map(name => "{name}:{token(plain(name))}").join(",")
-}
+fn tokens(names: [Text]) -> Text { names.map(name => "{name}:{token(plain(name))}").join(",") }
 
 // Each of the next methods sends one random request, checks the reply and updates the model.
 type Ledger {

@@ -15,7 +15,29 @@ claim every a: Role, b: Role { a.number != 0 and (a == b or a.number != b.number
 pub data Signature is Json { by: Text, at: Moment }
 
 // Someone who reads the ledger would take "cora" and "Cora" for one person.
-pub fn person_key(name: Str) -> Text { unicode.name_key(name) }
+pub fn person_key(name: Str) -> Text { with_plain_i(unicode.name_key(name)) }
+
+const dotless_i: Char = '\u{131}'
+const dot_above: Char = '\u{307}'
+
+// Turkish pairs i with İ and ı with I, so all four are one letter here. With its case folded, an İ
+// is an i and a dot above.
+fn with_plain_i(folded: Str) -> Text {
+  var key = "", is_on_i = false
+  for char in unicode.nfd(folded).chars {
+    if is_on_i and char == dot_above { continue }
+    plain = if char == dotless_i { 'i' } else { char }
+    is_on_i = plain == 'i' or (is_on_i and sorts_before_dot(plain))
+    key.push_char(plain)
+  }
+
+  unicode.nfc(key)
+}
+
+// Whether this is a mark, such as a dot below, that NFD puts between a letter and its dot above.
+fn sorts_before_dot(char: Char) -> Bool {
+  not unicode.nfd("{dot_above}{char}").starts_with("{dot_above}")
+}
 
 // What the server library knows a person by, and keeps their idempotency keys under. It's the
 // `tx.user_id` of their changes. The library refuses a few ids, so those get a space in front,
