@@ -1,8 +1,9 @@
 import tasks
 import server/scenarios
 import ./dyehouse {
-  approve_navy, deeper_navy, draft_recipe, enter_lot, good_recipe, navy, person, promote_cora,
-  read_lot, refusal, release_lot, revise_latest, revise_navy, with_drafted_lot, with_server,
+  approve_navy, cancel_lot, deeper_navy, draft_recipe, enter_lot, good_recipe, navy, person,
+  promote_cora, read_lot, refusal, release_lot, revise_latest, revise_navy, with_drafted_lot,
+  with_server,
 }
 
 test "a new lot shows what its shade comes to for its weight" with scenarios {
@@ -316,5 +317,30 @@ test "a release is refused as one's own work only where nothing else is wrong" w
     expect revise_navy(navy, 2).status() == 200
       and release_lot(2, shade_revision: 3).status() == 200
     expect refusal(release_lot(2, "cora", shade_revision: 3)) == "409 already_released"
+  })
+}
+
+test "a lot shows who approved the revision that it's held to" with scenarios {
+  with_drafted_lot(() => {
+    colin = person("colin")
+    expect read_lot().text_at("shade_approved.by") == "sue"
+
+    scenarios.wait(1h)
+    wide = revise_navy(navy.replace(`tolerance_percent":2`, `tolerance_percent":100`), 1, "sam")
+    _ = draft_recipe(`{"dyes":{"Blue":3900,"Red":500}}`)
+    expect release_lot(3, "sam", shade_revision: 2).status() == 200
+    for code in ["L-2", "L-3"] { expect enter_lot(code).status() == 201 }
+    expect cancel_lot(code: "L-2").status() == 200
+
+    scenarios.wait(1h)
+    put_back = revise_navy(navy, 2)
+    if each(false, true) { scenarios.start([]) }
+    for (code, shade) in [("L-1", wide), ("L-2", wide), ("L-3", put_back)] {
+      lot = colin.get("/lots/{code}")
+      expect lot.int_at("shade_revision") == shade.int_at("revision")
+      expect lot.json_at("shade_approved") == shade.json_at("approved")
+    }
+
+    expect not colin.get("/lots").contains("approved")
   })
 }

@@ -2,8 +2,8 @@
 // journal.
 import server/scenarios
 import ./dyehouse {
-  cancel_lot, decline_top_up, deeper_navy, list_codes, person, read_lot, refusal, token,
-  with_server,
+  cancel_lot, decline_top_up, deeper_navy, list_codes, navy, person, read_lot, refusal, revise_navy,
+  token, with_server,
 }
 
 // These are from commit 460e591, before there were declines and finishes.
@@ -75,5 +75,18 @@ test "a key from before the upgrade holds only if its name was in lower case" wi
 
     afresh = person("colin").with_header("idempotency-key", "p").post(path, `{"dyes":{"Blue":50}}`)
     expect refusal(afresh) == "409 lot_finished"
+  })
+}
+
+// What that program showed of L-1 and L-2, a line for each.
+const shown_before: [u8] = embed "../test/lots_before_shade_approved.txt"
+
+test "old finished lots show all that they did, and who approved their shade" with scenarios {
+  with_data(before_shared_keys, () => {
+    approved = `"shade_approved":{"by":"sue","at":"2027-01-06T14:38:32.375Z"},`
+    expect revise_navy(navy, 2).int_at("revision") == 3
+    lots = ["L-1", "L-2"].map(code => person("cora").get("/lots/{code}").body)
+    expect lots.all(lot => lot.contains(approved))
+    expect lots.map(lot => lot.replace(approved, "") + "\n").join("") == shown_before.utf8_lossy()
   })
 }
