@@ -68,6 +68,7 @@ pub data Detail is Json {
   version: Int,
   shade: Text,
   shade_revision: Int,  // the revision that the targets and the cap come from
+  shade_approved: Signature? = none,
   fabric_kg: Kilograms,
   entered: Signature,
   targets: Map<DyeName, Target>,
@@ -159,6 +160,7 @@ spec fn shows_record(view: Detail, lot: Lot) -> Bool {
 
 spec fn shows_limits(view: Detail, lot: Lot, shade: Shade) -> Bool {
   view.shade_revision == shade.revision
+    and view.shade_approved == shade.approved
     and view.cap_grams.units == lot.cap_micrograms(shade)
     and recipe.are_targets(view.targets, shade.dyes, lot.fabric_kg)
 }

@@ -14,8 +14,8 @@ type Doses = Map<Text, Grams>
 
 data Dye is Json { percent_of_fabric: Percent, tolerance_percent: Tolerance }
 data ShadeForm is Json { dyes: Map<Text, Dye>, cap_percent_of_fabric: Percent }
-data Shade { revision: Int, form: ShadeForm }
 data Signer is Json { by: Text }
+data Shade { revision: Int, form: ShadeForm, approved: Signer }
 data Target is Json { grams: Grams, min_grams: Grams, max_grams: Grams }
 data Fault is Json { problem: Text, grams: Grams? = none, target: Target? = none }
 data Recipe is Json { dyes: Doses, drafted: Signer }
@@ -38,6 +38,7 @@ data Lot is Json {
   version: Int = 1,
   shade: Text,
   shade_revision: Int = 0,
+  shade_approved: Signer? = none,
   fabric_kg: Kilograms,
   entered: Signer,
   targets: Map<Text, Target> = Map(),
@@ -61,6 +62,7 @@ fn share_of(fabric: Kilograms, percent: Percent) -> Grams {
 fn Lot.follow(edit self, shade: Shade) {
   if @released is not none or @is_cancelled() { return }
   @shade_revision = shade.revision
+  @shade_approved = shade.approved
   @cap_grams = share_of(@fabric_kg, shade.form.cap_percent_of_fabric)
   @targets = Map()
   for name, dye in shade.form.dyes {
@@ -143,7 +145,8 @@ fn Ledger.send_shade(edit self, code: Str, read: Int?) {
   }
 
   before = person("cora").get("/shades/{code}")
-  reply = person(@supervisor()).put("/shades/{code}", body)
+  by = @supervisor()
+  reply = person(by).put("/shades/{code}", body)
   refused = match (@shades.get(code), read) {
     (some(_), none) => "409 shade_exists"
     (none, some(_)) => "404 not_found"
@@ -157,7 +160,12 @@ fn Ledger.send_shade(edit self, code: Str, read: Int?) {
     return
   }
 
-  shade = Shade { revision: (@shades.get(code)?.revision else 0) + 1, form }
+  shade = Shade {
+    revision: (@shades.get(code)?.revision else 0) + 1,
+    form,
+    approved: Signer { by },
+  }
+
   expect reply.status() == if @shades.has(code) { 200 } else { 201 }
   expect reply.int_at("revision") == shade.revision and json.decode<ShadeForm>(reply.body) == form
   @shades[code] = shade
