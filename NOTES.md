@@ -30,13 +30,15 @@ None.
 17. For a day, one person's repeat of an accepted write, with its key, is never carried out again,
     however their name is listed by then. Nobody gets the reply to another person's key. README.md
     lists the keys from an earlier version that this can't cover.
+18. A released or cancelled lot always shows who approved the revision that it's held to.
 
 ## Other rules
 - A tolerance is a share of that dye's own target weight, so 2 lets 1,000 g be 980 g to 1,020 g.
 - The cap is a share of the fabric's weight. It's one cap for all of a lot's top-ups and dyes.
 - A lot is judged by the latest revision of its shade at the moment of release, and not by the one
   that the colorist drafted from. A later revision changes neither the recipe nor the cap.
-- Supervisors approve shades. They don't enter lots, draft or propose.
+- Supervisors approve shades. They don't enter lots, draft or propose. They may release a lot under
+  a revision that they approved.
 - A shade's `revision` may be any whole number, so 0 or -1 is `shade_changed`, or 404 if there's no
   such shade. A null gets 400. `wrong_role` comes ahead of that 404, `shade_exists` and
   `shade_changed`.
@@ -77,8 +79,8 @@ None.
   `released` stay, and each top-up that was waiting is declined with the same `by` and `at`, and the
   reason `lot finished`.
 - A cancelled lot is a finished one, and its draft may be missing or wrong. Its code stays taken.
-  By rule 11, its `shade_revision`, `targets` and `cap_grams` stay as they were when it was
-  cancelled, even if its shade is revised.
+  By rule 11, its `shade_revision`, `shade_approved`, `targets` and `cap_grams` stay as they were
+  when it was cancelled, even if its shade is revised.
 - A proposal, sign-off, decline or finish on a finished lot is `lot_finished`, ahead of any other
   409. So is a correction, draft or release of a cancelled lot, but of one that passed or failed
   it's `already_released`. An unknown top-up or shade is still 404 or 422.

@@ -90,6 +90,8 @@ If an order is withdrawn before its lot is released, a supervisor cancels the lo
 - **Weights** of fabric are kilograms, to 3 places, and those of dye are grams, to 6. A percentage
   of fabric has up to 4 places, and a tolerance 2. More places are refused. Targets and caps are
   then exact, and nothing is rounded in a recipe's favor. Both ends of a tolerance pass.
+- **A lot shows `shade_approved`,** the signature on the revision in its `shade_revision`. A list's
+  lines don't.
 - **Once a lot is released, it shows `bath_grams`,** which is each dye's weight in the recipe plus
   its signed top-ups. A cancelled lot has none.
 - **A signature** is `{"by", "at"}`: the name that the caller's token belongs to, and the server's
@@ -163,8 +165,8 @@ new route needs claims of its own.
 - **A reply that shows one shade, lot or top-up shows what's stored.**
   - A lot's targets show just the weights that a release accepts, and its cap less its topped-up
     total is just the room that's left.
-  - Its targets and cap come from the shade that it was released or cancelled under, or until then
-    from the latest. So no revision changes what a finished lot shows.
+  - Its targets, cap and `shade_approved` come from the shade that it was released or cancelled
+    under, or until then from the latest. So no revision changes what a finished lot shows.
   - Once it's released, `bath_grams` has just the recipe's dyes, each with its signed top-ups added.
   - A cancelled lot shows no release, no bath and no top-up.
 - **Targets and caps come to the right grams** for a weight in kilograms and a percentage.

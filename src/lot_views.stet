@@ -67,8 +67,8 @@ pub data Detail is Json {
   status: Status,
   version: Int,
   shade: Text,
-  shade_revision: Int,  // the revision that the targets and the cap come from
-  shade_approved: Signature? = none,
+  shade_revision: Int,        // the revision that the targets and the cap come from
+  shade_approved: Signature,  // that revision's
   fabric_kg: Kilograms,
   entered: Signature,
   targets: Map<DyeName, Target>,
@@ -108,6 +108,7 @@ pub fn detail(state: State, code: Str, lot: Lot) -> Detail {
     version: lot.version,
     shade: lot.shade,
     shade_revision: shade.revision,
+    shade_approved: shade.approved,
     fabric_kg: lot.fabric_kg,
     entered: lot.entered,
     targets: recipe.targets(shade.dyes, lot.fabric_kg),
