@@ -38,6 +38,9 @@ reply, so that no retry is outstanding. If you can't be sure of that, have them 
 that day. After the upgrade, they should read the lot or shade instead of resending an older write.
 Respelling their name at the upgrade doesn't help.
 
+A repeat of a write from before the upgrade gets its reply as it was then, with no `shade_approved`.
+A client that revises shades now has to send `revision`.
+
 Those versions also took `Sila` and `Sıla` for two people. If you have two such people, rename one,
 or they'll share their keys and their own work, and can't hold different roles. Stored signatures
 stand.
@@ -103,11 +106,16 @@ If an order is withdrawn before its lot is released, a supervisor cancels the lo
   `lot_finished`. A `recipe_mismatch` has `dyes`, with what's wrong with each, an `over_cap` has
   `room_grams`, and an `already_proposed` has the `number` of the waiting top-up.
 - **To retry a write safely,** send an `Idempotency-Key` header. For a day, a repeat of an accepted
-  write gets the first reply, even if the lot has changed since, and another request with that key
-  gets 409 `key_reused`. Names that count as one person share their keys, and other names don't.
-  A repeat of a refused write is judged afresh. Without a key, a repeated
-  proposal is refused while the first is waiting, and is a second top-up once that's signed or
-  declined.
+  write is never carried out again, and another request with that key gets 409 `key_reused`. Names
+  that count as one person share their keys, and other names don't. A repeat of a refused write is
+  judged afresh. Without a key, a repeated proposal is refused while the first is waiting, and is a
+  second top-up once that's signed or declined.
+- **A repeat gets the first reply,** even if the lot has changed since, except in these two cases.
+  In both, **the write was done,** so read the lot or shade, and don't send it under a new key.
+  - It gets 409 `already_done` if the first reply was too large to keep. That's over 1 MiB
+    (1,048,576 bytes), or over 2,000 bytes if the server's memory was half full at the time.
+  - It gets 409 `role_lowered` if the write was made as a supervisor, and that person is now listed
+    as a colorist.
 
 ## What's proved
 
@@ -201,11 +209,11 @@ and ranges are checked as a request is read.
 
 That each role's list comes from its setting, that nobody is on both, and that everyone on one can
 sign in; that reading needs a token; the order, paging and lines of the two lists; which error code
-each other refusal gets, and its wording; retries; requests at the same time; that data from before
-declines, finishes and cancels still opens; and that what was acknowledged survives a crash, a power
+each other refusal gets, and its wording; retries, and whose keys are whose; requests at the same
+time; that data from earlier versions still opens; and that what was acknowledged survives a crash, a power
 loss or a full disk.
 
 src/model.tests compares random runs of the server with a plain ledger that shares none of its code.
 src/state.tests breaks each of the store's rules on purpose. test/run.py takes the largest lot
-through the built program, races releases against cancels, and finds the few lots that wait among
-15,000 finished ones.
+through the built program, races releases against cancels, tries a repeat on each side of 1 MiB, and
+finds the few lots that wait among 15,000 finished ones.

@@ -3,8 +3,8 @@ import json
 import tasks
 import server/scenarios { Reply }
 import ./dyehouse {
-  enter_lot, good_recipe, navy, person, propose_top_up, read_lot, refusal, revising, sign_top_up,
-  token, with_released_lot,
+  enter_lot, good_recipe, navy, person, promote_cora, propose_top_up, read_lot, refusal, revising,
+  sign_top_up, token, with_released_lot,
 }
 import ./signature { Role }
 
@@ -77,10 +77,12 @@ fn with_work_to_do(scene: fn()) {
   })
 }
 
-// Restarts the server with Pat's token alone in this role. The JSON form can hold any name.
+// Restarts the server with Pat alone on its lists, in this role. The JSON form can hold any name.
 fn list_pat(role: Role, name: Str) {
   tokens = json.object().put(token("pat"), name).finish()
-  scenarios.start(["{role.name.upper_ascii()}_TOKENS={tokens}"])
+  scenarios.start(Role.all.map(listed => {
+    "{listed.name.upper_ascii()}_TOKENS={if listed == role { tokens } else { `{}` }}"
+  }))
 }
 
 fn Write.send(self, key: Str = "k") -> Reply {
@@ -160,5 +162,30 @@ test "one person with two tokens, who sends a write by both at once, does it onc
 
     expect first.status() == 201 and second.body == first.body
     expect read_lot().int_at("top_ups.size") == 1
+  })
+}
+
+test "a supervisor's repeat is refused while they're a colorist, and isn't done again"
+    with scenarios {
+  sent = each(writes.filter(one => one.role == :supervisor))
+  with_work_to_do(() => {
+    list_pat(:supervisor, "pat")
+    first = sent.send()
+    expect first.status() < 300
+    ledger = whole_ledger()
+
+    list_pat(:colorist, each("pat", "Pat"))
+    expect refusal(sent.send()) == "409 role_lowered" and whole_ledger() == ledger
+
+    list_pat(:supervisor, "pat")
+    expect sent.send().body == first.body
+  })
+}
+
+test "a colorist's repeat still gets its first reply once she's a supervisor" with scenarios {
+  with_released_lot(() => {
+    first = propose_blue(100, "p")
+    promote_cora("Cora")
+    expect added(first) == "1 by cora" and propose_blue(100, "p").body == first.body
   })
 }

@@ -38,17 +38,24 @@ def running_server(**changes):
         idle_connections.clear()
 
 
-def send(token, method, path, body=None):
+def send_for_bytes(token, method, path, body=None, key=None):
     try:
         connection = idle_connections.pop()
     except IndexError:
         connection = http.client.HTTPConnection("127.0.0.1", int(os.environ["PORT"]), timeout=60)
     headers = {"authorization": f"Bearer {token}", "content-type": "application/json"}
+    if key is not None:
+        headers["idempotency-key"] = key
     connection.request(method, path, None if body is None else json.dumps(body), headers)
     reply = connection.getresponse()
-    result = reply.status, json.loads(reply.read(), parse_float=Decimal)
+    result = reply.status, reply.read()
     idle_connections.append(connection)
     return result
+
+
+def send(*request):
+    status, body = send_for_bytes(*request)
+    return status, json.loads(body, parse_float=Decimal)
 
 
 def expect(wanted, *request):
@@ -104,6 +111,8 @@ def release_the_largest_lot():
     codes = [CODE] + [f"S-{number}" for number in range(200)]
     for code in codes:
         expect(201, SUPERVISOR, "PUT", f"/shades/{code}", shade)
+    assert expect(409, SUPERVISOR, "PUT", f"/shades/{CODE}", shade)["error"] == "shade_exists"
+    expect(200, SUPERVISOR, "PUT", "/shades/S-1", dict(shade, revision=1))
     assert list_shades() == sorted(codes)
     expect(201, COLORIST, "POST", "/lots", {"code": CODE, "shade": CODE, "fabric_kg": 100_000})
 
@@ -164,13 +173,41 @@ def fill_with_declines():
             expect(200, SUPERVISOR, "POST", f"{path}/top-ups/{number}/sign")
 
     seen = {"outcome": "passed", "topped_up_grams": 100_000_000}
-    lot = expect(200, SUPERVISOR, "POST", f"{path}/finish", seen)
+    finish = SUPERVISOR, "POST", f"{path}/finish", seen, "key"
+    lot = expect(200, *finish)
+    assert expect(409, *finish)["error"] == "already_done"  # Its reply was too large to keep.
+    assert expect(200, SUPERVISOR, "GET", path) == lot
     assert [each["status"] for each in lot["top_ups"]] == ["declined"] * 150 + ["signed"] * 50
     assert lot["bath_grams"] == {
         dye: 200_000_000 + sum(top_up(number)["dyes"][dye] for number in range(151, 201))
         for dye in DYES
     }
     return lot
+
+
+def finish_with_padding(code, padding):
+    """Finishes a lot whose reply is near 1 MiB, with that many more bytes in its declines' reasons.
+    Returns the reply's size, and the error that its repeat gets, if any."""
+    path = f"/lots/{code}"
+    expect(201, COLORIST, "POST", "/lots", {"code": code, "shade": CODE, "fabric_kg": 100_000})
+    expect(200, COLORIST, "PUT", f"{path}/recipe", doses(200_000_000))
+    expect(200, SUPERVISOR, "POST", f"{path}/release", {"version": 2, "shade_revision": 1})
+    for number in range(1, 181):
+        expect(201, COLORIST, "POST", f"{path}/top-ups", doses(1))
+        reason = "x" * (1 + (padding + number - 1) // 180)
+        expect(200, COLORIST, "POST", f"{path}/top-ups/{number}/decline", {"reason": reason})
+
+    finish = SUPERVISOR, "POST", f"{path}/finish", {"outcome": "passed", "topped_up_grams": 0}, code
+    first = send_for_bytes(*finish)
+    repeat = send_for_bytes(*finish)
+    assert first[0] == 200
+    return len(first[1]), None if repeat == first else json.loads(repeat[1])["error"]
+
+
+def find_the_largest_reply_that_is_kept():
+    size, _ = finish_with_padding("Y-0", 0)
+    assert finish_with_padding("Y-1", 1_048_576 - size) == (1_048_576, None)
+    assert finish_with_padding("Y-2", 1_048_577 - size) == (1_048_577, "already_done")
 
 
 def race_to_cancel(pool, number):
@@ -262,6 +299,7 @@ with running_server():
     assert [each["number"] for each in lot["top_ups"] if "signed" in each] == signed
     assert lot["topped_up_grams"] == lot["cap_grams"] == 100_000_000
     finished_lots = [fill_with_declines()] + cancel_the_largest_lots()
+    find_the_largest_reply_that_is_kept()
 
 with running_server() as server:
     assert expect(200, COLORIST, "GET", LOT) == lot, "the kill changed the lot"
