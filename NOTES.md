@@ -28,8 +28,8 @@ None.
 16. A shade is replaced only by a supervisor who names its latest revision, even when two write at
     once.
 17. For a day, one person's repeat of an accepted write, with its key, is never carried out again,
-    however their name is listed by then. Nobody gets the reply to another person's key. README.md
-    lists the keys from an earlier version that this can't cover.
+    under any name that counts as theirs. Nobody gets the reply to another person's key. README.md
+    says which keys from an earlier version this can't cover.
 18. A released or cancelled lot always shows who approved the revision that it's held to.
 
 ## Other rules

@@ -28,10 +28,10 @@ work, and their retries would be done again. **So keep a person's name when thei
 
 Old data opens as it is. But versions up to commit 1e35c5f kept each `Idempotency-Key` under the
 name just as it was listed. Those keys are honored only if that name was already in the form in
-which people are compared: all in lower case, with each accented letter typed as one character, and
-with no letter such as `ı`, `ß` or `ς` that's compared as another, and no extra dot on an `i`. So
-the keys of `cora` and `zoë` are honored. Those of `Cora` and `ışık` aren't: their repeats are judged
-afresh, and could add a second top-up.
+which people are compared: all in lower case, with each accented letter typed as one character, no
+extra dot on an `i`, and no letter such as `ı`, `ß` or `ς` that's compared as another. So the keys
+of `cora` and `zoë` are honored. Those of `Cora` and `ışık` aren't: their repeats are judged afresh,
+and could add a second top-up.
 
 If anyone has had such a name in the day before you upgrade, first let each of their writes get its
 reply, so that no retry is outstanding. If you can't be sure of that, have them make no writes for
@@ -100,11 +100,11 @@ If an order is withdrawn before its lot is released, a supervisor cancels the lo
 - **A signature** is `{"by", "at"}`: the name that the caller's token belongs to, and the server's
   time. It isn't cryptographic, so it's as trustworthy as the tokens and the data folder.
 - **A refusal** is `{"error", "message"}`. It's a 403 `wrong_role` or `not_yours`, a 422
-  `unknown_shade`, or a 409: `shade_exists`, `lot_exists`, `no_recipe`, `lot_changed`, `shade_changed`,
-  `recipe_mismatch`, `already_released`, `not_released`, `not_in_recipe`, `over_cap`,
-  `already_proposed`, `too_many_top_ups`, `already_signed`, `already_declined`, `own_work` or
-  `lot_finished`. A `recipe_mismatch` has `dyes`, with what's wrong with each, an `over_cap` has
-  `room_grams`, and an `already_proposed` has the `number` of the waiting top-up.
+  `unknown_shade`, or a 409: `shade_exists`, `lot_exists`, `no_recipe`, `lot_changed`,
+  `shade_changed`, `recipe_mismatch`, `already_released`, `not_released`, `not_in_recipe`,
+  `over_cap`, `already_proposed`, `too_many_top_ups`, `already_signed`, `already_declined`,
+  `own_work` or `lot_finished`. A `recipe_mismatch` has `dyes`, with what's wrong with each, an
+  `over_cap` has `room_grams`, and an `already_proposed` has the `number` of the waiting top-up.
 - **To retry a write safely,** send an `Idempotency-Key` header. For a day, a repeat of an accepted
   write is never carried out again, and another request with that key gets 409 `key_reused`. Names
   that count as one person share their keys, and other names don't. A repeat of a refused write is
@@ -210,8 +210,8 @@ and ranges are checked as a request is read.
 That each role's list comes from its setting, that nobody is on both, and that everyone on one can
 sign in; that reading needs a token; the order, paging and lines of the two lists; which error code
 each other refusal gets, and its wording; retries, and whose keys are whose; requests at the same
-time; that data from earlier versions still opens; and that what was acknowledged survives a crash, a power
-loss or a full disk.
+time; that data from earlier versions still opens; and that what was acknowledged survives a
+crash, a power loss or a full disk.
 
 src/model.tests compares random runs of the server with a plain ledger that shares none of its code.
 src/state.tests breaks each of the store's rules on purpose. test/run.py takes the largest lot
