@@ -200,6 +200,15 @@ pub fn Lot.propose(edit self, dyes: Doses, proposed: Signature) -> Int {
   claim identical(self, Lot { ..old self, top_ups: @top_ups })
   claim if fails { identical(self, old self) }
 
+  // When it has only the recipe's dyes but doesn't fit, the refusal says how much room there is.
+  claim if old @released is not none
+      and old @finished is none
+      and old @recipe is some(kept)
+      and (every name, _ in dyes { kept.dyes.has(name) })
+      and not (old self).has_room_for(dyes) {
+    fails Refusal.over_cap(room) and room.units == (old self).spare_micrograms()
+  }
+
   // A repeat is told the number of the first copy that's waiting.
   claim if fails Refusal.already_proposed(number) { @is_first_copy(number, dyes, proposed.by) }
 
@@ -256,6 +265,12 @@ pub fn Lot.sign(edit self, number: Int, signed: Signature) {
       and not (old self).top_ups[number - 1].proposed.is_by(signed.by))
   claim if succeeds {
     identical(@top_ups[number - 1], TopUp { ..old @top_ups[number - 1], signed })
+  }
+
+  // When the cap is what stands in the way, the refusal says how much room there is.
+  claim if old @top_ups[number - 1].is_waiting()
+      and not (old self).has_room_for(old @top_ups[number - 1].dyes) {
+    fails Refusal.over_cap(room) and room.units == (old self).spare_micrograms()
   }
 
   // It signs no other top-up, and changes nothing else.
