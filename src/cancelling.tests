@@ -2,9 +2,9 @@
 import tasks
 import server/scenarios
 import ./dyehouse {
-  cancel_lot, decline_top_up, deeper_navy, draft_recipe, finish_lot, list_codes, navy, person,
-  promote_cora, propose_top_up, read_lot, refusal, release_lot, revise_navy, sign_top_up,
-  with_drafted_lot, with_released_lot,
+  cancel_lot, correct_lot, decline_top_up, deeper_navy, draft_recipe, enter_lot, finish_lot,
+  list_codes, navy, person, promote_cora, propose_top_up, read_lot, refusal, release_lot,
+  revise_navy, sign_top_up, with_drafted_lot, with_released_lot,
 }
 
 test "a cancelled lot is finished, waits for nobody, and is otherwise as it was" with scenarios {
@@ -47,15 +47,13 @@ test "a cancelled lot keeps the targets and cap that it last showed" with scenar
 
 test "a lot with no draft can be cancelled, and its code stays taken" with scenarios {
   with_drafted_lot(() => {
-    entry = `{"code":"L-2","shade":"NAVY","fabric_kg":50}`
-    expect person("colin").post("/lots", entry).status() == 201
+    expect enter_lot("L-2", kg: "50", by: "colin").status() == 201
     lot = cancel_lot("sam", "L-2")
     expect lot.status() == 200 and lot.int_at("version") == 1 and not lot.contains("recipe")
     expect list_codes("status=entered").is_empty() and list_codes("status=finished") == ["L-2"]
 
-    released = person("sam").post("/lots/L-2/release", `{"version":1,"shade_revision":1}`)
-    expect refusal(released) == "409 lot_finished"
-    expect refusal(person("colin").post("/lots", entry)) == "409 lot_exists"
+    expect refusal(release_lot(1, "sam", code: "L-2")) == "409 lot_finished"
+    expect refusal(enter_lot("L-2", kg: "50", by: "colin")) == "409 lot_exists"
   })
 }
 
@@ -80,9 +78,7 @@ test "a cancel needs a supervisor, a lot and 0 grams, and can be retried" with s
     expect refusal(finish_lot(each("passed", "failed"), "0")) == "409 not_released"
     expect read_lot().text_at("status") == "drafted"
 
-    sue = person("sue").with_header("idempotency-key", "k")
-    replies =
-      [0, 1].map(_ => sue.post("/lots/L-1/finish", `{"outcome":"cancelled","topped_up_grams":0}`))
+    replies = [0, 1].map(_ => cancel_lot(key: "k"))
     expect replies.all(reply => reply.status() == 200) and replies[0].body == replies[1].body
   })
 }
@@ -90,9 +86,8 @@ test "a cancel needs a supervisor, a lot and 0 grams, and can be retried" with s
 test "a cancelled lot takes no further step" with scenarios {
   with_drafted_lot(() => {
     lot = cancel_lot()
-    cora = person("cora")
     for reply in [
-      cora.put("/lots/L-1", `{"shade":"NAVY","fabric_kg":90}`),
+      correct_lot(kg: "90"),
       draft_recipe(`{"dyes":{"Blue":2010,"Red":500}}`),
       propose_top_up(`"Blue":10`),
       release_lot(2, "sam"),
@@ -106,7 +101,7 @@ test "a cancelled lot takes no further step" with scenarios {
 
     expect sign_top_up(1, "sam").status() == 404 and decline_top_up(1).status() == 404
     expect refusal(cancel_lot("cora")) == "403 wrong_role"
-    expect refusal(cora.put("/lots/L-1", `{"shade":"INK","fabric_kg":90}`)) == "422 unknown_shade"
+    expect refusal(correct_lot(kg: "90", shade: "INK")) == "422 unknown_shade"
     expect read_lot().body == lot.body
   })
 }

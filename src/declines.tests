@@ -67,7 +67,7 @@ test "not_yours comes after a 404 and before a 409, and already_declined before 
     }
 
     expect decline_top_up(3, "colin").status() == 404
-    expect person("colin").post("/lots/L-9/top-ups/1/decline", `{"reason":"no"}`).status() == 404
+    expect decline_top_up(1, "colin", code: "L-9").status() == 404
     expect refusal(sign_top_up(2)) == "409 already_declined"
   })
 }
@@ -91,8 +91,7 @@ test "a reason has 1 to 200 bytes, and no space at either end" with scenarios {
 test "a decline that's retried with its key gets its first reply" with scenarios {
   with_released_lot(() => {
     _ = propose_top_up(`"Blue":100`)
-    cora = person("cora").with_header("idempotency-key", "k")
-    replies = [0, 1].map(_ => cora.post("/lots/L-1/top-ups/1/decline", `{"reason":"no"}`))
+    replies = [0, 1].map(_ => decline_top_up(1, "cora", key: "k"))
     expect replies.all(reply => reply.status() == 200) and replies[0].body == replies[1].body
   })
 }
@@ -114,22 +113,26 @@ test "of a sign-off and a decline at the same time, just one goes through" with 
   })
 }
 
-fn propose_blue(grams: Int) -> Reply { propose_top_up("\"Blue\":{grams}") }
-
 test "a decline frees one of a lot's 100 places, until it has 200 top-ups in all" with scenarios {
   with_released_lot(() => {
-    for grams in 1..=100 { expect propose_blue(grams).int_at("number") == grams }
-    expect refusal(propose_blue(101)) == "409 too_many_top_ups"
+    for grams in 1..=100 {
+      expect propose_top_up("\"Blue\":{grams}").int_at("number") == grams
+    }
+
+    expect refusal(propose_top_up(`"Blue":101`)) == "409 too_many_top_ups"
     expect decline_top_up(7).status() == 200
-    expect propose_blue(101).int_at("number") == 101
-    expect refusal(propose_blue(102)) == "409 too_many_top_ups"
+    expect propose_top_up(`"Blue":101`).int_at("number") == 101
+    expect refusal(propose_top_up(`"Blue":102`)) == "409 too_many_top_ups"
 
     for number in 1..=101 {
       if number != 7 { expect decline_top_up(number).status() == 200 }
     }
 
-    for grams in 1..=99 { expect propose_blue(grams).int_at("number") == 101 + grams }
-    expect refusal(propose_blue(100)) == "409 too_many_top_ups"
+    for grams in 1..=99 {
+      expect propose_top_up("\"Blue\":{grams}").int_at("number") == 101 + grams
+    }
+
+    expect refusal(propose_top_up(`"Blue":100`)) == "409 too_many_top_ups"
     expect sign_top_up(200).status() == 200
     expect read_lot().json_at("topped_up_grams") == "99.000000"
   })

@@ -27,8 +27,10 @@ pub fn promote_cora(listed_as: Str = "cora") {
 
 pub fn token(name: Str) -> Text { "{name}-0123456789abcdef" }
 
-pub fn person(name: Str) -> TestClient {
-  as_user(name).with_header("authorization", "Bearer {token(name)}")
+// With a `key`, each of their requests has it as its Idempotency-Key.
+pub fn person(name: Str, key: Str? = none) -> TestClient {
+  client = as_user(name).with_header("authorization", "Bearer {token(name)}")
+  if key is some(value) { client.with_header("idempotency-key", value) } else { client }
 }
 
 // For 100 kg of fabric, that's 1,960 g to 2,040 g of Blue, 475 g to 525 g of Red, and a cap of 300
@@ -42,8 +44,8 @@ pub const deeper_navy =
 pub fn approve_navy(shade: Str = navy) -> Reply { person("sue").put("/shades/NAVY", shade) }
 
 // `revision` is the one that's replaced.
-pub fn revise_navy(shade: Str, revision: Int = 1, supervisor: Str = "sue") -> Reply {
-  person(supervisor).put("/shades/NAVY", revising(revision, shade))
+pub fn revise_navy(shade: Str, revision: Int = 1, by: Str = "sue") -> Reply {
+  person(by).put("/shades/NAVY", revising(revision, shade))
 }
 
 // A shade's JSON, along with the revision that its supervisor read.
@@ -59,28 +61,105 @@ pub fn revise_latest(code: Str, shade: Str) -> Reply {
 
 pub const good_recipe = `{"dyes":{"Blue":2000,"Red":500}}`
 
-// Enters 100 kg of navy.
-pub fn enter_lot(code: Str = "L-1") -> Reply {
-  person("cora").post(
-    "/lots",
-    json.object().put("code", code).put("shade", "NAVY").put("fabric_kg", 100).finish(),
-  )
+// There's a helper for each write to a lot. In all of them, `by` is who sends it, `code` is the lot
+// and `key` is an Idempotency-Key. Weights are JSON text, so that a scene can send a bad one.
+
+pub fn enter_lot(
+  code: Str = "L-1",
+  kg: Str = "100",
+  shade: Str = "NAVY",
+  by: Str = "cora",
+  key: Str? = none,
+) -> Reply {
+  body = `{"code":"` + code + `","shade":"` + shade + `","fabric_kg":` + kg + "}"
+  person(by, key).post("/lots", body)
 }
 
-pub fn draft_recipe(recipe: Str = good_recipe) -> Reply {
-  person("cora").put("/lots/L-1/recipe", recipe)
+pub fn correct_lot(
+  kg: Str = "100",
+  shade: Str = "NAVY",
+  by: Str = "cora",
+  code: Str = "L-1",
+  key: Str? = none,
+) -> Reply {
+  person(by, key).put("/lots/{code}", `{"shade":"` + shade + `","fabric_kg":` + kg + "}")
 }
 
-pub fn release_lot(version: Int, supervisor: Str = "sue", shade_revision: Int = 1) -> Reply {
+pub fn draft_recipe(
+  recipe: Str = good_recipe,
+  by: Str = "cora",
+  code: Str = "L-1",
+  key: Str? = none,
+) -> Reply {
+  person(by, key).put("/lots/{code}/recipe", recipe)
+}
+
+pub fn release_lot(
+  version: Int,
+  by: Str = "sue",
+  shade_revision: Int = 1,
+  code: Str = "L-1",
+  key: Str? = none,
+) -> Reply {
   seen = json.object().put("version", version).put("shade_revision", shade_revision).finish()
-  person(supervisor).post("/lots/L-1/release", seen)
+  person(by, key).post("/lots/{code}/release", seen)
+}
+
+// `dyes` is the inside of a JSON object, as in `"Blue":100`.
+pub fn propose_top_up(dyes: Str, by: Str = "cora", code: Str = "L-1", key: Str? = none) -> Reply {
+  person(by, key).post("/lots/{code}/top-ups", `{"dyes":{` + dyes + `}}`)
+}
+
+pub fn sign_top_up(number: Int, by: Str = "sue", code: Str = "L-1", key: Str? = none) -> Reply {
+  person(by, key).post("/lots/{code}/top-ups/{number}/sign", "")
+}
+
+pub fn decline_top_up(
+  number: Int,
+  by: Str = "sue",
+  reason: Str = "not needed",
+  code: Str = "L-1",
+  key: Str? = none,
+) -> Reply {
+  body = json.object().put("reason", reason).finish()
+  person(by, key).post("/lots/{code}/top-ups/{number}/decline", body)
+}
+
+pub fn finish_lot(
+  outcome: Str,
+  grams: Str,
+  by: Str = "sue",
+  code: Str = "L-1",
+  key: Str? = none,
+) -> Reply {
+  body = `{"outcome":"` + outcome + `","topped_up_grams":` + grams + "}"
+  person(by, key).post("/lots/{code}/finish", body)
+}
+
+pub fn cancel_lot(by: Str = "sue", code: Str = "L-1", key: Str? = none) -> Reply {
+  finish_lot("cancelled", "0", by, code, key)
+}
+
+pub fn read_lot(code: Str = "L-1") -> Reply { person("colin").get("/lots/{code}") }
+
+// Cora enters 100 kg and drafts it to match, so it's at version 2. `shade` has navy's formula.
+pub fn add_drafted_lot(code: Str, shade: Str = "NAVY") {
+  expect enter_lot(code, shade: shade).status() == 201
+  drafted = draft_recipe(code: code)
+  expect drafted.status() == 200 and drafted.int_at("version") == 2
+}
+
+// The same, and then Sue releases it, with a cap of 300 g.
+pub fn add_released_lot(code: Str, shade: Str = "NAVY") {
+  add_drafted_lot(code, shade)
+  expect release_lot(2, code: code).status() == 200
 }
 
 // Starts with lot L-1 drafted to match, at version 2.
 pub fn with_drafted_lot(scene: fn()) {
   with_server(() => {
-    expect approve_navy().status() == 201 and enter_lot().status() == 201
-    expect draft_recipe().int_at("version") == 2
+    expect approve_navy().status() == 201
+    add_drafted_lot("L-1")
     scene()
   })
 }
@@ -92,32 +171,6 @@ pub fn with_released_lot(scene: fn()) {
     scene()
   })
 }
-
-// `dyes` is the inside of a JSON object, as in `"Blue":100`.
-pub fn propose_top_up(dyes: Str, colorist: Str = "cora") -> Reply {
-  person(colorist).post("/lots/L-1/top-ups", `{"dyes":{` + dyes + `}}`)
-}
-
-pub fn sign_top_up(number: Int, supervisor: Str = "sue") -> Reply {
-  person(supervisor).post("/lots/L-1/top-ups/{number}/sign", "")
-}
-
-pub fn decline_top_up(number: Int, name: Str = "sue", reason: Str = "not needed") -> Reply {
-  body = json.object().put("reason", reason).finish()
-  person(name).post("/lots/L-1/top-ups/{number}/decline", body)
-}
-
-// `grams` is a JSON number.
-pub fn finish_lot(outcome: Str, grams: Str, name: Str = "sue", code: Str = "L-1") -> Reply {
-  person(name)
-    .post("/lots/{code}/finish", `{"outcome":"` + outcome + `","topped_up_grams":` + grams + "}")
-}
-
-pub fn cancel_lot(name: Str = "sue", code: Str = "L-1") -> Reply {
-  finish_lot("cancelled", "0", name, code)
-}
-
-pub fn read_lot() -> Reply { person("colin").get("/lots/L-1") }
 
 data Line is Json { code: Text }
 data Page is Json { lots: List<Line>, next: Text? }

@@ -1,28 +1,23 @@
 // Scenes about filtering the list of lots, in lot_routes.stet.
 import server/scenarios
 import ./dyehouse {
-  decline_top_up, enter_lot, finish_lot, good_recipe, list_codes, person, propose_top_up,
-  sign_top_up, with_released_lot, with_server,
+  add_drafted_lot, add_released_lot, decline_top_up, enter_lot, finish_lot, list_codes, person,
+  propose_top_up, sign_top_up, with_released_lot, with_server,
 }
 
 // L-1 has a waiting top-up, L-2 is only entered, L-3 is drafted, L-4 is released with one declined
 // top-up, and L-5 is finished as failed.
 fn with_five_lots(scene: fn()) {
   with_released_lot(() => {
-    (cora, sue) = (person("cora"), person("sue"))
     expect propose_top_up(`"Blue":100`).status() == 201
-    codes = ["L-5", "L-4", "L-3", "L-2"]
-    for code in codes { expect enter_lot(code).status() == 201 }
-    for code in codes[..3] {
-      expect cora.put("/lots/{code}/recipe", good_recipe).status() == 200
+    for code in ["L-5", "L-4"] {
+      add_released_lot(code)
+      expect propose_top_up(`"Red":1`, code: code).status() == 201
     }
 
-    for code in codes[..2] {
-      expect sue.post("/lots/{code}/release", `{"version":2,"shade_revision":1}`).status() == 200
-      expect cora.post("/lots/{code}/top-ups", `{"dyes":{"Red":1}}`).status() == 201
-    }
-
-    expect sue.post("/lots/L-4/top-ups/1/decline", `{"reason":"no"}`).status() == 200
+    add_drafted_lot("L-3")
+    expect enter_lot("L-2").status() == 201
+    expect decline_top_up(1, code: "L-4").status() == 200
     expect finish_lot("failed", "0", code: "L-5").status() == 200
     scene()
   })

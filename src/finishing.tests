@@ -2,7 +2,7 @@
 import tasks
 import server/scenarios
 import ./dyehouse {
-  decline_top_up, deeper_navy, draft_recipe, enter_lot, finish_lot, good_recipe, person,
+  correct_lot, decline_top_up, deeper_navy, draft_recipe, enter_lot, finish_lot, person,
   promote_cora, propose_top_up, read_lot, refusal, release_lot, revise_navy, sign_top_up,
   with_released_lot,
 }
@@ -44,15 +44,14 @@ test "a lot is finished at the total that was read, and then never changes" with
       expect refusal(reply) == "409 lot_finished"
     }
 
-    corrected = person("cora").put("/lots/L-1", `{"shade":"NAVY","fabric_kg":200}`)
-    for reply in [draft_recipe(), corrected, release_lot(2)] {
+    for reply in [draft_recipe(), correct_lot(kg: "200"), release_lot(2)] {
       expect refusal(reply) == "409 already_released"
     }
 
     expect refusal(decline_top_up(2, "cora")) == "403 not_yours"
     expect sign_top_up(3).status() == 404 and decline_top_up(3).status() == 404
 
-    expect revise_navy(deeper_navy, supervisor: "sam").status() == 200
+    expect revise_navy(deeper_navy, by: "sam").status() == 200
     scenarios.start([])
     expect read_lot().body == lot.body
   })
@@ -72,16 +71,14 @@ test "a finish needs a supervisor, both fields and a released lot" with scenario
 
     expect finish_lot("failed", "5", code: "L-2").status() == 404
     expect not enter_lot("L-2").contains("bath_grams")
-    drafted = person("cora").put("/lots/L-2/recipe", good_recipe)
+    drafted = draft_recipe(code: "L-2")
     expect drafted.status() == 200 and not drafted.contains("bath_grams")
     expect refusal(finish_lot("failed", "5", code: "L-2")) == "409 not_released"
 
-    sue = person("sue").with_header("idempotency-key", "k")
-    replies =
-      [0, 1].map(_ => sue.post("/lots/L-1/finish", `{"outcome":"failed","topped_up_grams":0}`))
+    replies = [0, 1].map(_ => finish_lot("failed", "0", key: "k"))
     expect replies.all(reply => reply.status() == 200) and replies[0].body == replies[1].body
 
-    listed = sue.get("/lots")
+    listed = person("sue").get("/lots")
     expect listed.text_at("lots.0.outcome") == "failed"
     expect not listed.json_at("lots.1").contains("outcome")
   })

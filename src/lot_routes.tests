@@ -1,9 +1,9 @@
 import tasks
 import server/scenarios
 import ./dyehouse {
-  approve_navy, cancel_lot, deeper_navy, draft_recipe, enter_lot, good_recipe, navy, person,
-  promote_cora, read_lot, refusal, release_lot, revise_latest, revise_navy, with_drafted_lot,
-  with_server,
+  approve_navy, cancel_lot, correct_lot, deeper_navy, draft_recipe, enter_lot, good_recipe, navy,
+  person, promote_cora, read_lot, refusal, release_lot, revise_latest, revise_navy,
+  with_drafted_lot, with_server,
 }
 
 test "a new lot shows what its shade comes to for its weight" with scenarios {
@@ -24,18 +24,17 @@ test "a new lot shows what its shade comes to for its weight" with scenarios {
 
 test "a colorist replaces a draft, and corrects a lot" with scenarios {
   with_server(() => {
-    colin = person("colin")
     _ = approve_navy()
     expect draft_recipe().status() == 404
     _ = enter_lot()
     expect draft_recipe().text_at("status") == "drafted"
 
-    redrafted = colin.put("/lots/L-1/recipe", `{"dyes":{"Gold":1.5}}`)
+    redrafted = draft_recipe(`{"dyes":{"Gold":1.5}}`, "colin")
     expect redrafted.json_at("recipe.dyes") == `{"Gold":1.500000}`
     expect redrafted.text_at("recipe.drafted.by") == "colin" and redrafted.int_at("version") == 3
 
-    expect refusal(colin.put("/lots/L-1", `{"shade":"INK","fabric_kg":50}`)) == "422 unknown_shade"
-    corrected = colin.put("/lots/L-1", `{"shade":"NAVY","fabric_kg":50}`)
+    expect refusal(correct_lot(kg: "50", shade: "INK", by: "colin")) == "422 unknown_shade"
+    corrected = correct_lot(kg: "50", by: "colin")
     expect corrected.json_at("targets.Blue.grams") == "1000.000000"
     expect corrected.int_at("version") == 4 and read_lot().body == corrected.body
   })
@@ -46,8 +45,7 @@ test "weights that make no sense are refused" with scenarios {
     _ = approve_navy()
     before = enter_lot().body
     for weight in ["0", "-1", "0.0001", "100000.001", "1e30"] {
-      expect person("cora").put("/lots/L-1", `{"shade":"NAVY","fabric_kg":` + weight + "}").status()
-        == 400
+      expect correct_lot(kg: weight).status() == 400
     }
 
     for weight in ["0", "-1", "0.0000001", "200000001"] {
@@ -110,7 +108,7 @@ test "a refused release names every dye at fault" with scenarios {
 
 test "a draft is judged by the shade and the weight at its release" with scenarios {
   with_drafted_lot(() => {
-    _ = person("cora").put("/lots/L-1", `{"shade":"NAVY","fabric_kg":103}`)
+    _ = correct_lot(kg: "103")
     expect release_lot(3).text_at("message") == "Blue is outside tolerance"
 
     _ = revise_navy(deeper_navy)
@@ -126,8 +124,7 @@ test "a released lot stays as it was, even if its shade is revised" with scenari
     released = release_lot(2)
     expect revise_navy(deeper_navy).status() == 200
     expect refusal(draft_recipe(`{"dyes":{"Blue":3000}}`)) == "409 already_released"
-    expect refusal(person("cora").put("/lots/L-1", `{"shade":"NAVY","fabric_kg":200}`))
-      == "409 already_released"
+    expect refusal(correct_lot(kg: "200")) == "409 already_released"
     expect refusal(enter_lot()) == "409 lot_exists"
     expect read_lot().body == released.body
   })
@@ -200,7 +197,7 @@ test "a request can't say who signed it" with scenarios {
 test "a lot isn't released under a cap that its supervisor hasn't read" with scenarios {
   with_drafted_lot(() => {
     expect read_lot().json_at("cap_grams") == "300.000000"
-    expect revise_navy(navy.replace("0.3", "30"), supervisor: "sam").status() == 200
+    expect revise_navy(navy.replace("0.3", "30"), by: "sam").status() == 200
 
     refused = release_lot(2)
     expect refusal(refused) == "409 shade_changed"
@@ -251,8 +248,7 @@ type Events = List<Event> where it.size <= 6
 test "a lot is released only if it's still just as its supervisor read it" (events: Events)
     with scenarios {
   with_drafted_lot(() => {
-    (sam, colin) = (person("sam"), person("colin"))
-    expect sam.put("/shades/INK", navy.replace("0.3", "5")).status() == 201
+    expect person("sam").put("/shades/INK", navy.replace("0.3", "5")).status() == 201
     var seen = read_lot()
     for event in events {
       reply = match event {
@@ -260,8 +256,8 @@ test "a lot is released only if it's still just as its supervisor read it" (even
         :revise_tolerance => revise_latest("NAVY", navy.replace(":5}", ":50}"))
         :approve_unchanged => revise_latest("NAVY", navy)
         :revise_ink => revise_latest("INK", navy.replace("0.3", "7"))
-        :move_to_ink => colin.put("/lots/L-1", `{"shade":"INK","fabric_kg":100}`)
-        :reweigh => colin.put("/lots/L-1", `{"shade":"NAVY","fabric_kg":101}`)
+        :move_to_ink => correct_lot(shade: "INK", by: "colin")
+        :reweigh => correct_lot(kg: "101", by: "colin")
         :redraft => draft_recipe(good_recipe.replace("2000", "2001"))
         :read_again => read_lot()
       }
@@ -282,24 +278,22 @@ test "a lot is released only if it's still just as its supervisor read it" (even
   })
 }
 
-const same_entry = `{"shade":"NAVY","fabric_kg":100}`
-
 test "a colorist who is promoted can't release a lot while it bears her name" with scenarios {
   with_drafted_lot(() => {
     promote_cora("Cora")
     expect refusal(release_lot(2, "cora")) == "409 own_work"
 
-    expect person("colin").put("/lots/L-1/recipe", good_recipe).status() == 200
+    expect draft_recipe(by: "colin").status() == 200
     expect refusal(release_lot(3, "cora")) == "409 own_work"
 
-    expect person("colin").put("/lots/L-1", same_entry).status() == 200
+    expect correct_lot(by: "colin").status() == 200
     expect release_lot(4, "cora").text_at("released.by") == "Cora"
   })
 }
 
 test "nor can she release her own draft for a lot that another has corrected" with scenarios {
   with_drafted_lot(() => {
-    expect person("colin").put("/lots/L-1", same_entry).status() == 200
+    expect correct_lot(by: "colin").status() == 200
     promote_cora()
     expect refusal(release_lot(3, "cora")) == "409 own_work"
     expect release_lot(3).status() == 200
@@ -322,7 +316,6 @@ test "a release is refused as one's own work only where nothing else is wrong" w
 
 test "a lot shows who approved the revision that it's held to" with scenarios {
   with_drafted_lot(() => {
-    colin = person("colin")
     expect read_lot().text_at("shade_approved.by") == "sue"
 
     scenarios.wait(1h)
@@ -336,11 +329,11 @@ test "a lot shows who approved the revision that it's held to" with scenarios {
     put_back = revise_navy(navy, 2)
     if each(false, true) { scenarios.start([]) }
     for (code, shade) in [("L-1", wide), ("L-2", wide), ("L-3", put_back)] {
-      lot = colin.get("/lots/{code}")
+      lot = read_lot(code)
       expect lot.int_at("shade_revision") == shade.int_at("revision")
       expect lot.json_at("shade_approved") == shade.json_at("approved")
     }
 
-    expect not colin.get("/lots").contains("approved")
+    expect not person("colin").get("/lots").contains("approved")
   })
 }

@@ -1,13 +1,13 @@
 // Scenes about the whole server. Those about one route are beside it.
-import json
 import tasks
 import server/access_test { Customer }
 import server/request_search
 import server/scenarios { Reply, power_loss, start }
 import ./dyehouse {
-  decline_top_up, deeper_navy, draft_recipe, finish_lot, good_recipe, navy, person, propose_top_up,
-  read_lot, refusal, release_lot, revise_latest, revise_navy, revising, sign_top_up, token,
-  with_drafted_lot, with_released_lot, with_server,
+  add_drafted_lot, add_released_lot, correct_lot, decline_top_up, deeper_navy, draft_recipe,
+  enter_lot, finish_lot, good_recipe, navy, person, propose_top_up, read_lot, refusal, release_lot,
+  revise_latest, revise_navy, revising, sign_top_up, token, with_drafted_lot, with_released_lot,
+  with_server,
 }
 
 test "whatever fails, an acknowledged release is kept" with scenarios {
@@ -140,16 +140,10 @@ test "whatever fails, an acknowledged decline or finish is kept, and a finish is
   })
 }
 
-fn propose_with_key() -> Reply {
-  person("cora")
-    .with_header("idempotency-key", "k")
-    .post("/lots/L-1/top-ups", `{"dyes":{"Blue":1}}`)
-}
-
 test "whatever fails, a proposal that's retried with its key is recorded once" with scenarios {
   with_released_lot(() => {
-    _ = simulate(() => propose_with_key())
-    expect propose_with_key().status() == 201
+    _ = simulate(() => propose_top_up(`"Blue":1`, key: "k"))
+    expect propose_top_up(`"Blue":1`, key: "k").status() == 201
     expect read_lot().int_at("top_ups.size") == 1
   })
 }
@@ -174,30 +168,24 @@ fn set_up_dyehouse(name: Str) -> Customer {
   expect sue.put("/shades/{code}", navy).status() == 201
   expect sue.put("/shades/2-{code}", navy).status() == 201
   expect sue.put("/shades/2-{code}", revising(1, deeper_navy)).status() == 200
-  lot = json.object().put("code", code).put("shade", code).put("fabric_kg", 100).finish()
-  expect cora.post("/lots", lot).status() == 201
-  expect cora.put("/lots/{code}/recipe", good_recipe).status() == 200
-  expect sue.post("/lots/{code}/release", `{"version":2,"shade_revision":1}`).status() == 200
-  for top_up in [`{"dyes":{"Blue":200}}`, `{"dyes":{"Red":200}}`, `{"dyes":{"Red":1}}`] {
-    expect cora.post("/lots/{code}/top-ups", top_up).status() == 201
+
+  add_released_lot(code, shade: code)
+  for dyes in [`"Blue":200`, `"Red":200`, `"Red":1`] {
+    expect propose_top_up(dyes, code: code).status() == 201
   }
 
-  expect sue.post("/lots/{code}/top-ups/1/sign", "").status() == 200
-  expect cora.post("/lots/{code}/top-ups/3/decline", `{"reason":"a slip"}`).status() == 200
+  expect sign_top_up(1, code: code).status() == 200
+  expect decline_top_up(3, "cora", "a slip", code: code).status() == 200
 
-  expect cora.post("/lots", lot.replace(`"code":"`, `"code":"2-`)).status() == 201
-  correction = json.object().put("shade", code).put("fabric_kg", 101).finish()
-  expect cora.put("/lots/2-{code}", correction).status() == 200
+  expect enter_lot("2-{code}", shade: code).status() == 201
+  expect correct_lot(kg: "101", shade: code, code: "2-{code}").status() == 200
 
-  expect cora.post("/lots", lot.replace(`"code":"`, `"code":"4-`)).status() == 201
-  expect cora.put("/lots/4-{code}/recipe", good_recipe).status() == 200
-  expect sue.post("/lots/4-{code}/release", `{"version":2,"shade_revision":1}`).status() == 200
-  expect cora.post("/lots/4-{code}/top-ups", `{"dyes":{"Red":1}}`).status() == 201
+  add_released_lot("4-{code}", shade: code)
+  expect propose_top_up(`"Red":1`, code: "4-{code}").status() == 201
   expect finish_lot("passed", "0", code: "4-{code}").status() == 200
 
   // This one is left ready to release.
-  expect cora.post("/lots", lot.replace(`"code":"`, `"code":"3-`)).status() == 201
-  expect cora.put("/lots/3-{code}/recipe", good_recipe).status() == 200
+  add_drafted_lot("3-{code}", shade: code)
 
   Customer {
     people: [sue, cora],

@@ -2,8 +2,8 @@
 // journal.
 import server/scenarios
 import ./dyehouse {
-  cancel_lot, decline_top_up, deeper_navy, list_codes, navy, person, read_lot, refusal, revise_navy,
-  token, with_server,
+  cancel_lot, decline_top_up, deeper_navy, list_codes, navy, person, propose_top_up, read_lot,
+  refusal, revise_navy, token, with_server,
 }
 
 // These are from commit 460e591, before there were declines and finishes.
@@ -66,14 +66,13 @@ test "a key from before the upgrade holds only if its name was in lower case" wi
   with_data(before_shared_keys, autostart: false, () => {
     scenarios.move_clock(scenarios.day * -53)  // to the next morning
     scenarios.start(["COLORIST_TOKENS=Cora:{token("cora")},Colin:{token("colin")}"])
-    path = "/lots/L-1/top-ups"
-    repeat = person("cora").with_header("idempotency-key", "p").post(path, `{"dyes":{"Blue":100}}`)
+    repeat = propose_top_up(`"Blue":100`, key: "p")
     expect repeat.status() == 201 and repeat.int_at("number") == 1
 
-    revised = person("sam").with_header("idempotency-key", "s").put("/shades/NAVY", deeper_navy)
+    revised = person("sam", key: "s").put("/shades/NAVY", deeper_navy)
     expect revised.status() == 200 and revised.int_at("revision") == 2
 
-    afresh = person("colin").with_header("idempotency-key", "p").post(path, `{"dyes":{"Blue":50}}`)
+    afresh = propose_top_up(`"Blue":50`, "colin", key: "p")
     expect refusal(afresh) == "409 lot_finished"
   })
 }
@@ -85,7 +84,7 @@ test "old finished lots show all that they did, and who approved their shade" wi
   with_data(before_shared_keys, () => {
     approved = `"shade_approved":{"by":"sue","at":"2027-01-06T14:38:32.375Z"},`
     expect revise_navy(navy, 2).int_at("revision") == 3
-    lots = ["L-1", "L-2"].map(code => person("cora").get("/lots/{code}").body)
+    lots = ["L-1", "L-2"].map(code => read_lot(code).body)
     expect lots.all(lot => lot.contains(approved))
     expect lots.map(lot => lot.replace(approved, "") + "\n").join("") == shown_before.utf8_lossy()
   })

@@ -3,16 +3,10 @@ import json
 import tasks
 import server/scenarios { Reply }
 import ./dyehouse {
-  enter_lot, good_recipe, navy, person, promote_cora, propose_top_up, read_lot, refusal, revising,
-  sign_top_up, token, with_released_lot,
+  add_drafted_lot, good_recipe, navy, person, promote_cora, propose_top_up, read_lot, refusal,
+  revising, sign_top_up, token, with_released_lot,
 }
 import ./signature { Role }
-
-fn propose_blue(grams: Int, key: Str, colorist: Str = "cora") -> Reply {
-  person(colorist)
-    .with_header("idempotency-key", key)
-    .post("/lots/L-1/top-ups", `{"dyes":{"Blue":` + "{grams}" + `}}`)
-}
 
 // A new top-up's number and proposer, as in "1 by cora".
 fn added(reply: Reply) -> Text {
@@ -22,22 +16,23 @@ fn added(reply: Reply) -> Text {
 
 test "a colorist's retry adds no top-up once her name has changed case" with scenarios {
   with_released_lot(() => {
-    first = propose_blue(100, "p")
+    first = propose_top_up(`"Blue":100`, key: "p")
     expect sign_top_up(1).status() == 200
     scenarios.start(["COLORIST_TOKENS=Cora:{token("cora")},colin:{token("colin")}"])
 
-    repeat = propose_blue(100, "p")
+    repeat = propose_top_up(`"Blue":100`, key: "p")
     expect added(repeat) == "1 by cora" and repeat.body == first.body
     lot = read_lot()
     expect lot.int_at("top_ups.size") == 1 and lot.json_at("topped_up_grams") == "100.000000"
 
-    expect refusal(propose_blue(50, "p")) == "409 key_reused"
-    expect added(propose_blue(50, "q")) == "2 by Cora"
-    expect added(propose_blue(100, "p", "colin")) == "3 by colin"
+    expect refusal(propose_top_up(`"Blue":50`, key: "p")) == "409 key_reused"
+    expect added(propose_top_up(`"Blue":50`, key: "q")) == "2 by Cora"
+    expect added(propose_top_up(`"Blue":100`, "colin", key: "p")) == "3 by colin"
   })
 }
 
-// One of each kind of write. `signature` is where its reply has its signer.
+// One of each kind of write. They're data, and not calls of dyehouse's helpers, so that a scene can
+// alter a route. `signature` is where its reply has its signer.
 data Write { role: Role, route: Text, body: Text, signature: Text }
 
 fn write(role: Role, route: Str, body: Str, signature: Str) -> Write {
@@ -71,8 +66,8 @@ const writes: List<Write> = [
 // Starts with a ledger that would accept any one of those.
 fn with_work_to_do(scene: fn()) {
   with_released_lot(() => {
-    expect propose_top_up(`"Blue":1`).status() == 201 and enter_lot("L-2").status() == 201
-    expect person("cora").put("/lots/L-2/recipe", good_recipe).status() == 200
+    expect propose_top_up(`"Blue":1`).status() == 201
+    add_drafted_lot("L-2")
     scene()
   })
 }
@@ -87,9 +82,7 @@ fn list_pat(role: Role, name: Str) {
 
 fn Write.send(self, key: Str = "k") -> Reply {
   (method, path) = @route.cut(' ')
-  person("pat")
-    .with_header("idempotency-key", key)
-    .call(method, path else panic("it has one"), @body)
+  person("pat", key).call(method, path else panic("it has one"), @body)
 }
 
 fn whole_ledger() -> List<Text> {
@@ -147,9 +140,9 @@ test "odd names sign in, and share their keys too" with scenarios {
 
   with_released_lot(() => {
     list_pat(:colorist, then)
-    expect added(propose_blue(1, "k", "pat")) == "1 by {then}"
+    expect added(propose_top_up(`"Blue":1`, "pat", key: "k")) == "1 by {then}"
     list_pat(:colorist, now)
-    expect added(propose_blue(1, "k", "pat")) == "1 by {then}"
+    expect added(propose_top_up(`"Blue":1`, "pat", key: "k")) == "1 by {then}"
   })
 }
 
@@ -157,7 +150,10 @@ test "one person with two tokens, who sends a write by both at once, does it onc
   with_released_lot(() => {
     scenarios.start(["COLORIST_TOKENS=cora:{token("cora")},CORA:{token("colin")}"])
     (first, second) = simulate(only: [], () => {
-      tasks.all(() => propose_blue(1, "k", "cora"), () => propose_blue(1, "k", "colin"))
+      tasks.all(
+        () => propose_top_up(`"Blue":1`, "cora", key: "k"),
+        () => propose_top_up(`"Blue":1`, "colin", key: "k"),
+      )
     })
 
     expect first.status() == 201 and second.body == first.body
@@ -184,8 +180,8 @@ test "a supervisor's repeat is refused while they're a colorist, and isn't done 
 
 test "a colorist's repeat still gets its first reply once she's a supervisor" with scenarios {
   with_released_lot(() => {
-    first = propose_blue(100, "p")
+    first = propose_top_up(`"Blue":100`, key: "p")
     promote_cora("Cora")
-    expect added(first) == "1 by cora" and propose_blue(100, "p").body == first.body
+    expect added(first) == "1 by cora" and propose_top_up(`"Blue":100`, key: "p").body == first.body
   })
 }

@@ -11,7 +11,7 @@ test "a supervisor approves a shade, and another revises it" with scenarios {
     expect first.text_at("approved.by") == "sue"
     expect first.json_at("dyes.Red") == `{"percent_of_fabric":0.5000,"tolerance_percent":5.00}`
 
-    second = revise_navy(deeper_navy, supervisor: "sam")
+    second = revise_navy(deeper_navy, by: "sam")
     expect second.status() == 200 and second.int_at("revision") == 2
     expect second.text_at("approved.by") == "sam" and not second.contains("Red")
   })
@@ -117,7 +117,7 @@ test "of two supervisors who write one shade at once, just one is accepted" with
       ("/shades/PLUM", [copy blue_teal, copy red_teal], 201, 1, "shade_exists"),
     )
 
-    writers = ["sue", "sam"].map(name => person(name).with_header("idempotency-key", "k"))
+    writers = ["sue", "sam"].map(name => person(name, key: "k"))
     replies = simulate(only: [], () => tasks.map_index(2, at => writers[at].put(path, bodies[at])))
 
     winner = if replies[0].status() == accepted { 0 } else { 1 }

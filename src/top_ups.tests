@@ -193,9 +193,8 @@ test "of twenty copies of a proposal that are sent at once, one is taken" with s
     expect read_lot().int_at("top_ups.size") == 1
 
     // A retry with a key isn't refused, but gets its first reply.
-    with_key = person("cora").with_header("idempotency-key", "k")
     for _ in 0..2 {
-      reply = with_key.post("/lots/L-1/top-ups", `{"dyes":{"Red":10}}`)
+      reply = propose_top_up(`"Red":10`, key: "k")
       expect reply.status() == 201 and reply.int_at("number") == 2
     }
   })
@@ -224,15 +223,13 @@ test "a colorist who is listed under another spelling still can't repeat a propo
 test "a retry gets its first reply if that was a success, and is otherwise judged afresh"
     with scenarios {
   with_released_lot(() => {
-    (path, dose) = ("/lots/L-1/top-ups", `{"dyes":{"Blue":100}}`)
-    first = person("cora").with_header("idempotency-key", "first")
-    second = person("cora").with_header("idempotency-key", "second")
-    taken = first.post(path, dose)
-    expect repeated_number(second.post(path, dose)) == 1
+    dose = `"Blue":100`
+    taken = propose_top_up(dose, key: "first")
+    expect repeated_number(propose_top_up(dose, key: "second")) == 1
 
     expect sign_top_up(1).status() == 200
-    expect first.post(path, dose).body == taken.body
-    retried = second.post(path, dose)
+    expect propose_top_up(dose, key: "first").body == taken.body
+    retried = propose_top_up(dose, key: "second")
     expect retried.status() == 201 and retried.int_at("number") == 2
   })
 }
