@@ -3,8 +3,8 @@ import tasks
 import server/scenarios
 import ./dyehouse {
   cancel_lot, correct_lot, decline_top_up, deeper_navy, draft_recipe, enter_lot, finish_lot,
-  list_codes, navy, person, promote_cora, propose_top_up, read_lot, refusal, release_lot,
-  revise_navy, sign_top_up, with_drafted_lot, with_released_lot,
+  list_codes, navy, person, propose_top_up, read_lot, refusal, release_lot, relist, revise_navy,
+  sign_top_up, with_drafted_lot, with_released_lot,
 }
 
 test "a cancelled lot is finished, waits for nobody, and is otherwise as it was" with scenarios {
@@ -60,7 +60,7 @@ test "a lot with no draft can be cancelled, and its code stays taken" with scena
 test "a supervisor may cancel her own draft, which needn't match" with scenarios {
   with_drafted_lot(() => {
     expect draft_recipe(`{"dyes":{"Blue":9000}}`).status() == 200
-    promote_cora()
+    relist("cora", :supervisor)
     lot = cancel_lot("cora")
     expect lot.status() == 200 and lot.int_at("version") == 3
   })

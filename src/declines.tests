@@ -2,8 +2,8 @@
 import tasks
 import server/scenarios { Reply }
 import ./dyehouse {
-  decline_top_up, finish_lot, person, promote_cora, propose_top_up, read_lot, refusal, sign_top_up,
-  token, with_released_lot,
+  decline_top_up, finish_lot, person, propose_top_up, read_lot, refusal, relist, sign_top_up,
+  with_released_lot,
 }
 
 test "a colorist takes back a slip, and only the dose that she meant goes in" with scenarios {
@@ -41,7 +41,7 @@ test "a declined top-up can be proposed again, and a supervisor may decline her 
     expect refusal(repeat) == "409 already_proposed" and repeat.int_at("number") == 2
     expect person("sam").get("/lots").int_at("lots.0.unsigned_top_ups") == 1
 
-    promote_cora("Cora")
+    relist("cora", :supervisor, "Cora")
     expect refusal(sign_top_up(1, "cora")) == "409 already_declined"
     expect refusal(sign_top_up(2, "cora")) == "409 own_work"
     expect decline_top_up(2, "cora").text_at("declined.by") == "Cora"
@@ -52,7 +52,7 @@ test "a declined top-up can be proposed again, and a supervisor may decline her 
 test "a colorist who is listed under another spelling still declines her own" with scenarios {
   with_released_lot(() => {
     _ = propose_top_up(`"Blue":100`)
-    scenarios.start(["COLORIST_TOKENS=Cora:{token("cora")}"])
+    relist("cora", :colorist, "Cora")
     expect decline_top_up(1, "cora").status() == 200
   })
 }

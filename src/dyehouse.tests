@@ -2,34 +2,48 @@
 import json { Json }
 import server/scenarios { Reply, TestClient, as_user }
 import ./main
+import ./signature { Role }
 
-// Cora and Colin are colorists, and Sue and Sam are supervisors.
+// A line of a role's list. Scenes know a token by its `holder`, whatever `name` it's listed under.
+data Listing { holder: Text, role: Role, name: Text }
+
+const usual_staff: List<Listing> = [
+  Listing { holder: "cora", role: :colorist, name: "cora" },
+  Listing { holder: "colin", role: :colorist, name: "colin" },
+  Listing { holder: "sue", role: :supervisor, name: "sue" },
+  Listing { holder: "sam", role: :supervisor, name: "sam" },
+]
+
+// These are in the JSON form, which can hold any name. model.tests and test/run.py write their own,
+// as the `name:token` pairs that README.md gives.
+fn token_settings(staff: [Listing]) -> List<Text> {
+  Role.all.map(role => {
+    listed = Map.of(staff.filter(one => one.role == role), one => (token(one.holder), one.name))
+    "{role.name.upper_ascii()}_TOKENS={json.encode(listed)}"
+  })
+}
+
 pub fn with_server(files: [(Str, [u8])] = [], autostart: Bool = true, scene: fn()) {
-  scenarios.run(
-    main.main,
-    autostart: autostart,
-    settings: [
-      "COLORIST_TOKENS=cora:{token("cora")},colin:{token("colin")}",
-      "SUPERVISOR_TOKENS=sue:{token("sue")},sam:{token("sam")}",
-    ],
-    files: files,
-    scene,
-  )
+  settings = token_settings(usual_staff)
+  scenarios.run(main.main, autostart, settings.map(setting => setting[..]), files, scene)
 }
 
-// Restarts the server with Cora as a supervisor, who is listed under this name.
-pub fn promote_cora(listed_as: Str = "cora") {
-  scenarios.start([
-    "COLORIST_TOKENS=colin:{token("colin")}",
-    "SUPERVISOR_TOKENS=sue:{token("sue")},sam:{token("sam")},{listed_as}:{token("cora")}",
-  ])
+// Restarts the server with this holder's token in this role, or on neither list if that's none.
+// It's listed under `name`, or else their own. Everyone else is as in `usual_staff`.
+pub fn relist(holder: Str, role: Role?, name: Str? = none) {
+  var staff = usual_staff.filter(one => one.holder != holder)
+  if role is some(given) {
+    staff.push(Listing { holder, role: given, name: name else holder })
+  }
+
+  scenarios.start(token_settings(staff))
 }
 
-pub fn token(name: Str) -> Text { "{name}-0123456789abcdef" }
+pub fn token(holder: Str) -> Text { "{holder}-0123456789abcdef" }
 
 // With a `key`, each of their requests has it as its Idempotency-Key.
-pub fn person(name: Str, key: Str? = none) -> TestClient {
-  client = as_user(name).with_header("authorization", "Bearer {token(name)}")
+pub fn person(holder: Str, key: Str? = none) -> TestClient {
+  client = as_user(holder).with_header("authorization", "Bearer {token(holder)}")
   if key is some(value) { client.with_header("idempotency-key", value) } else { client }
 }
 

@@ -3,7 +3,7 @@ import tasks
 import server/scenarios
 import ./dyehouse {
   correct_lot, decline_top_up, deeper_navy, draft_recipe, enter_lot, finish_lot, person,
-  promote_cora, propose_top_up, read_lot, refusal, release_lot, revise_navy, sign_top_up,
+  propose_top_up, read_lot, refusal, release_lot, relist, revise_navy, sign_top_up,
   with_released_lot,
 }
 
@@ -89,7 +89,7 @@ test "a supervisor may finish her own work, and an earlier decline keeps its rea
   with_released_lot(() => {
     for dyes in [`"Blue":100`, `"Red":100`] { _ = propose_top_up(dyes) }
     declined = decline_top_up(1)
-    promote_cora("Cora")
+    relist("cora", :supervisor, "Cora")
     lot = finish_lot("passed", "0", "cora")
     expect lot.text_at("finished.by") == "Cora" and lot.json_at("top_ups.0") == declined.body
   })

@@ -2,8 +2,8 @@ import tasks
 import server/scenarios
 import ./dyehouse {
   approve_navy, cancel_lot, correct_lot, deeper_navy, draft_recipe, enter_lot, good_recipe, navy,
-  person, promote_cora, read_lot, refusal, release_lot, revise_latest, revise_navy,
-  with_drafted_lot, with_server,
+  person, read_lot, refusal, release_lot, relist, revise_latest, revise_navy, with_drafted_lot,
+  with_server,
 }
 
 test "a new lot shows what its shade comes to for its weight" with scenarios {
@@ -280,7 +280,7 @@ test "a lot is released only if it's still just as its supervisor read it" (even
 
 test "a colorist who is promoted can't release a lot while it bears her name" with scenarios {
   with_drafted_lot(() => {
-    promote_cora("Cora")
+    relist("cora", :supervisor, "Cora")
     expect refusal(release_lot(2, "cora")) == "409 own_work"
 
     expect draft_recipe(by: "colin").status() == 200
@@ -294,7 +294,7 @@ test "a colorist who is promoted can't release a lot while it bears her name" wi
 test "nor can she release her own draft for a lot that another has corrected" with scenarios {
   with_drafted_lot(() => {
     expect correct_lot(by: "colin").status() == 200
-    promote_cora()
+    relist("cora", :supervisor)
     expect refusal(release_lot(3, "cora")) == "409 own_work"
     expect release_lot(3).status() == 200
   })
@@ -302,7 +302,7 @@ test "nor can she release her own draft for a lot that another has corrected" wi
 
 test "a release is refused as one's own work only where nothing else is wrong" with scenarios {
   with_drafted_lot(() => {
-    promote_cora()
+    relist("cora", :supervisor)
     expect refusal(release_lot(1, "cora")) == "409 lot_changed"
     expect revise_navy(deeper_navy).status() == 200
     expect refusal(release_lot(2, "cora")) == "409 shade_changed"

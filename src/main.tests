@@ -6,7 +6,7 @@ import server/scenarios { Reply, power_loss, start }
 import ./dyehouse {
   add_drafted_lot, add_released_lot, correct_lot, decline_top_up, deeper_navy, draft_recipe,
   enter_lot, finish_lot, good_recipe, navy, person, propose_top_up, read_lot, refusal, release_lot,
-  revise_latest, revise_navy, revising, sign_top_up, token, with_drafted_lot, with_released_lot,
+  relist, revise_latest, revise_navy, revising, sign_top_up, with_drafted_lot, with_released_lot,
   with_server,
 }
 
@@ -155,9 +155,18 @@ test "a supervisor who has left can't sign, and their signatures stay" with scen
     before = read_lot().body
 
     power_loss()
-    start(["SUPERVISOR_TOKENS=sam:{token("sam")}"])
+    relist("sue", none)
     expect sign_top_up(2).status() == 401
     expect read_lot().body == before
+  })
+}
+
+test "either role's list may be empty" with scenarios {
+  (setting, gone, listed) =
+    each(("COLORIST_TOKENS", "cora", "sue"), ("SUPERVISOR_TOKENS", "sue", "cora"))
+  with_server(() => {
+    start([setting + `={}`])
+    expect person(gone).get("/lots").status() == 401 and person(listed).get("/lots").status() == 200
   })
 }
 

@@ -1,27 +1,22 @@
 // Scenes about which names count as one person.
 import server/scenarios { Reply }
 import ./dyehouse {
-  add_drafted_lot, promote_cora, propose_top_up, refusal, release_lot, sign_top_up, token,
-  with_released_lot,
-}
-
-fn list_cora_as(name: Str) {
-  scenarios.start(["COLORIST_TOKENS={name}:{token("cora")},colin:{token("colin")}"])
+  add_drafted_lot, propose_top_up, refusal, release_lot, relist, sign_top_up, with_released_lot,
 }
 
 test "someone with a Turkish name is one person in either case" with scenarios {
   (first_name, second_name, third_name) = each(("ipek", "İpek", "İPEK"), ("Işık", "ışık", "IŞIK"))
   with_released_lot(() => {
-    list_cora_as(first_name)
+    relist("cora", :colorist, first_name)
     first = propose_top_up(`"Blue":100`, key: "p")
     expect first.text_at("proposed.by") == first_name
     add_drafted_lot("L-2")
 
-    list_cora_as(second_name)
+    relist("cora", :colorist, second_name)
     expect propose_top_up(`"Blue":100`, key: "p").body == first.body
     expect refusal(propose_top_up(`"Blue":100`)) == "409 already_proposed"
 
-    promote_cora(third_name)
+    relist("cora", :supervisor, third_name)
     expect refusal(sign_top_up(1, "cora")) == "409 own_work"
     expect refusal(release_lot(2, "cora", code: "L-2")) == "409 own_work"
     expect sign_top_up(1, "sam").status() == 200

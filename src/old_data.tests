@@ -3,7 +3,7 @@
 import server/scenarios
 import ./dyehouse {
   cancel_lot, decline_top_up, deeper_navy, list_codes, navy, person, propose_top_up, read_lot,
-  refusal, revise_navy, token, with_server,
+  refusal, relist, revise_navy, with_server,
 }
 
 // These are from commit 460e591, before there were declines and finishes.
@@ -65,13 +65,14 @@ const before_shared_keys: [(Str, [u8])] = embed "../test/data_before_shared_keys
 test "a key from before the upgrade holds only if its name was in lower case" with scenarios {
   with_data(before_shared_keys, autostart: false, () => {
     scenarios.move_clock(scenarios.day * -53)  // to the next morning
-    scenarios.start(["COLORIST_TOKENS=Cora:{token("cora")},Colin:{token("colin")}"])
+    relist("cora", :colorist, "Cora")
     repeat = propose_top_up(`"Blue":100`, key: "p")
     expect repeat.status() == 201 and repeat.int_at("number") == 1
 
     revised = person("sam", key: "s").put("/shades/NAVY", deeper_navy)
     expect revised.status() == 200 and revised.int_at("revision") == 2
 
+    relist("colin", :colorist, "Colin")
     afresh = propose_top_up(`"Blue":50`, "colin", key: "p")
     expect refusal(afresh) == "409 lot_finished"
   })

@@ -1,10 +1,9 @@
 // Scenes about writes that are sent again with their Idempotency-Key.
-import json
 import tasks
 import server/scenarios { Reply }
 import ./dyehouse {
-  add_drafted_lot, good_recipe, navy, person, promote_cora, propose_top_up, read_lot, refusal,
-  revising, sign_top_up, token, with_released_lot,
+  add_drafted_lot, good_recipe, navy, person, propose_top_up, read_lot, refusal, relist, revising,
+  sign_top_up, with_released_lot,
 }
 import ./signature { Role }
 
@@ -18,7 +17,7 @@ test "a colorist's retry adds no top-up once her name has changed case" with sce
   with_released_lot(() => {
     first = propose_top_up(`"Blue":100`, key: "p")
     expect sign_top_up(1).status() == 200
-    scenarios.start(["COLORIST_TOKENS=Cora:{token("cora")},colin:{token("colin")}"])
+    relist("cora", :colorist, "Cora")
 
     repeat = propose_top_up(`"Blue":100`, key: "p")
     expect added(repeat) == "1 by cora" and repeat.body == first.body
@@ -72,14 +71,6 @@ fn with_work_to_do(scene: fn()) {
   })
 }
 
-// Restarts the server with Pat alone on its lists, in this role. The JSON form can hold any name.
-fn list_pat(role: Role, name: Str) {
-  tokens = json.object().put(token("pat"), name).finish()
-  scenarios.start(Role.all.map(listed => {
-    "{listed.name.upper_ascii()}_TOKENS={if listed == role { tokens } else { `{}` }}"
-  }))
-}
-
 fn Write.send(self, key: Str = "k") -> Reply {
   (method, path) = @route.cut(' ')
   person("pat", key).call(method, path else panic("it has one"), @body)
@@ -96,12 +87,12 @@ test "every write is done once for one person, whichever way their name is spell
     each(("pat", "Pat"), ("PAT", "pat"), ("Zo\u{eb}", "ZOE\u{308}"), ("Strauß", "STRAUSS"))
 
   with_work_to_do(() => {
-    list_pat(sent.role, then)
+    relist("pat", sent.role, then)
     first = sent.send()
     expect first.status() < 300 and first.text_at("{sent.signature}.by") == then
     ledger = whole_ledger()
 
-    list_pat(sent.role, now)
+    relist("pat", sent.role, now)
     repeat = sent.send()
     expect repeat.status() == first.status() and repeat.body == first.body
     expect refusal(Write { ..sent, route: "{sent.route}?again" }.send()) == "409 key_reused"
@@ -114,11 +105,11 @@ test "no write gets the reply that another person's key has" with scenarios {
   sent = each(writes)
   (then, now) = each(("pat", "pat.lee"), ("zo\u{eb}", "zoe"))
   with_work_to_do(() => {
-    list_pat(sent.role, then)
+    relist("pat", sent.role, then)
     expect sent.send().status() < 300
 
     // It's either done in the new name, or refused just as it is under a new key.
-    list_pat(sent.role, now)
+    relist("pat", sent.role, now)
     reply = sent.send()
     if reply.status() < 300 {
       expect reply.text_at("{sent.signature}.by") == now
@@ -139,16 +130,16 @@ test "odd names sign in, and share their keys too" with scenarios {
   )
 
   with_released_lot(() => {
-    list_pat(:colorist, then)
+    relist("pat", :colorist, then)
     expect added(propose_top_up(`"Blue":1`, "pat", key: "k")) == "1 by {then}"
-    list_pat(:colorist, now)
+    relist("pat", :colorist, now)
     expect added(propose_top_up(`"Blue":1`, "pat", key: "k")) == "1 by {then}"
   })
 }
 
 test "one person with two tokens, who sends a write by both at once, does it once" with scenarios {
   with_released_lot(() => {
-    scenarios.start(["COLORIST_TOKENS=cora:{token("cora")},CORA:{token("colin")}"])
+    relist("colin", :colorist, "CORA")
     (first, second) = simulate(only: [], () => {
       tasks.all(
         () => propose_top_up(`"Blue":1`, "cora", key: "k"),
@@ -165,15 +156,15 @@ test "a supervisor's repeat is refused while they're a colorist, and isn't done 
     with scenarios {
   sent = each(writes.filter(one => one.role == :supervisor))
   with_work_to_do(() => {
-    list_pat(:supervisor, "pat")
+    relist("pat", :supervisor)
     first = sent.send()
     expect first.status() < 300
     ledger = whole_ledger()
 
-    list_pat(:colorist, each("pat", "Pat"))
+    relist("pat", :colorist, each("pat", "Pat"))
     expect refusal(sent.send()) == "409 role_lowered" and whole_ledger() == ledger
 
-    list_pat(:supervisor, "pat")
+    relist("pat", :supervisor)
     expect sent.send().body == first.body
   })
 }
@@ -181,7 +172,7 @@ test "a supervisor's repeat is refused while they're a colorist, and isn't done 
 test "a colorist's repeat still gets its first reply once she's a supervisor" with scenarios {
   with_released_lot(() => {
     first = propose_top_up(`"Blue":100`, key: "p")
-    promote_cora("Cora")
+    relist("cora", :supervisor, "Cora")
     expect added(first) == "1 by cora" and propose_top_up(`"Blue":100`, key: "p").body == first.body
   })
 }

@@ -2,8 +2,8 @@
 import tasks
 import server/scenarios { Reply }
 import ./dyehouse {
-  decline_top_up, deeper_navy, person, promote_cora, propose_top_up, read_lot, refusal, revise_navy,
-  sign_top_up, token, with_drafted_lot, with_released_lot,
+  decline_top_up, deeper_navy, person, propose_top_up, read_lot, refusal, relist, revise_navy,
+  sign_top_up, with_drafted_lot, with_released_lot,
 }
 
 test "a proposed top-up is on record, and doesn't count yet" with scenarios {
@@ -139,7 +139,7 @@ test "a colorist who is promoted signs other people's top-ups, and not her own" 
   with_released_lot(() => {
     expect propose_top_up(`"Blue":100`).int_at("number") == 1
     expect propose_top_up(`"Red":40`, "colin").int_at("number") == 2
-    promote_cora(each("cora", "Cora"))
+    relist("cora", :supervisor, each("cora", "Cora"))
     expect refusal(propose_top_up(`"Blue":1`)) == "403 wrong_role"
 
     expect refusal(sign_top_up(1, "cora")) == "409 own_work"
@@ -153,7 +153,7 @@ test "her own top-up that no longer fits is refused for the cap" with scenarios 
   with_released_lot(() => {
     for dyes in [`"Blue":200`, `"Red":150`] { _ = propose_top_up(dyes) }
     expect sign_top_up(2).status() == 200
-    promote_cora()
+    relist("cora", :supervisor)
     expect refusal(sign_top_up(1, "cora")) == "409 over_cap"
   })
 }
@@ -215,7 +215,7 @@ test "a colorist who is listed under another spelling still can't repeat a propo
     with scenarios {
   with_released_lot(() => {
     _ = propose_top_up(`"Blue":100`)
-    scenarios.start(["COLORIST_TOKENS=Cora:{token("cora")}"])
+    relist("cora", :colorist, "Cora")
     expect repeated_number(propose_top_up(`"Blue":100`)) == 1
   })
 }
