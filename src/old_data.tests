@@ -6,19 +6,17 @@ import ./dyehouse {
   refusal, relist, revise_navy, with_server,
 }
 
+fn with_data(folder: [(Str, [u8])], autostart: Bool = true, scene: fn()) {
+  paths = folder.map(file => "data/{file.0}")
+  with_server(List.filled_by(paths.size, at => (paths[at][..], folder[at].1)), autostart, scene)
+}
+
 // These are from commit 460e591, before there were declines and finishes.
-const journal_0: [u8] = embed "../test/old_data/state.0"
-const journal_1: [u8] = embed "../test/old_data/state.1"
-const journal_end: [u8] = embed "../test/old_data/state.end"
+const before_declines: [(Str, [u8])] = embed "../test/data_before_declines/"
 
 // L-1 has Cora's Blue 100, which Sue signed, and Colin's Red 50, which nobody did.
 test "old data opens with each unsigned top-up waiting, and no lot finished" with scenarios {
-  files = [
-    ("data/state.0", journal_0),
-    ("data/state.1", journal_1),
-    ("data/state.end", journal_end),
-  ]
-  with_server(files, () => {
+  with_data(before_declines, () => {
     lot = read_lot()
     expect lot.text_at("status") == "released" and not lot.contains("finished")
     expect lot.text_at("top_ups.0.status") == "signed"
@@ -31,11 +29,6 @@ test "old data opens with each unsigned top-up waiting, and no lot finished" wit
     scenarios.start([])
     expect read_lot().json_at("top_ups.1") == declined.body
   })
-}
-
-fn with_data(folder: [(Str, [u8])], autostart: Bool = true, scene: fn()) {
-  paths = folder.map(file => "data/{file.0}")
-  with_server(List.filled_by(paths.size, at => (paths[at][..], folder[at].1)), autostart, scene)
 }
 
 // These are from commit 3c3d1c8.
