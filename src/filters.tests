@@ -2,7 +2,7 @@
 import server/scenarios
 import ./dyehouse {
   add_drafted_lot, add_released_lot, decline_top_up, enter_lot, finish_lot, list_codes, person,
-  propose_top_up, sign_top_up, with_released_lot, with_server,
+  propose_top_up, refusal, sign_top_up, with_drafted_lot, with_released_lot, with_server,
 }
 
 // L-1 has a waiting top-up, L-2 is only entered, L-3 is drafted, L-4 is released with one declined
@@ -76,5 +76,32 @@ test "a supervisor who deals with one page of waiting lots misses none on the ne
     expect done.status() == 200 and list_codes("waiting=true") == ["L-3"]
     second = sue.get("/lots?waiting=true&limit=1&from={first.text_at("next")}")
     expect second.text_at("lots.0.code") == "L-3"
+  })
+}
+
+test "a next that's passed with another filter gets the first page" with scenarios {
+  with_drafted_lot(() => {
+    sue = person("sue")
+    for code in ["L-2", "L-3"] { expect enter_lot(code).status() == 201 }
+    first = sue.get("/lots?status=entered&limit=1")
+    expect first.int_at("lots.size") == 1 and first.text_at("lots.0.code") == "L-2"
+
+    second = sue.get("/lots?status=entered&from={first.text_at("next")}")
+    expect second.int_at("lots.size") == 1 and second.text_at("lots.0.code") == "L-3"
+
+    other = sue.get("/lots?waiting=false&from={first.text_at("next")}")
+    expect other.int_at("lots.size") == 2
+    expect other.text_at("lots.0.code") == "L-2" and other.text_at("lots.1.code") == "L-3"
+  })
+}
+
+test "a top-up that no longer fits keeps its lot waiting until it's declined" with scenarios {
+  with_released_lot(() => {
+    for dyes in [`"Blue":200`, `"Red":200`] { _ = propose_top_up(dyes) }
+    expect sign_top_up(1).status() == 200 and refusal(sign_top_up(2)) == "409 over_cap"
+    listed = person("sue").get("/lots?waiting=true")
+    expect listed.text_at("lots.0.code") == "L-1" and listed.int_at("lots.0.unsigned_top_ups") == 1
+
+    expect decline_top_up(2).status() == 200 and list_codes("waiting=true").is_empty()
   })
 }

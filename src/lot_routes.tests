@@ -40,6 +40,25 @@ test "a colorist replaces a draft, and corrects a lot" with scenarios {
   })
 }
 
+test "a lot that's corrected to another shade keeps its draft, and is held to that shade"
+    with scenarios {
+  with_drafted_lot(() => {
+    teal =
+      `{"dyes":{"Blue":{"percent_of_fabric":1,"tolerance_percent":2}},"cap_percent_of_fabric":0.5}`
+    expect person("sam").put("/shades/TEAL", teal).status() == 201
+    drafted = read_lot().json_at("recipe")
+
+    lot = correct_lot(kg: "200", shade: "TEAL", by: "colin")
+    expect lot.int_at("version") == 3 and lot.text_at("entered.by") == "colin"
+    expect lot.json_at("recipe") == drafted and lot.text_at("shade_approved.by") == "sam"
+    expect lot.json_at("cap_grams") == "1000.000000"
+
+    refused = release_lot(3)
+    expect refusal(refused) == "409 recipe_mismatch"
+    expect refused.json_at("dyes") == `{"Red":{"problem":"extra","grams":500.000000}}`
+  })
+}
+
 test "weights that make no sense are refused" with scenarios {
   with_server(() => {
     _ = approve_navy()
@@ -55,6 +74,29 @@ test "weights that make no sense are refused" with scenarios {
     expect draft_recipe(`{"dyes":{"Blue":1000,"Blue":1000}}`).status() == 400
     expect draft_recipe(`{"dyes":{}}`).status() == 400
     expect read_lot().body == before
+  })
+}
+
+test "a lot's code has 1 to 40 characters, and none in lower case" with scenarios {
+  with_drafted_lot(() => {
+    expect enter_lot("A".repeat(40)).status() == 201
+    for code in ["A".repeat(41), "l-2", ""] { expect enter_lot(code).status() == 400 }
+    expect read_lot("l-1").status() == 404
+  })
+}
+
+fn a_gram_of_each(dyes: [Text]) -> Text {
+  `{"dyes":{` + dyes.map(dye => "\"{dye}\":1").join(",") + `}}`
+}
+
+test "a draft has up to 32 dyes, with up to 80 bytes in a name" with scenarios {
+  with_drafted_lot(() => {
+    (dyes, longest) = (List.filled_by(33, at => "Dye {at}"), "é".repeat(40))
+    expect draft_recipe(a_gram_of_each(dyes[..32])).status() == 200
+    expect draft_recipe(a_gram_of_each([longest])).status() == 200
+    expect draft_recipe(a_gram_of_each(dyes)).status() == 400
+    expect draft_recipe(a_gram_of_each(["{longest}x"])).status() == 400
+    expect read_lot().int_at("version") == 4
   })
 }
 

@@ -2,8 +2,8 @@
 import tasks
 import server/scenarios { Reply }
 import ./dyehouse {
-  decline_top_up, deeper_navy, person, propose_top_up, read_lot, refusal, relist, revise_navy,
-  sign_top_up, with_drafted_lot, with_released_lot,
+  decline_top_up, deeper_navy, finish_lot, navy, person, propose_top_up, read_lot, refusal,
+  release_lot, relist, revise_navy, sign_top_up, with_drafted_lot, with_released_lot,
 }
 
 test "a proposed top-up is on record, and doesn't count yet" with scenarios {
@@ -70,6 +70,16 @@ test "a top-up counts once a supervisor signs it, and keeps its signer" with sce
   })
 }
 
+test "a sign-off ignores any body that's sent with it" with scenarios {
+  with_released_lot(() => {
+    _ = propose_top_up(`"Blue":100`)
+    signed = person("sue").post("/lots/L-1/top-ups/1/sign", `{"by":"sam","dyes":{"Blue":1}}`)
+    expect signed.status() == 200 and signed.text_at("signed.by") == "sue"
+    expect signed.json_at("dyes") == `{"Blue":100.000000}`
+    expect read_lot().json_at("topped_up_grams") == "100.000000"
+  })
+}
+
 test "signed top-ups may reach the cap, in all dyes together, and not pass it" with scenarios {
   with_released_lot(() => {
     for dyes in [`"Blue":200`, `"Red":100.000001`, `"Red":100`] { _ = propose_top_up(dyes) }
@@ -81,6 +91,18 @@ test "signed top-ups may reach the cap, in all dyes together, and not pass it" w
     expect read_lot().json_at("topped_up_grams") == "300.000000"
     expect propose_top_up(`"Red":0.000001`).text_at("message")
       == "the lot's cap leaves room for only 0 g"
+  })
+}
+
+test "a lot with a cap of 0 takes no top-up, and can still pass" with scenarios {
+  with_drafted_lot(() => {
+    expect revise_navy(navy.replace("0.3", "0")).status() == 200
+    expect release_lot(2, shade_revision: 2).json_at("cap_grams") == "0.000000"
+
+    refused = propose_top_up(`"Blue":0.000001`)
+    expect refusal(refused) == "409 over_cap" and refused.json_at("room_grams") == "0.000000"
+    expect finish_lot("passed", "0").json_at("bath_grams")
+      == `{"Blue":2000.000000,"Red":500.000000}`
   })
 }
 
