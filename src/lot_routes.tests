@@ -100,19 +100,6 @@ test "a draft has up to 32 dyes, with up to 80 bytes in a name" with scenarios {
   })
 }
 
-test "lots are listed by code, a page at a time" with scenarios {
-  with_server(() => {
-    _ = approve_navy()
-    for code in ["L-3", "L-1", "L-2"] { _ = enter_lot(code) }
-    _ = draft_recipe()
-
-    first = person("sue").get("/lots?limit=2")
-    expect first.text_at("lots.0.status") == "drafted" and first.text_at("lots.1.code") == "L-2"
-    second = person("sue").get("/lots?from={first.text_at("next")}")
-    expect second.int_at("lots.size") == 1 and second.text_at("lots.0.code") == "L-3"
-  })
-}
-
 test "a supervisor releases a recipe that matches, once" with scenarios {
   with_drafted_lot(() => {
     expect refusal(release_lot(2, "cora")) == "403 wrong_role"

@@ -7,6 +7,7 @@ import server/config
 import server/http
 import server/saved_state
 import ./access
+import ./lot_list_routes
 import ./lot_routes
 import ./shade_routes
 import ./state { State, database }
@@ -21,6 +22,7 @@ claim before http.route_answers(_, _, answer) inside http.run_route {
 
 fn add_routes(edit router: http.Router<Text>) {
   shade_routes.add_routes(edit router)
+  lot_list_routes.add_routes(edit router)
   lot_routes.add_routes(edit router)
   router.health("/healthz", () => true)
 }

@@ -1,8 +1,21 @@
-// Scenes about filtering the list of lots, in lot_routes.stet.
 import server/scenarios
 import ./dyehouse {
-  add_drafted_lot, add_released_lot, decline_top_up, enter_lot, finish_lot, list_codes, person,
-  propose_top_up, refusal, sign_top_up, with_drafted_lot, with_released_lot, with_server,
+  add_drafted_lot, add_released_lot, approve_navy, decline_top_up, draft_recipe, enter_lot,
+  finish_lot, list_codes, person, propose_top_up, refusal, sign_top_up, with_drafted_lot,
+  with_released_lot, with_server,
+}
+
+test "lots are listed by code, a page at a time" with scenarios {
+  with_server(() => {
+    _ = approve_navy()
+    for code in ["L-3", "L-1", "L-2"] { _ = enter_lot(code) }
+    _ = draft_recipe()
+
+    first = person("sue").get("/lots?limit=2")
+    expect first.text_at("lots.0.status") == "drafted" and first.text_at("lots.1.code") == "L-2"
+    second = person("sue").get("/lots?from={first.text_at("next")}")
+    expect second.int_at("lots.size") == 1 and second.text_at("lots.0.code") == "L-3"
+  })
 }
 
 // L-1 has a waiting top-up, L-2 is only entered, L-3 is drafted, L-4 is released with one declined
