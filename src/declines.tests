@@ -1,4 +1,4 @@
-// Scenes about declining a top-up, in lot_routes.stet.
+// Scenes about declining a top-up, in top_up_routes.stet.
 import tasks
 import server/scenarios { Reply }
 import ./dyehouse {

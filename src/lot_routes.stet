@@ -1,18 +1,24 @@
-// The routes for lots. Each write reads, checks and saves its lot in one change, and changes run
-// one at a time, so two requests can't both pass a check that only one of them should.
+// The routes for a lot's own steps, from entering it to finishing or cancelling it.
+//
+// Each write reads, checks and saves its lot in one change, and changes run one at a time, so two
+// requests can't both pass a check that only one of them should.
+//
+// Each write claims that it touches one lot, when it's accepted, that it then stores what it was
+// sent, and that it replies with what it stored. Anything else is a failure or a 409, so a refusal
+// never looks like success, and the store discards its edits.
 import error
 import json { Json }
 import server/http { Request, Response, SignedIn }
 import server/verbs { Verbs }
 import ./access
-import ./lot { Decline, Finish, Lot, Outcome, Reason, Recipe, Seen, Status, declines_waiting }
+import ./lot { Finish, Lot, Outcome, Recipe, Seen, Status, declines_waiting }
 import ./lot_list_routes { fits }
 import ./lot_views
 import ./recipe { Doses, FabricWeight, Fault, Grams }
-import ./refusal { gives_room, names_faults }
+import ./refusal { names_faults }
 import ./shade { Code, DyeName }
 import ./signature { Role, Signature }
-import ./state { State, database }
+import ./state { State, changes_only, database }
 
 pub fn add_routes(edit router: http.Router<Text>) {
   router.read("GET /lots/:code", show)
@@ -20,9 +26,6 @@ pub fn add_routes(edit router: http.Router<Text>) {
   router.write("PUT /lots/:code", correct)
   router.write("PUT /lots/:code/recipe", draft)
   router.write("POST /lots/:code/release", release)
-  router.write("POST /lots/:code/top-ups", propose)
-  router.write("POST /lots/:code/top-ups/:number/sign", sign)
-  router.write("POST /lots/:code/top-ups/:number/decline", decline)
   router.write("POST /lots/:code/finish", finish)
 }
 
@@ -37,22 +40,9 @@ fn show(_: SignedIn<Text>, request: Request, code: Code) -> lot_views.Detail {
   })
 }
 
-// Each write claims that it touches one lot, when it's accepted, that it then stores what it was
-// sent, and that it replies with what it stored. Anything else is a failure or a 409, so a refusal
-// never looks like success, and the store discards its edits.
-spec fn changes_only(code: Code, before: State, after: State) -> Bool {
-  after.lots.differs_only_at(before.lots, code) and identical(after.shades, before.shades)
-}
-
 spec fn sends_lot(reply: Response, state: State, code: Code) -> Bool {
   state.lots.row(code) is some(lot) and reply.bytes() is some(sent) and any view: lot_views.Detail {
     json.spells(sent, view) and lot_views.shows_lot(view, state, code, lot)
-  }
-}
-
-spec fn sends_top_up(reply: Response, lot: Lot, number: Int) -> Bool {
-  reply.bytes() is some(sent) and any view: lot_views.TopUpView {
-    json.spells(sent, view) and lot_views.shows_top_up(view, lot, number)
   }
 }
 
@@ -119,9 +109,9 @@ fn check_shade(state: State, code: Code) {
   }
 }
 
-data DosesForm is Json { dyes: Doses }
+data DraftForm is Json { dyes: Doses }
 
-fn draft(caller: SignedIn<Text>, request: Request, code: Code, form: DosesForm) -> Response {
+fn draft(caller: SignedIn<Text>, request: Request, code: Code, form: DraftForm) -> Response {
   database.write(request, caller, (state, tx) => {
     claim changes_only(code, old state, state)
     claim if succeeds { result.status is 200 | 409 }
@@ -193,127 +183,6 @@ fn release(caller: SignedIn<Text>, request: Request, code: Code, seen: Seen) -> 
     lot.release(seen, shade, signed) catch refusal { return refusal.response() }
     state.lots.put(code, lot)
     http.json_of(200, lot_views.detail(state, code, lot))
-  })
-}
-
-fn propose(caller: SignedIn<Text>, request: Request, code: Code, form: DosesForm) -> Response {
-  database.write(request, caller, (state, tx) => {
-    claim changes_only(code, old state, state)
-    claim if succeeds { result.status is 201 | 409 }
-    claim (succeeds and result.status == 201)
-      == (tx.role == Role.colorist.number
-        and (old state).lots.row(code) is some(was)
-        and was.is_valid_proposal(form.dyes, caller.id))
-    claim if succeeds and result.status == 201 and (old state).lots.row(code) is some(was) {
-      state.lots.row(code) is some(now)
-        and now.top_ups.size == was.top_ups.size + 1
-        and now.top_ups.last()?.dyes == form.dyes
-        and now.top_ups.last()?.proposed.by == caller.id
-        and sends_top_up(result, now, now.top_ups.size)
-    }
-
-    // When it has only the recipe's dyes but doesn't fit, the reply says how much would.
-    claim if tx.role == Role.colorist.number
-        and (old state).lots.row(code) is some(was)
-        and was.released is not none
-        and was.finished is none
-        and was.recipe is some(kept)
-        and (every name, _ in form.dyes { kept.dyes.has(name) })
-        and not was.has_room_for(form.dyes) {
-      succeeds and gives_room(result, was.spare_micrograms())
-    }
-
-    proposed = access.sign_as(:colorist, caller, tx)
-    var lot = error.found(state.lots.get(code))
-    number = lot.propose(form.dyes, proposed) catch refusal { return refusal.response() }
-    state.lots.put(code, lot)
-    http.json_of(201, lot_views.top_up(lot, number))
-  })
-}
-
-fn sign(caller: SignedIn<Text>, request: Request, code: Code, number: Int) -> Response {
-  database.write(request, caller, (state, tx) => {
-    claim changes_only(code, old state, state)
-    claim if succeeds { result.status is 200 | 409 }
-    claim (succeeds and result.status == 200)
-      == (tx.role == Role.supervisor.number
-        and (old state).lots.row(code) is some(was)
-        and 1 <= number <= was.top_ups.size
-        and was.top_ups[number - 1].is_waiting()
-        and was.has_room_for(was.top_ups[number - 1].dyes)
-        and not was.top_ups[number - 1].proposed.is_by(caller.id))
-    claim if succeeds and result.status == 200 and (old state).lots.row(code) is some(was) {
-      state.lots.row(code) is some(now)
-        and sends_top_up(result, now, number)
-        and every at, each in was.top_ups {
-          if at == number - 1 {
-            now.top_ups.get(at)?.signed?.by == caller.id
-          } else {
-            now.top_ups.get(at) == each
-          }
-        }
-    }
-
-    // When the cap is all that stands in the way, the reply says how much room there is.
-    claim if tx.role == Role.supervisor.number
-        and (old state).lots.row(code) is some(was)
-        and 1 <= number <= was.top_ups.size
-        and was.top_ups[number - 1].is_waiting()
-        and not was.has_room_for(was.top_ups[number - 1].dyes) {
-      succeeds and gives_room(result, was.spare_micrograms())
-    }
-
-    signed = access.sign_as(:supervisor, caller, tx)
-    var lot = error.found(state.lots.get(code))
-    if not (1 <= number <= lot.top_ups.size) { fail error.not_found() }
-    lot.sign(number, signed) catch refusal { return refusal.response() }
-    state.lots.put(code, lot)
-    http.json_of(200, lot_views.top_up(lot, number))
-  })
-}
-
-data DeclineForm is Json { reason: Reason }
-
-fn decline(
-  caller: SignedIn<Text>,
-  request: Request,
-  code: Code,
-  number: Int,
-  form: DeclineForm,
-) -> Response {
-  database.write(request, caller, (state, tx) => {
-    claim changes_only(code, old state, state)
-    claim if succeeds { result.status is 200 | 409 }
-    claim (succeeds and result.status == 200)
-      == ((old state).lots.row(code) is some(was)
-        and 1 <= number <= was.top_ups.size
-        and was.top_ups[number - 1].is_waiting()
-        and (tx.role == Role.supervisor.number
-          or (tx.role == Role.colorist.number
-            and was.top_ups[number - 1].proposed.is_by(caller.id))))
-    claim if succeeds and result.status == 200 and (old state).lots.row(code) is some(was) {
-      state.lots.row(code) is some(now)
-        and sends_top_up(result, now, number)
-        and every at, each in was.top_ups {
-          if at == number - 1 {
-            now.top_ups.get(at)?.declined is some(declined)
-              and declined.reason == form.reason
-              and declined.by == caller.id
-          } else {
-            now.top_ups.get(at) == each
-          }
-        }
-    }
-
-    var lot = error.found(state.lots.get(code))
-    if not (1 <= number <= lot.top_ups.size) { fail error.not_found() }
-    Signature { by, at } = access.sign_decline(lot.top_ups[number - 1].proposed, caller, tx)
-    lot.decline(number, Decline { by, at, reason: form.reason }) catch refusal {
-      return refusal.response()
-    }
-
-    state.lots.put(code, lot)
-    http.json_of(200, lot_views.top_up(lot, number))
   })
 }
 

@@ -11,6 +11,7 @@ import ./lot_list_routes
 import ./lot_routes
 import ./shade_routes
 import ./state { State, database }
+import ./top_up_routes
 
 // A route's claims are about what it passes to `database.write`. This carries them on to its reply,
 // so no route says that a write was done when it was refused, or when the disk failed.
@@ -24,6 +25,7 @@ fn add_routes(edit router: http.Router<Text>) {
   shade_routes.add_routes(edit router)
   lot_list_routes.add_routes(edit router)
   lot_routes.add_routes(edit router)
+  top_up_routes.add_routes(edit router)
   router.health("/healthz", () => true)
 }
 

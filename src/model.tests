@@ -497,7 +497,7 @@ test "the server agrees with a plain ledger" (seed: u64) with scenarios {
   _ = compare_with_server(seed)
 }
 
-// A lot with too many top-ups takes more steps than a run has, so top_ups.tests has that one.
+// A lot with too many top-ups takes more steps than a run has, so top_up_routes.tests has that.
 test "one run of the plain ledger meets each kind of refusal" with scenarios {
   expect compare_with_server(1).keys().sorted() == [
     "a shade's 404 not_found",

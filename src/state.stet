@@ -3,7 +3,7 @@ import server/saved_state { Tx }
 import server/store
 import ./lot { Lot, TopUp }
 import ./recipe
-import ./shade { Shade }
+import ./shade { Code, Shade }
 import ./signature { Role, Signature, account_id }
 
 pub type State {
@@ -33,6 +33,11 @@ pub const database = saved_state.Database<State>.new()
 
 pub fn State.latest_shade(self, lot: Lot) -> Shade {
   @shades.get(lot.shade) else panic("a lot's shade exists, and is never removed")
+}
+
+// Whether everything but this lot is as it was.
+pub spec fn changes_only(code: Code, before: State, after: State) -> Bool {
+  after.lots.differs_only_at(before.lots, code) and identical(after.shades, before.shades)
 }
 
 pub State is saved_state.Stored {

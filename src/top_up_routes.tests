@@ -1,4 +1,3 @@
-// Scenes about the routes for top-ups, in lot_routes.stet.
 import tasks
 import server/scenarios { Reply }
 import ./dyehouse {
