@@ -11,7 +11,7 @@ import ./recipe { Doses }
 import ./refusal { gives_room }
 import ./shade { Code }
 import ./signature { Role, Signature }
-import ./state { changes_only, database }
+import ./state { State, changes_only, database }
 
 pub fn add_routes(edit router: http.Router<Text>) {
   router.write("POST /lots/:code/top-ups", propose)
@@ -62,6 +62,18 @@ fn propose(caller: SignedIn<Text>, request: Request, code: Code, form: ProposalF
   })
 }
 
+// Returns the lot, or fails with 404 if there's no such lot or it has no such top-up.
+fn lot_with_top_up(state: State, code: Code, number: Int) -> Lot {
+  claim succeeds == (state.lots.row(code) is some(kept) and 1 <= number <= kept.top_ups.size)
+  claim if succeeds {
+    state.lots.row(code) is some(kept) and identical(result, kept)
+  }
+
+  lot = error.found(state.lots.get(code))
+  if not (1 <= number <= lot.top_ups.size) { fail error.not_found() }
+  lot
+}
+
 fn sign(caller: SignedIn<Text>, request: Request, code: Code, number: Int) -> Response {
   database.write(request, caller, (state, tx) => {
     claim changes_only(code, old state, state)
@@ -95,8 +107,7 @@ fn sign(caller: SignedIn<Text>, request: Request, code: Code, number: Int) -> Re
     }
 
     signed = access.sign_as(:supervisor, caller, tx)
-    var lot = error.found(state.lots.get(code))
-    if not (1 <= number <= lot.top_ups.size) { fail error.not_found() }
+    var lot = lot_with_top_up(state, code, number)
     lot.sign(number, signed) catch refusal { return refusal.response() }
     state.lots.put(code, lot)
     http.json_of(200, lot_views.top_up(lot, number))
@@ -136,8 +147,7 @@ fn decline(
         }
     }
 
-    var lot = error.found(state.lots.get(code))
-    if not (1 <= number <= lot.top_ups.size) { fail error.not_found() }
+    var lot = lot_with_top_up(state, code, number)
     Signature { by, at } = access.sign_decline(lot.top_ups[number - 1].proposed, caller, tx)
     lot.decline(number, Decline { by, at, reason: form.reason }) catch refusal {
       return refusal.response()
