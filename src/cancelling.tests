@@ -66,7 +66,7 @@ test "a supervisor may cancel her own draft, which needn't match" with scenarios
   })
 }
 
-test "a cancel needs a supervisor, a lot and 0 grams, and can be retried" with scenarios {
+test "a cancel needs a supervisor, a lot and 0 grams" with scenarios {
   with_drafted_lot(() => {
     expect refusal(cancel_lot("cora")) == "403 wrong_role"
     expect cancel_lot(code: "L-9").status() == 404
@@ -77,9 +77,6 @@ test "a cancel needs a supervisor, a lot and 0 grams, and can be retried" with s
 
     expect refusal(finish_lot(each("passed", "failed"), "0")) == "409 not_released"
     expect read_lot().text_at("status") == "drafted"
-
-    replies = [0, 1].map(_ => cancel_lot(key: "k"))
-    expect replies.all(reply => reply.status() == 200) and replies[0].body == replies[1].body
   })
 }
 

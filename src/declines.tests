@@ -49,14 +49,6 @@ test "a declined top-up can be proposed again, and a supervisor may decline her 
   })
 }
 
-test "a colorist who is listed under another spelling still declines her own" with scenarios {
-  with_released_lot(() => {
-    _ = propose_top_up(`"Blue":100`)
-    relist("cora", :colorist, "Cora")
-    expect decline_top_up(1, "cora").status() == 200
-  })
-}
-
 test "not_yours comes after a 404 and before a 409, and already_declined before over_cap"
     with scenarios {
   with_released_lot(() => {
@@ -85,14 +77,6 @@ test "a reason has 1 to 200 bytes, and no space at either end" with scenarios {
     }
 
     expect decline_top_up(1, reason: longest).text_at("declined.reason") == longest
-  })
-}
-
-test "a decline that's retried with its key gets its first reply" with scenarios {
-  with_released_lot(() => {
-    _ = propose_top_up(`"Blue":100`)
-    replies = [0, 1].map(_ => decline_top_up(1, "cora", key: "k"))
-    expect replies.all(reply => reply.status() == 200) and replies[0].body == replies[1].body
   })
 }
 

@@ -203,3 +203,9 @@ pub fn list_codes(filter: Str, limit: Int = 50) -> List<Text> {
 
 // A reply's status and error code, as in "403 wrong_role".
 pub fn refusal(reply: Reply) -> Text { "{reply.status()} {reply.text_at("error")}" }
+
+// The number of the waiting top-up that a proposal was refused for.
+pub fn repeated_number(reply: Reply) -> Int {
+  expect refusal(reply) == "409 already_proposed"
+  reply.int_at("number")
+}

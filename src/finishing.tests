@@ -75,9 +75,7 @@ test "a finish needs a supervisor, both fields and a released lot" with scenario
     expect drafted.status() == 200 and not drafted.contains("bath_grams")
     expect refusal(finish_lot("failed", "5", code: "L-2")) == "409 not_released"
 
-    replies = [0, 1].map(_ => finish_lot("failed", "0", key: "k"))
-    expect replies.all(reply => reply.status() == 200) and replies[0].body == replies[1].body
-
+    expect finish_lot("failed", "0").status() == 200
     listed = person("sue").get("/lots")
     expect listed.text_at("lots.0.outcome") == "failed"
     expect not listed.json_at("lots.1").contains("outcome")

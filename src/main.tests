@@ -2,7 +2,7 @@
 import tasks
 import server/access_test { Customer }
 import server/request_search
-import server/scenarios { Reply, power_loss, start }
+import server/scenarios { power_loss, start }
 import ./dyehouse {
   add_drafted_lot, add_released_lot, correct_lot, decline_top_up, deeper_navy, draft_recipe,
   enter_lot, finish_lot, good_recipe, navy, person, propose_top_up, read_lot, refusal, release_lot,
@@ -137,14 +137,6 @@ test "whatever fails, an acknowledged decline or finish is kept, and a finish is
     if declined.end is :status(200) { expect lot.json_at("top_ups.0") == declined.body }
     if finished.end is :status(200) { expect lot.body == finished.body }
     expect (lot.text_at("status") == "finished") == (lot.text_at("top_ups.1.status") == "declined")
-  })
-}
-
-test "whatever fails, a proposal that's retried with its key is recorded once" with scenarios {
-  with_released_lot(() => {
-    _ = simulate(() => propose_top_up(`"Blue":1`, key: "k"))
-    expect propose_top_up(`"Blue":1`, key: "k").status() == 201
-    expect read_lot().int_at("top_ups.size") == 1
   })
 }
 

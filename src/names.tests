@@ -1,7 +1,26 @@
-// Scenes about which names count as one person.
-import server/scenarios { Reply }
+// Scenes in which a respelled name is still one person. retries.tests has those about their keys,
+// and signature.tests says which names count as one.
+import server/scenarios
 import ./dyehouse {
-  add_drafted_lot, propose_top_up, refusal, release_lot, relist, sign_top_up, with_released_lot,
+  add_drafted_lot, decline_top_up, propose_top_up, refusal, release_lot, relist, repeated_number,
+  sign_top_up, with_released_lot,
+}
+
+test "a colorist who is listed under another spelling still can't repeat a proposal"
+    with scenarios {
+  with_released_lot(() => {
+    _ = propose_top_up(`"Blue":100`)
+    relist("cora", :colorist, "Cora")
+    expect repeated_number(propose_top_up(`"Blue":100`)) == 1
+  })
+}
+
+test "a colorist who is listed under another spelling still declines her own" with scenarios {
+  with_released_lot(() => {
+    _ = propose_top_up(`"Blue":100`)
+    relist("cora", :colorist, "Cora")
+    expect decline_top_up(1, "cora").status() == 200
+  })
 }
 
 test "someone with a Turkish name is one person in either case" with scenarios {

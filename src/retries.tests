@@ -2,10 +2,59 @@
 import tasks
 import server/scenarios { Reply }
 import ./dyehouse {
-  add_drafted_lot, good_recipe, navy, person, propose_top_up, read_lot, refusal, relist, revising,
-  sign_top_up, with_released_lot,
+  add_drafted_lot, decline_top_up, finish_lot, good_recipe, navy, person, propose_top_up, read_lot,
+  refusal, relist, repeated_number, revising, sign_top_up, with_released_lot,
 }
 import ./signature { Role }
+
+test "a retry gets its first reply if that was a success, and is otherwise judged afresh"
+    with scenarios {
+  with_released_lot(() => {
+    dose = `"Blue":100`
+    taken = propose_top_up(dose, key: "first")
+    expect repeated_number(propose_top_up(dose, key: "second")) == 1
+
+    expect sign_top_up(1).status() == 200
+    expect propose_top_up(dose, key: "first").body == taken.body
+    retried = propose_top_up(dose, key: "second")
+    expect retried.status() == 201 and retried.int_at("number") == 2
+  })
+}
+
+test "a proposal that's retried with its key isn't refused as a copy of itself" with scenarios {
+  with_released_lot(() => {
+    expect propose_top_up(`"Blue":100`).int_at("number") == 1
+    for _ in 0..2 {
+      reply = propose_top_up(`"Red":10`, key: "k")
+      expect reply.status() == 201 and reply.int_at("number") == 2
+    }
+  })
+}
+
+test "whatever fails, a proposal that's retried with its key is recorded once" with scenarios {
+  with_released_lot(() => {
+    _ = simulate(() => propose_top_up(`"Blue":1`, key: "k"))
+    expect propose_top_up(`"Blue":1`, key: "k").status() == 201
+    expect read_lot().int_at("top_ups.size") == 1
+  })
+}
+
+test "a decline that's retried with its key gets its first reply" with scenarios {
+  with_released_lot(() => {
+    _ = propose_top_up(`"Blue":100`)
+    replies = [0, 1].map(_ => decline_top_up(1, "cora", key: "k"))
+    expect replies.all(reply => reply.status() == 200) and replies[0].body == replies[1].body
+  })
+}
+
+test "a finish or a cancel that's retried with its key gets its first reply" with scenarios {
+  with_released_lot(() => {
+    add_drafted_lot("L-2")
+    (outcome, code) = each(("failed", "L-1"), ("cancelled", "L-2"))
+    replies = [0, 1].map(_ => finish_lot(outcome, "0", code: code, key: "k"))
+    expect replies.all(reply => reply.status() == 200) and replies[0].body == replies[1].body
+  })
+}
 
 // A new top-up's number and proposer, as in "1 by cora".
 fn added(reply: Reply) -> Text {

@@ -1,8 +1,9 @@
 import tasks
-import server/scenarios { Reply }
+import server/scenarios
 import ./dyehouse {
   decline_top_up, deeper_navy, finish_lot, navy, person, propose_top_up, read_lot, refusal,
-  release_lot, relist, revise_navy, sign_top_up, with_drafted_lot, with_released_lot,
+  release_lot, relist, repeated_number, revise_navy, sign_top_up, with_drafted_lot,
+  with_released_lot,
 }
 
 test "a proposed top-up is on record, and doesn't count yet" with scenarios {
@@ -179,12 +180,6 @@ test "her own top-up that no longer fits is refused for the cap" with scenarios 
   })
 }
 
-// The number of the waiting top-up that a proposal was refused for.
-fn repeated_number(reply: Reply) -> Int {
-  expect refusal(reply) == "409 already_proposed"
-  reply.int_at("number")
-}
-
 test "a colorist can't repeat a proposal while it's waiting" with scenarios {
   with_released_lot(() => {
     dose = `"Blue":100,"Red":20`
@@ -212,12 +207,6 @@ test "of twenty copies of a proposal that are sent at once, one is taken" with s
     }
 
     expect read_lot().int_at("top_ups.size") == 1
-
-    // A retry with a key isn't refused, but gets its first reply.
-    for _ in 0..2 {
-      reply = propose_top_up(`"Red":10`, key: "k")
-      expect reply.status() == 201 and reply.int_at("number") == 2
-    }
   })
 }
 
@@ -229,28 +218,5 @@ test "a repeat that no longer fits is refused for the cap" with scenarios {
 
     refused = propose_top_up(`"Blue":200`)
     expect refusal(refused) == "409 over_cap" and refused.json_at("room_grams") == "150.000000"
-  })
-}
-
-test "a colorist who is listed under another spelling still can't repeat a proposal"
-    with scenarios {
-  with_released_lot(() => {
-    _ = propose_top_up(`"Blue":100`)
-    relist("cora", :colorist, "Cora")
-    expect repeated_number(propose_top_up(`"Blue":100`)) == 1
-  })
-}
-
-test "a retry gets its first reply if that was a success, and is otherwise judged afresh"
-    with scenarios {
-  with_released_lot(() => {
-    dose = `"Blue":100`
-    taken = propose_top_up(dose, key: "first")
-    expect repeated_number(propose_top_up(dose, key: "second")) == 1
-
-    expect sign_top_up(1).status() == 200
-    expect propose_top_up(dose, key: "first").body == taken.body
-    retried = propose_top_up(dose, key: "second")
-    expect retried.status() == 201 and retried.int_at("number") == 2
   })
 }
