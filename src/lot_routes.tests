@@ -1,10 +1,12 @@
 import tasks
 import server/scenarios
 import ./dyehouse {
-  approve_navy, cancel_lot, correct_lot, deeper_navy, draft_recipe, enter_lot, good_recipe, navy,
-  person, read_lot, refusal, release_lot, relist, revise_latest, revise_navy, with_drafted_lot,
-  with_server,
+  approve_navy, cancel_lot, correct_lot, decline_top_up, deeper_navy, draft_recipe, enter_lot,
+  finish_lot, good_recipe, list_codes, navy, person, propose_top_up, read_lot, refusal, release_lot,
+  relist, revise_latest, revise_navy, sign_top_up, with_drafted_lot, with_released_lot, with_server,
 }
+
+// Entering, correcting and drafting a lot.
 
 test "a new lot shows what its shade comes to for its weight" with scenarios {
   with_server(() => {
@@ -99,6 +101,14 @@ test "a draft has up to 32 dyes, with up to 80 bytes in a name" with scenarios {
     expect read_lot().int_at("version") == 4
   })
 }
+
+test "a dye that's given twice is refused, however it's escaped" with scenarios {
+  with_drafted_lot(() => {
+    expect draft_recipe(`{"dyes":{"Blue":9000,"\u0042lue":2000,"Red":500}}`).status() == 400
+  })
+}
+
+// Releasing a lot.
 
 test "a supervisor releases a recipe that matches, once" with scenarios {
   with_drafted_lot(() => {
@@ -198,12 +208,6 @@ test "a release at the same time as a revision is judged by one shade, and keeps
       expect refusal(released) == "409 shade_changed"
       expect lot.text_at("status") == "drafted" and lot.int_at("shade_revision") == 2
     }
-  })
-}
-
-test "a dye that's given twice is refused, however it's escaped" with scenarios {
-  with_drafted_lot(() => {
-    expect draft_recipe(`{"dyes":{"Blue":9000,"\u0042lue":2000,"Red":500}}`).status() == 400
   })
 }
 
@@ -364,5 +368,253 @@ test "a lot shows who approved the revision that it's held to" with scenarios {
     }
 
     expect not person("colin").get("/lots").contains("approved")
+  })
+}
+
+// Finishing a lot as passed or failed.
+
+test "a lot is finished at the total that was read, and then never changes" with scenarios {
+  with_released_lot(() => {
+    released = read_lot().json_at("released")
+    _ = propose_top_up(`"Blue":160,"Red":40`)
+    _ = propose_top_up(`"Red":30`, "colin")
+    signed = sign_top_up(1, "sam")
+    for grams in ["0", "199.999999", "200.000001", "230", "-200"] {
+      expect refusal(finish_lot("passed", grams)) == "409 lot_changed"
+    }
+
+    expect read_lot().text_at("top_ups.1.status") == "waiting"
+
+    scenarios.wait(3h)
+    lot = finish_lot("passed", "200.0")
+    expect lot.status() == 200 and lot.text_at("status") == "finished"
+    expect lot.text_at("finished.by") == "sue" and lot.is_time_near("finished.at", 0s)
+    expect lot.text_at("finished.outcome") == "passed"
+    expect lot.int_at("version") == 2 and lot.json_at("released") == released
+    expect lot.json_at("bath_grams") == `{"Blue":2160.000000,"Red":540.000000}`
+    expect lot.json_at("top_ups.0") == signed.body and lot.text_at("top_ups.1.status") == "declined"
+    expect lot.text_at("top_ups.1.declined.by") == "sue"
+    expect lot.text_at("top_ups.1.declined.at") == lot.text_at("finished.at")
+    expect lot.text_at("top_ups.1.declined.reason") == "lot finished"
+
+    for reply in [
+      sign_top_up(1, "sam"),
+      sign_top_up(2, "sam"),
+      finish_lot("failed", "200", "sam"),
+      finish_lot("failed", "0", "sam"),
+      decline_top_up(1),
+      decline_top_up(2, "colin"),
+      propose_top_up(`"Green":1`),
+      propose_top_up(`"Blue":301`),
+    ] {
+      expect refusal(reply) == "409 lot_finished"
+    }
+
+    for reply in [draft_recipe(), correct_lot(kg: "200"), release_lot(2)] {
+      expect refusal(reply) == "409 already_released"
+    }
+
+    expect refusal(decline_top_up(2, "cora")) == "403 not_yours"
+    expect sign_top_up(3).status() == 404 and decline_top_up(3).status() == 404
+
+    expect revise_navy(deeper_navy, by: "sam").status() == 200
+    scenarios.start([])
+    expect read_lot().body == lot.body
+  })
+}
+
+test "a finish needs a supervisor, both fields and a released lot" with scenarios {
+  with_released_lot(() => {
+    expect refusal(finish_lot("passed", "0", "cora")) == "403 wrong_role"
+    expect finish_lot("ok", "0").status() == 400
+    for body in [
+      `{"outcome":"passed"}`,
+      `{"topped_up_grams":0}`,
+      `{"outcome":"passed","topped_up_grams":null}`,
+    ] {
+      expect person("sue").post("/lots/L-1/finish", body).status() == 400
+    }
+
+    expect finish_lot("failed", "5", code: "L-2").status() == 404
+    expect not enter_lot("L-2").contains("bath_grams")
+    drafted = draft_recipe(code: "L-2")
+    expect drafted.status() == 200 and not drafted.contains("bath_grams")
+    expect refusal(finish_lot("failed", "5", code: "L-2")) == "409 not_released"
+
+    expect finish_lot("failed", "0").status() == 200
+    listed = person("sue").get("/lots")
+    expect listed.text_at("lots.0.outcome") == "failed"
+    expect not listed.json_at("lots.1").contains("outcome")
+  })
+}
+
+test "a supervisor may finish her own work, and an earlier decline keeps its reason"
+    with scenarios {
+  with_released_lot(() => {
+    for dyes in [`"Blue":100`, `"Red":100`] { _ = propose_top_up(dyes) }
+    declined = decline_top_up(1)
+    relist("cora", :supervisor, "Cora")
+    lot = finish_lot("passed", "0", "cora")
+    expect lot.text_at("finished.by") == "Cora" and lot.json_at("top_ups.0") == declined.body
+  })
+}
+
+test "of a sign-off and a finish at the same time, just one goes through" with scenarios {
+  with_released_lot(() => {
+    _ = propose_top_up(`"Blue":100`)
+    (signed, finished) = simulate(only: [], () => {
+      tasks.all(() => sign_top_up(1), () => finish_lot("passed", "0", "sam"))
+    })
+
+    lot = read_lot()
+    if signed.status() == 200 {
+      expect refusal(finished) == "409 lot_changed" and lot.text_at("status") == "released"
+    } else {
+      expect refusal(signed) == "409 lot_finished"
+      expect finished.status() == 200 and lot.body == finished.body
+      expect lot.json_at("bath_grams.Blue") == "2000.000000"
+    }
+  })
+}
+
+test "a proposal at the same time as a finish isn't left waiting" with scenarios {
+  with_released_lot(() => {
+    (proposed, finished) = simulate(only: [], () => {
+      tasks.all(() => propose_top_up(`"Blue":100`), () => finish_lot("passed", "0"))
+    })
+
+    expect finished.status() == 200 and read_lot().body == finished.body
+    if proposed.status() == 201 {
+      expect finished.text_at("top_ups.0.status") == "declined"
+    } else {
+      expect refusal(proposed) == "409 lot_finished" and finished.int_at("top_ups.size") == 0
+    }
+  })
+}
+
+// Cancelling a lot.
+
+test "a cancelled lot is finished, waits for nobody, and is otherwise as it was" with scenarios {
+  with_drafted_lot(() => {
+    expect list_codes("waiting=true") == ["L-1"]
+    drafted = read_lot()
+
+    scenarios.wait(3h)
+    lot = cancel_lot()
+    expect lot.status() == 200 and lot.text_at("status") == "finished"
+    expect lot.text_at("finished.by") == "sue" and lot.is_time_near("finished.at", 0s)
+    expect lot.text_at("finished.outcome") == "cancelled" and lot.int_at("version") == 2
+    expect lot.json_at("recipe.dyes") == `{"Blue":2000.000000,"Red":500.000000}`
+    expect not lot.contains("released") and not lot.contains("bath_grams")
+    expect lot.body.replace(`"finished":` + lot.json_at("finished") + ",", "")
+      == drafted.body.replace(`"status":"drafted"`, `"status":"finished"`)
+
+    if each(false, true) { scenarios.start([]) }
+    expect read_lot().body == lot.body
+    for filter in ["waiting=true", "status=drafted"] { expect list_codes(filter).is_empty() }
+    for filter in ["status=finished", "waiting=false", "status=finished&waiting=false"] {
+      expect list_codes(filter) == ["L-1"]
+      expect person("cora").get("/lots?{filter}").text_at("lots.0.outcome") == "cancelled"
+    }
+  })
+}
+
+test "a cancelled lot keeps the targets and cap that it last showed" with scenarios {
+  with_drafted_lot(() => {
+    expect revise_navy(deeper_navy).int_at("revision") == 2
+    lot = cancel_lot()
+    expect lot.int_at("shade_revision") == 2 and lot.json_at("cap_grams") == "1000.000000"
+    expect lot.json_at("targets.Blue.grams") == "3000.000000"
+
+    expect revise_navy(navy, 2).int_at("revision") == 3
+    if each(false, true) { scenarios.start([]) }
+    expect read_lot().body == lot.body
+  })
+}
+
+test "a lot with no draft can be cancelled, and its code stays taken" with scenarios {
+  with_drafted_lot(() => {
+    expect enter_lot("L-2", kg: "50", by: "colin").status() == 201
+    lot = cancel_lot("sam", "L-2")
+    expect lot.status() == 200 and lot.int_at("version") == 1 and not lot.contains("recipe")
+    expect list_codes("status=entered").is_empty() and list_codes("status=finished") == ["L-2"]
+
+    expect refusal(release_lot(1, "sam", code: "L-2")) == "409 lot_finished"
+    expect refusal(enter_lot("L-2", kg: "50", by: "colin")) == "409 lot_exists"
+  })
+}
+
+test "a supervisor may cancel her own draft, which needn't match" with scenarios {
+  with_drafted_lot(() => {
+    expect draft_recipe(`{"dyes":{"Blue":9000}}`).status() == 200
+    relist("cora", :supervisor)
+    lot = cancel_lot("cora")
+    expect lot.status() == 200 and lot.int_at("version") == 3
+  })
+}
+
+test "a cancel needs a supervisor, a lot and 0 grams" with scenarios {
+  with_drafted_lot(() => {
+    expect refusal(cancel_lot("cora")) == "403 wrong_role"
+    expect cancel_lot(code: "L-9").status() == 404
+    expect person("sue").post("/lots/L-1/finish", `{"outcome":"cancelled"}`).status() == 400
+    for grams in ["5", "0.000001", "-0.000001"] {
+      expect refusal(finish_lot("cancelled", grams)) == "409 lot_changed"
+    }
+
+    expect refusal(finish_lot(each("passed", "failed"), "0")) == "409 not_released"
+    expect read_lot().text_at("status") == "drafted"
+  })
+}
+
+test "a cancelled lot takes no further step" with scenarios {
+  with_drafted_lot(() => {
+    lot = cancel_lot()
+    for reply in [
+      correct_lot(kg: "90"),
+      draft_recipe(`{"dyes":{"Blue":2010,"Red":500}}`),
+      propose_top_up(`"Blue":10`),
+      release_lot(2, "sam"),
+      release_lot(1, "sam", shade_revision: 2),
+      cancel_lot("sam"),
+      finish_lot("cancelled", "5", "sam"),
+      finish_lot("passed", "0", "sam"),
+    ] {
+      expect refusal(reply) == "409 lot_finished"
+    }
+
+    expect sign_top_up(1, "sam").status() == 404 and decline_top_up(1).status() == 404
+    expect refusal(cancel_lot("cora")) == "403 wrong_role"
+    expect refusal(correct_lot(kg: "90", shade: "INK")) == "422 unknown_shade"
+    expect read_lot().body == lot.body
+  })
+}
+
+test "a released lot can't be cancelled" with scenarios {
+  with_released_lot(() => {
+    for grams in ["0", "5"] {
+      expect refusal(finish_lot("cancelled", grams, "sam")) == "409 already_released"
+    }
+
+    lot = finish_lot("failed", "0", "sam")
+    expect lot.json_at("bath_grams") == `{"Blue":2000.000000,"Red":500.000000}`
+    expect refusal(cancel_lot()) == "409 lot_finished"
+    expect refusal(draft_recipe()) == "409 already_released"
+  })
+}
+
+test "of a release and a cancel at the same time, just one goes through" with scenarios {
+  with_drafted_lot(() => {
+    (released, cancelled) =
+      simulate(only: [], () => { tasks.all(() => release_lot(2), () => cancel_lot("sam")) })
+
+    lot = read_lot()
+    if released.status() == 200 {
+      expect refusal(cancelled) == "409 already_released" and lot.text_at("status") == "released"
+    } else {
+      expect refusal(released) == "409 lot_finished"
+      expect cancelled.status() == 200 and lot.body == cancelled.body
+      expect not lot.contains("released")
+    }
   })
 }
