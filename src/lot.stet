@@ -15,7 +15,15 @@ pub data Release { shade: Shade, signed: Signature }
 pub type Reason = Text
   where 1 <= it.size <= 200, unicode.trim(it) == it, "can't begin or end with a space"
 
+// A signature and a reason. It has the signature's fields as its own, because that's how declines
+// are saved and how clients read them. Holding a Signature would change what's on disk.
 pub data Decline is Json { by: Text, at: Moment, reason: Reason }
+
+pub fn Decline.new(signed: Signature, reason: Reason) -> Decline {
+  Decline { by: signed.by, at: signed.at, reason }
+}
+
+pub fn Decline.signature(self) -> Signature { Signature { by: @by, at: @at } }
 
 pub data TopUp {
   dyes: Doses,
@@ -35,7 +43,14 @@ pub type TopUps = List<TopUp> where it.size <= max_top_ups
 // A cancelled lot was never dyed.
 pub type Outcome = passed | failed | cancelled
 
+// A signature and an outcome. It has the signature's fields for the same reason as a Decline.
 pub data Finish is Json { by: Text, at: Moment, outcome: Outcome }
+
+pub fn Finish.new(signed: Signature, outcome: Outcome) -> Finish {
+  Finish { by: signed.by, at: signed.at, outcome }
+}
+
+pub fn Finish.signature(self) -> Signature { Signature { by: @by, at: @at } }
 
 pub type Lot {
   pub readonly shade: Code,
@@ -344,7 +359,7 @@ pub fn Lot.finish(edit self, seen_total: Grams, shade: Shade, finished: Finish) 
   if is_cancel and @released is not none { fail Refusal.already_released }
   if not is_cancel and @released is none { fail Refusal.finished_too_soon }
   if seen_total != @topped_up() { fail Refusal.total_changed }
-  declined = Decline { by: finished.by, at: finished.at, reason: "lot finished" }
+  declined = Decline(finished.signature(), "lot finished")
   for at in 0..@top_ups.size {
     if @top_ups[at].is_waiting() { @top_ups[at].declined = declined }
   }

@@ -17,7 +17,7 @@ import ./lot_views
 import ./recipe { Doses, FabricWeight, Fault, Grams }
 import ./refusal { names_faults }
 import ./shade { Code, DyeName }
-import ./signature { Role, Signature }
+import ./signature { Role }
 import ./state { State, changes_only, database }
 
 pub fn add_routes(edit router: http.Router<Text>) {
@@ -221,14 +221,10 @@ fn finish(caller: SignedIn<Text>, request: Request, code: Code, form: FinishForm
         and fits(now, :finished, false)
     }
 
-    Signature { by, at } = access.sign_as(:supervisor, caller, tx)
+    signed = access.sign_as(:supervisor, caller, tx)
     var lot = error.found(state.lots.get(code))
     shade = state.latest_shade(lot)
-    lot.finish(form.topped_up_grams, shade, Finish {
-      by,
-      at,
-      outcome: form.outcome,
-    }) catch refusal {
+    lot.finish(form.topped_up_grams, shade, Finish(signed, form.outcome)) catch refusal {
       return refusal.response()
     }
 

@@ -199,11 +199,10 @@ fn is_sign_off(was: TopUp, now: TopUp, tx: Tx) -> Bool {
 }
 
 fn is_decline(was: TopUp, now: TopUp, tx: Tx) -> Bool {
-  declined = now.declined else return false
-  signature = Signature { by: declined.by, at: declined.at }
+  signature = now.declined?.signature() else return false
   was.is_waiting()
     and (is_signed(signature, :supervisor, tx)
-      or (is_signed(signature, :colorist, tx) and was.proposed.is_by(declined.by)))
+      or (is_signed(signature, :colorist, tx) and was.proposed.is_by(signature.by)))
     and now.signed is none
     and now.dyes == was.dyes
     and now.proposed == was.proposed
@@ -252,7 +251,7 @@ fn adds_no_copy(was: Lot?, now: Lot?) -> Bool {
 fn is_supervisors_finish(was: Lot?, now: Lot?, tx: Tx) -> Bool {
   if was?.finished is not none { return true }
   finished = now?.finished else return true
-  is_signed(Signature { by: finished.by, at: finished.at }, :supervisor, tx)
+  is_signed(finished.signature(), :supervisor, tx)
 }
 
 fn is_sound_cancel(was: Lot?, now: Lot?, state: State) -> Bool {

@@ -266,7 +266,7 @@ test "a top-up's signature is never removed or replaced" {
   }
 }
 
-fn declined(name: Str) -> Decline { Decline { by: name, at: Moment.epoch(), reason: "a slip" } }
+fn declined(name: Str) -> Decline { Decline(signed(name), "a slip") }
 
 fn with_decline(decline: Decline, grams: Dose = 100) -> State {
   var state = with_proposal(grams)
@@ -420,7 +420,7 @@ test "stored copies can still be signed, and a repeat is told the lowest that's 
   }
 }
 
-fn passed(name: Str) -> Finish { Finish { by: name, at: Moment.epoch(), outcome: :passed } }
+fn passed(name: Str) -> Finish { Finish(signed(name), :passed) }
 
 test "a lot is finished by a supervisor, in their own name" {
   rule = "a lot is finished by a supervisor, in their own name"

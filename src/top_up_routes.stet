@@ -10,7 +10,7 @@ import ./lot_views
 import ./recipe { Doses }
 import ./refusal { gives_room }
 import ./shade { Code }
-import ./signature { Role, Signature }
+import ./signature { Role }
 import ./state { State, changes_only, database }
 
 pub fn add_routes(edit router: http.Router<Text>) {
@@ -148,11 +148,8 @@ fn decline(
     }
 
     var lot = lot_with_top_up(state, code, number)
-    Signature { by, at } = access.sign_decline(lot.top_ups[number - 1].proposed, caller, tx)
-    lot.decline(number, Decline { by, at, reason: form.reason }) catch refusal {
-      return refusal.response()
-    }
-
+    signed = access.sign_decline(lot.top_ups[number - 1].proposed, caller, tx)
+    lot.decline(number, Decline(signed, form.reason)) catch refusal { return refusal.response() }
     state.lots.put(code, lot)
     http.json_of(200, lot_views.top_up(lot, number))
   })
