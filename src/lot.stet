@@ -331,22 +331,16 @@ fn Lot.check_waiting(self, number: Int) {
   if @top_ups[number - 1].declined is not none { fail Refusal.already_declined }
 }
 
-// `seen_total` is what the signed top-ups came to when the supervisor read the lot. `shade` is
-// the latest revision, which a cancelled lot keeps.
-pub fn Lot.finish(edit self, seen_total: Grams, shade: Shade, finished: Finish) {
-  claim succeeds == (old self).can_finish(seen_total, finished.outcome)
+// Passes or fails a released lot. `seen_total` is what its signed top-ups came to when the
+// supervisor read it.
+pub fn Lot.finish(edit self, seen_total: Grams, outcome: Outcome, signed: Signature) {
+  require outcome != :cancelled
+
+  claim succeeds == (old self).can_finish(seen_total)
   claim if succeeds {
-    identical(self, Lot {
-      ..old self,
-      finished,
-      top_ups: @top_ups,
-      shade_at_cancel: @shade_at_cancel,
-    })
+    finished = Finish { by: signed.by, at: signed.at, outcome }
+    identical(self, Lot { ..old self, finished, top_ups: @top_ups })
       and declines_waiting(old @top_ups, @top_ups, finished)
-      and identical(
-        @shade_at_cancel,
-        if finished.outcome == :cancelled { some(shade) } else { none },
-      )
   }
 
   claim if fails { identical(self, old self) }
@@ -355,21 +349,17 @@ pub fn Lot.finish(edit self, seen_total: Grams, shade: Shade, finished: Finish) 
   claim @signed_micrograms() == (old self).signed_micrograms()
 
   if @finished is not none { fail Refusal.lot_finished }
-  is_cancel = finished.outcome == :cancelled
-  if is_cancel and @released is not none { fail Refusal.already_released }
-  if not is_cancel and @released is none { fail Refusal.finished_too_soon }
+  if @released is none { fail Refusal.finished_too_soon }
   if seen_total != @topped_up() { fail Refusal.total_changed }
-  declined = Decline(finished.signature(), "lot finished")
+  declined = Decline(signed, "lot finished")
   for at in 0..@top_ups.size {
     if @top_ups[at].is_waiting() { @top_ups[at].declined = declined }
   }
 
-  @finished = finished
-  if is_cancel { @shade_at_cancel = shade }
+  @finished = Finish(signed, outcome)
 }
 
-pub spec fn Lot.can_finish(self, seen_total: Grams, outcome: Outcome) -> Bool {
-  if outcome == :cancelled { return @is_open() and seen_total.units == 0 }
+pub spec fn Lot.can_finish(self, seen_total: Grams) -> Bool {
   @released is not none and @finished is none and seen_total.units == @signed_micrograms()
 }
 
@@ -388,6 +378,25 @@ pub spec fn declines_waiting(was: [TopUp], now: [TopUp], finished: Finish) -> Bo
     }
   }
 }
+
+// Closes a lot that was never released, and so has no top-ups. `shade` is the latest revision.
+pub fn Lot.cancel(edit self, seen_total: Grams, shade: Shade, signed: Signature) {
+  claim succeeds == (old self).can_cancel(seen_total)
+  claim if succeeds {
+    finished = Finish { by: signed.by, at: signed.at, outcome: :cancelled }
+    identical(self, Lot { ..old self, finished, shade_at_cancel: shade })
+  }
+
+  claim if fails { identical(self, old self) }
+
+  if @finished is not none { fail Refusal.lot_finished }
+  if @released is not none { fail Refusal.already_released }
+  if seen_total != 0 { fail Refusal.total_changed }
+  @finished = Finish(signed, :cancelled)
+  @shade_at_cancel = shade
+}
+
+pub spec fn Lot.can_cancel(self, seen_total: Grams) -> Bool { @is_open() and seen_total.units == 0 }
 
 pub spec fn Lot.has_room_for(self, dyes: Doses) -> Bool {
   @released is some(release)

@@ -11,7 +11,7 @@ import json { Json }
 import server/http { Request, Response, SignedIn }
 import server/verbs { Verbs }
 import ./access
-import ./lot { Finish, Lot, Outcome, Recipe, Seen, Status, declines_waiting }
+import ./lot { Lot, Outcome, Recipe, Seen, Status, declines_waiting }
 import ./lot_list_routes { fits }
 import ./lot_views
 import ./recipe { Doses, FabricWeight, Fault, Grams }
@@ -188,6 +188,7 @@ fn release(caller: SignedIn<Text>, request: Request, code: Code, seen: Seen) -> 
 
 data FinishForm is Json { outcome: Outcome, topped_up_grams: Grams }
 
+// Clients cancel a lot by this route too.
 fn finish(caller: SignedIn<Text>, request: Request, code: Code, form: FinishForm) -> Response {
   database.write(request, caller, (state, tx) => {
     claim changes_only(code, old state, state)
@@ -195,7 +196,12 @@ fn finish(caller: SignedIn<Text>, request: Request, code: Code, form: FinishForm
     claim (succeeds and result.status == 200)
       == (tx.role == Role.supervisor.number
         and (old state).lots.row(code) is some(was)
-        and was.can_finish(form.topped_up_grams, form.outcome))
+        and if form.outcome == :cancelled {
+          was.can_cancel(form.topped_up_grams)
+        } else {
+          was.can_finish(form.topped_up_grams)
+        })
+
     claim if succeeds and result.status == 200 and (old state).lots.row(code) is some(was) {
       state.lots.row(code) is some(now)
         and now.finished is some(finished)
@@ -223,8 +229,10 @@ fn finish(caller: SignedIn<Text>, request: Request, code: Code, form: FinishForm
 
     signed = access.sign_as(:supervisor, caller, tx)
     var lot = error.found(state.lots.get(code))
-    shade = state.latest_shade(lot)
-    lot.finish(form.topped_up_grams, shade, Finish(signed, form.outcome)) catch refusal {
+    match form.outcome {
+      :passed | :failed => lot.finish(form.topped_up_grams, form.outcome, signed)
+      :cancelled => lot.cancel(form.topped_up_grams, state.latest_shade(lot), signed)
+    } catch refusal {
       return refusal.response()
     }
 

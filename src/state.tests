@@ -420,34 +420,34 @@ test "stored copies can still be signed, and a repeat is told the lowest that's 
   }
 }
 
-fn passed(name: Str) -> Finish { Finish(signed(name), :passed) }
-
 test "a lot is finished by a supervisor, in their own name" {
   rule = "a lot is finished by a supervisor, in their own name"
-  for (caller, finished, expected) in [
-    ("sam", passed("sam"), ""),
-    ("sam", passed("sue"), rule),
-    ("cora", passed("cora"), rule),
-    ("sam", Finish { ..passed("sam"), at: Moment.epoch() + 1s }, rule),
+  for (caller, signature, expected) in [
+    ("sam", signed("sam"), ""),
+    ("sam", signed("sue"), rule),
+    ("cora", signed("cora"), rule),
+    ("sam", Signature { by: "sam", at: Moment.epoch() + 1s }, rule),
   ] {
-    expect broken_by_edit(caller, with_release(), lot => lot.finish(0, navy(1, "sue"), finished))
+    expect broken_by_edit(caller, with_release(), lot => lot.finish(0, :passed, signature))
       == expected
   }
 }
-
-fn cancelled(name: Str) -> Finish { Finish { ..passed(name), outcome: :cancelled } }
 
 test "a lot is cancelled by a supervisor, in their own name" {
   rule = "a lot is finished by a supervisor, in their own name"
-  for (caller, finished, expected) in [
-    ("sam", cancelled("sam"), ""),
-    ("sam", cancelled("sue"), rule),
-    ("cora", cancelled("cora"), rule),
+  for (caller, signature, expected) in [
+    ("sam", signed("sam"), ""),
+    ("sam", signed("sue"), rule),
+    ("cora", signed("cora"), rule),
   ] {
-    expect broken_by_edit(caller, with_draft(), lot => lot.finish(0, navy(1, "sue"), finished))
+    expect broken_by_edit(caller, with_draft(), lot => lot.cancel(0, navy(1, "sue"), signature))
       == expected
   }
 }
+
+fn passed(name: Str) -> Finish { Finish(signed(name), :passed) }
+
+fn cancelled(name: Str) -> Finish { Finish(signed(name), :cancelled) }
 
 test "a cancelled lot was never released, and keeps the latest shade" {
   rule = "a cancelled lot was never released, and keeps the latest shade"
@@ -457,20 +457,20 @@ test "a cancelled lot was never released, and keeps the latest shade" {
   }
 
   expect broken_by_edit("sam", with_draft(), lot => {
-    lot.finish(0, shade, cancelled("sam"))
+    lot.cancel(0, shade, signed("sam"))
     force_release(edit lot, Release { shade, signed: signed("sam") })
   }) == rule
 
   var revised = with_draft()
   revised.shades.put("NAVY", navy(2, "sue"))
-  expect broken_by_edit("sam", revised, lot => lot.finish(0, shade, cancelled("sam"))) == rule
+  expect broken_by_edit("sam", revised, lot => lot.cancel(0, shade, signed("sam"))) == rule
 }
 
 test "a cancelled lot isn't released or drafted afterwards" {
   rule = "a finished lot never changes"
   shade = navy(1, "sue")
   var before = with_draft()
-  change_lot(edit before, lot => lot.finish(0, shade, cancelled("sam")))
+  change_lot(edit before, lot => lot.cancel(0, shade, signed("sam")))
   release = Release { shade, signed: signed("sue") }
   expect broken_by_edit("sue", before, lot => force_release(edit lot, release)) == rule
   expect broken_by_edit("cora", before, lot => {
@@ -482,7 +482,7 @@ test "a cancelled lot isn't released or drafted afterwards" {
 test "a finished lot never changes" {
   rule = "a finished lot never changes"
   var before = with_proposal()
-  change_lot(edit before, lot => lot.finish(0, navy(1, "sue"), passed("sam")))
+  change_lot(edit before, lot => lot.finish(0, :passed, signed("sam")))
   for finished in [none, some(passed("sue")), some(Finish { ..passed("sam"), outcome: :failed })] {
     expect broken_by_edit("sam", before, lot => force_finish(edit lot, finished)) == rule
   }
