@@ -109,6 +109,11 @@ pub fn Lot.waits_for_supervisor(self) -> Bool {
   @status() == :drafted or @top_ups.any(each => each.is_waiting())
 }
 
+// The shade that this lot is held to for good, which is the copy that it took when it was released
+// or cancelled. It never has both, though they're saved apart. An open lot has none, and follows
+// the latest revision.
+pub fn Lot.held_shade(self) -> read Shade? { @released?.shade else @shade_at_cancel }
+
 // Whether it can still be corrected, drafted, released or cancelled.
 pub spec fn Lot.is_open(self) -> Bool { @released is none and @finished is none }
 

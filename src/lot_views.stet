@@ -101,7 +101,7 @@ pub fn detail(state: State, code: Str, lot: Lot) -> Detail {
       and result.topped_up_grams.units == 0
   }
 
-  shade = lot.released?.shade else lot.shade_at_cancel else state.latest_shade(lot)
+  shade = lot.held_shade() else state.latest_shade(lot)
   Detail {
     code,
     status: lot.status(),
