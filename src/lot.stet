@@ -187,7 +187,7 @@ pub fn Lot.release(edit self, seen: Seen, shade: Shade, signed: Signature) {
 
   @check_open()
   draft = @recipe else fail Refusal.no_recipe
-  if seen.version != @version { fail Refusal.lot_changed }
+  if seen.version != @version { fail Refusal.lot_changed(:version) }
   if seen.shade_revision != shade.revision { fail Refusal.shade_changed }
   faults = recipe.faults(draft.dyes, shade.dyes, @fabric_kg)
   prove every name, _ in faults {
@@ -233,7 +233,7 @@ pub fn Lot.propose(edit self, dyes: Doses, proposed: Signature) -> Int {
   claim if fails Refusal.already_proposed(number) { @is_first_copy(number, dyes, proposed.by) }
 
   if @finished is not none { fail Refusal.lot_finished }
-  (some(_), some(released_recipe)) = (@released, @recipe) else fail Refusal.not_released
+  (some(_), some(released_recipe)) = (@released, @recipe) else fail Refusal.not_released(:top_up)
   for name, _ in dyes {
     if not released_recipe.dyes.has(name) { fail Refusal.not_in_recipe(name) }
   }
@@ -354,8 +354,8 @@ pub fn Lot.finish(edit self, seen_total: Grams, outcome: Outcome, signed: Signat
   claim @signed_micrograms() == (old self).signed_micrograms()
 
   if @finished is not none { fail Refusal.lot_finished }
-  if @released is none { fail Refusal.finished_too_soon }
-  if seen_total != @topped_up() { fail Refusal.total_changed }
+  if @released is none { fail Refusal.not_released(:finish) }
+  if seen_total != @topped_up() { fail Refusal.lot_changed(:topped_up_grams) }
   declined = Decline(signed, "lot finished")
   for at in 0..@top_ups.size {
     if @top_ups[at].is_waiting() { @top_ups[at].declined = declined }
@@ -396,7 +396,7 @@ pub fn Lot.cancel(edit self, seen_total: Grams, shade: Shade, signed: Signature)
 
   if @finished is not none { fail Refusal.lot_finished }
   if @released is not none { fail Refusal.already_released }
-  if seen_total != 0 { fail Refusal.total_changed }
+  if seen_total != 0 { fail Refusal.lot_changed(:topped_up_grams) }
   @finished = Finish(signed, :cancelled)
   @shade_at_cancel = shade
 }
@@ -429,7 +429,7 @@ fn Lot.check_room(self, dyes: Doses) {
     every other: Doses { @has_room_for(other) == (micrograms(other) <= room.units) }
   }
 
-  release = @released else fail Refusal.not_released
+  release = @released else fail Refusal.not_released(:top_up)
   room = recipe.cap(release.shade.cap_percent_of_fabric, @fabric_kg) - @topped_up()
   if recipe.total(dyes) > room { fail Refusal.over_cap(room) }
 }

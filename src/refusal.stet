@@ -4,13 +4,14 @@ import server/http { Response }
 import ./recipe { Fault, Grams }
 import ./shade { DyeName }
 
+// Each case is named for the code that clients get.
 pub type Refusal =
   | already_released
   | no_recipe
-  | lot_changed
+  | lot_changed(StaleField)
   | shade_changed
   | recipe_mismatch(Map<DyeName, Fault>)
-  | not_released
+  | not_released(LaterStep)
   | not_in_recipe(DyeName)
   | over_cap(room: Grams)
   | already_proposed(number: Int)
@@ -18,9 +19,13 @@ pub type Refusal =
   | already_signed
   | already_declined
   | own_work
-  | finished_too_soon
-  | total_changed
   | lot_finished
+
+// What a supervisor said they read of a lot, which isn't what it has now.
+pub type StaleField = version | topped_up_grams
+
+// A step that has to wait for the release.
+pub type LaterStep = top_up | finish
 
 // It has the fields of the library's errors, which can't hold a dye's name, and then the details.
 data Body is Json {
@@ -39,9 +44,13 @@ pub fn Refusal.response(self) -> Response {
   body = match self {
     :already_released => Body { error: "already_released", message: "the recipe has been released" }
     :no_recipe => Body { error: "no_recipe", message: "the lot has no recipe yet" }
-    :lot_changed => Body {
+    :lot_changed(:version) => Body {
       error: "lot_changed",
       message: "that isn't the lot's latest version, so read it again",
+    }
+    :lot_changed(:topped_up_grams) => Body {
+      error: "lot_changed",
+      message: "that isn't what the lot's signed top-ups come to, so read it again",
     }
     :shade_changed => Body {
       error: "shade_changed",
@@ -52,7 +61,14 @@ pub fn Refusal.response(self) -> Response {
       message: dyes.map((name, fault) => describe(name, fault)).join("; "),
       dyes,
     }
-    :not_released => Body { error: "not_released", message: "only a released lot can be topped up" }
+    :not_released(:top_up) => Body {
+      error: "not_released",
+      message: "only a released lot can be topped up",
+    }
+    :not_released(:finish) => Body {
+      error: "not_released",
+      message: "only a released lot can be finished as passed or failed",
+    }
     :not_in_recipe(dye) => Body {
       error: "not_in_recipe",
       message: "{dye} isn't in the released recipe",
@@ -76,14 +92,6 @@ pub fn Refusal.response(self) -> Response {
     :own_work => Body {
       error: "own_work",
       message: "that's your own work, so another supervisor has to sign it",
-    }
-    :finished_too_soon => Body {
-      error: "not_released",
-      message: "only a released lot can be finished as passed or failed",
-    }
-    :total_changed => Body {
-      error: "lot_changed",
-      message: "that isn't what the lot's signed top-ups come to, so read it again",
     }
     :lot_finished => Body { error: "lot_finished", message: "the lot has been finished" }
   }
