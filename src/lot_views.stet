@@ -101,7 +101,8 @@ pub fn detail(state: State, code: Str, lot: Lot) -> Detail {
       and result.topped_up_grams.units == 0
   }
 
-  shade = lot.held_shade() else state.latest_shade(lot)
+  // Without `read`, this would copy the whole shade.
+  shade: read Shade = lot.held_shade() else state.latest_shade(lot)
   Detail {
     code,
     status: lot.status(),
