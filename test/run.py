@@ -21,6 +21,8 @@ CODE = "X" * 40
 PLAIN = "Z" * 40  # a shade with one dye
 LOT = f"/lots/{CODE}"
 DYES = [f"{number:02}".ljust(80, '"') for number in range(32)]  # JSON doubles each quote.
+LARGEST_RECIPE = {"dyes": dict.fromkeys(DYES, 200_000_000)}
+FIRST_DRAFT = {"version": 2, "shade_revision": 1}  # what a supervisor reads of a lot's first draft
 
 idle_connections = []
 
@@ -68,6 +70,37 @@ def doses(grams):
     return {"dyes": {dye: grams for dye in DYES}}
 
 
+def finish_form(outcome, topped_up_grams=0):
+    return {"outcome": outcome, "topped_up_grams": topped_up_grams}
+
+
+def list_codes(kind, query=""):
+    """Follows `next` to the end of the "lots" or the "shades". A page of large shades may end
+    before its limit, but one of lots may not."""
+    codes, cursor = [], ""
+    while cursor is not None:
+        page = expect(200, COLORIST, "GET", f"/{kind}?limit=200&from={cursor}&{query}")
+        codes += [line["code"] for line in page[kind]]
+        cursor = page.get("next")
+        assert kind == "shades" or cursor is None or len(page[kind]) == 200, "a page isn't full"
+    return codes
+
+
+def draft_lot(code, shade=CODE, fabric_kg=100_000, recipe=LARGEST_RECIPE):
+    """Enters and drafts a lot, which by default is the largest, and returns its path."""
+    path = f"/lots/{code}"
+    expect(201, COLORIST, "POST", "/lots", {"code": code, "shade": shade, "fabric_kg": fabric_kg})
+    expect(200, COLORIST, "PUT", f"{path}/recipe", recipe)
+    return path
+
+
+def release_lot(code, **entry):
+    """Does the same, and releases it."""
+    path = draft_lot(code, **entry)
+    expect(200, SUPERVISOR, "POST", f"{path}/release", FIRST_DRAFT)
+    return path
+
+
 def check_that_nobody_holds_both_roles():
     for colorists, supervisors in [
         (f"cora:{COLORIST}", f"cora:{SUPERVISOR}"),
@@ -95,16 +128,6 @@ def check_that_other_spellings_are_other_people():
                 expect(200, token, "GET", "/lots")
 
 
-def list_shades():
-    """A page of large rows ends before its limit, so this follows `next` to the end."""
-    codes, cursor = [], ""
-    while cursor is not None:
-        page = expect(200, COLORIST, "GET", f"/shades?limit=200&from={cursor}")
-        codes += [shade["code"] for shade in page["shades"]]
-        cursor = page.get("next")
-    return codes
-
-
 def release_the_largest_lot():
     widest = {"percent_of_fabric": 100, "tolerance_percent": 100}
     shade = {"dyes": {dye: widest for dye in DYES}, "cap_percent_of_fabric": 100}
@@ -113,15 +136,13 @@ def release_the_largest_lot():
         expect(201, SUPERVISOR, "PUT", f"/shades/{code}", shade)
     assert expect(409, SUPERVISOR, "PUT", f"/shades/{CODE}", shade)["error"] == "shade_exists"
     expect(200, SUPERVISOR, "PUT", "/shades/S-1", dict(shade, revision=1))
-    assert list_shades() == sorted(codes)
-    expect(201, COLORIST, "POST", "/lots", {"code": CODE, "shade": CODE, "fabric_kg": 100_000})
+    assert list_codes("shades") == sorted(codes)
 
     all_wrong = {"dyes": {dye.replace('"', "\\"): 1 for dye in DYES}}
-    expect(200, COLORIST, "PUT", f"{LOT}/recipe", all_wrong)
-    seen = {"version": 2, "shade_revision": 1}
-    assert len(expect(409, SUPERVISOR, "POST", f"{LOT}/release", seen)["dyes"]) == 64
+    draft_lot(CODE, recipe=all_wrong)
+    assert len(expect(409, SUPERVISOR, "POST", f"{LOT}/release", FIRST_DRAFT)["dyes"]) == 64
 
-    expect(200, COLORIST, "PUT", f"{LOT}/recipe", doses(200_000_000))
+    expect(200, COLORIST, "PUT", f"{LOT}/recipe", LARGEST_RECIPE)
     expect(200, SUPERVISOR, "POST", f"{LOT}/release", {"version": 3, "shade_revision": 1})
 
 
@@ -161,10 +182,7 @@ def race_for_the_cap():
 def fill_with_declines():
     """Takes a second lot to 200 top-ups, each with every dye, and finishes it with 50 waiting."""
     code = "Y" * 40
-    path = f"/lots/{code}"
-    expect(201, COLORIST, "POST", "/lots", {"code": code, "shade": CODE, "fabric_kg": 100_000})
-    expect(200, COLORIST, "PUT", f"{path}/recipe", doses(200_000_000))
-    expect(200, SUPERVISOR, "POST", f"{path}/release", {"version": 2, "shade_revision": 1})
+    path = release_lot(code)
     for number in range(1, 201):
         expect(201, COLORIST, "POST", f"{path}/top-ups", top_up(number))
         if number <= 100:
@@ -172,7 +190,7 @@ def fill_with_declines():
         elif number > 150:
             expect(200, SUPERVISOR, "POST", f"{path}/top-ups/{number}/sign")
 
-    seen = {"outcome": "passed", "topped_up_grams": 100_000_000}
+    seen = finish_form("passed", 100_000_000)
     finish = SUPERVISOR, "POST", f"{path}/finish", seen, "key"
     lot = expect(200, *finish)
     assert expect(409, *finish)["error"] == "already_done"  # Its reply was too large to keep.
@@ -188,16 +206,13 @@ def fill_with_declines():
 def finish_with_padding(code, padding):
     """Finishes a lot whose reply is near 1 MiB, with that many more bytes in its declines' reasons.
     Returns the reply's size, and the error that its repeat gets, if any."""
-    path = f"/lots/{code}"
-    expect(201, COLORIST, "POST", "/lots", {"code": code, "shade": CODE, "fabric_kg": 100_000})
-    expect(200, COLORIST, "PUT", f"{path}/recipe", doses(200_000_000))
-    expect(200, SUPERVISOR, "POST", f"{path}/release", {"version": 2, "shade_revision": 1})
+    path = release_lot(code)
     for number in range(1, 181):
         expect(201, COLORIST, "POST", f"{path}/top-ups", doses(1))
         reason = "x" * (1 + (padding + number - 1) // 180)
         expect(200, COLORIST, "POST", f"{path}/top-ups/{number}/decline", {"reason": reason})
 
-    finish = SUPERVISOR, "POST", f"{path}/finish", {"outcome": "passed", "topped_up_grams": 0}, code
+    finish = SUPERVISOR, "POST", f"{path}/finish", finish_form("passed"), code
     first = send_for_bytes(*finish)
     repeat = send_for_bytes(*finish)
     assert first[0] == 200
@@ -213,12 +228,10 @@ def find_the_largest_reply_that_is_kept():
 def race_to_cancel(pool, number):
     """Sends a release and a cancel of a largest lot at once, and returns the lot once finished."""
     code = f"Z{number:039}"
-    path = f"/lots/{code}"
-    expect(201, COLORIST, "POST", "/lots", {"code": code, "shade": "S-0", "fabric_kg": 100_000})
-    expect(200, COLORIST, "PUT", f"{path}/recipe", doses(200_000_000))
+    path = draft_lot(code, shade="S-0")
     steps = [
-        ("release", {"version": 2, "shade_revision": 1}),
-        ("finish", {"outcome": "cancelled", "topped_up_grams": 0}),
+        ("release", FIRST_DRAFT),
+        ("finish", finish_form("cancelled")),
     ]
     sent = {
         step: pool.submit(send, SUPERVISOR, "POST", f"{path}/{step}", body)
@@ -229,8 +242,7 @@ def race_to_cancel(pool, number):
     lot = expect(200, COLORIST, "GET", path)
     if "released" in lot:
         assert answers == [(200, None), (409, "already_released")] and lot == replies[0][1], answers
-        seen = {"outcome": "failed", "topped_up_grams": 0}
-        return expect(200, SUPERVISOR, "POST", f"{path}/finish", seen)
+        return expect(200, SUPERVISOR, "POST", f"{path}/finish", finish_form("failed"))
 
     assert answers == [(409, "lot_finished"), (200, None)] and lot == replies[1][1], answers
     return lot
@@ -249,24 +261,12 @@ def cancel_the_largest_lots():
 
 
 def add_lot(code, is_finished):
-    expect(201, COLORIST, "POST", "/lots", {"code": code, "shade": PLAIN, "fabric_kg": 100})
-    expect(200, COLORIST, "PUT", f"/lots/{code}/recipe", {"dyes": {"Blue": 2000}})
+    small = {"shade": PLAIN, "fabric_kg": 100, "recipe": {"dyes": {"Blue": 2000}}}
     if is_finished:
-        for step, body in [
-            ("release", {"version": 2, "shade_revision": 1}),
-            ("finish", {"outcome": "passed", "topped_up_grams": 0}),
-        ]:
-            expect(200, SUPERVISOR, "POST", f"/lots/{code}/{step}", body)
-
-
-def list_lots(query):
-    codes, cursor = [], ""
-    while cursor is not None:
-        page = expect(200, SUPERVISOR, "GET", f"/lots?limit=200&from={cursor}&{query}")
-        codes += [lot["code"] for lot in page["lots"]]
-        cursor = page.get("next")
-        assert cursor is None or len(page["lots"]) == 200, "a page isn't full"
-    return codes
+        path = release_lot(code, **small)
+        expect(200, SUPERVISOR, "POST", f"{path}/finish", finish_form("passed"))
+    else:
+        draft_lot(code, **small)
 
 
 def find_the_few_that_wait():
@@ -275,7 +275,8 @@ def find_the_few_that_wait():
     expect(201, SUPERVISOR, "PUT", f"/shades/{PLAIN}", shade)
     codes = [f"{number:040}" for number in range(15_003)]
     drafted = codes[::7_501]
-    finished = [code for code in codes if code not in drafted] + list_lots("status=finished")
+    finished = [code for code in codes if code not in drafted]
+    finished += list_codes("lots", "status=finished")
     with ThreadPoolExecutor(8) as pool:
         list(pool.map(lambda code: add_lot(code, code not in drafted), codes))
 
@@ -285,7 +286,7 @@ def find_the_few_that_wait():
     assert [lot["code"] for lot in page["lots"]] == drafted + [CODE] and "next" not in page, page
     assert seconds < 1, seconds
     for query in ["status=finished", "waiting=false", "status=finished&waiting=false"]:
-        assert list_lots(query) == finished, query
+        assert list_codes("lots", query) == finished, query
 
 
 check_that_nobody_holds_both_roles()
