@@ -1,6 +1,6 @@
 #!/usr/bin/env python3
-"""Runs the built server on real sockets and files: bad settings, the largest lot, races, a kill,
-and 15,000 finished lots.
+"""Runs the built server on real sockets and files: bad settings, the largest lot, races, kills and
+15,000 finished lots. Each check has its own server and data, so any one can be run alone.
 
 It starts in an empty folder, with the program's path in PROGRAM and a free port in PORT.
 """
@@ -8,36 +8,75 @@ import http.client
 import json
 import os
 import subprocess
+import tempfile
 import time
 from concurrent.futures import ThreadPoolExecutor
-from contextlib import contextmanager
 from decimal import Decimal
 
+PROGRAM = os.environ["PROGRAM"]
 COLORIST, SUPERVISOR = "cora-0123456789abcdef", "sue-0123456789abcdef"
 SETTINGS = dict(
     os.environ, COLORIST_TOKENS=f"cora:{COLORIST}", SUPERVISOR_TOKENS=f"sue:{SUPERVISOR}"
 )
-CODE = "X" * 40
-PLAIN = "Z" * 40  # a shade with one dye
-LOT = f"/lots/{CODE}"
+FIRST_DRAFT = {"version": 2, "shade_revision": 1}  # what a supervisor reads of a lot's first draft
+
 DYES = [f"{number:02}".ljust(80, '"') for number in range(32)]  # JSON doubles each quote.
 LARGEST_RECIPE = {"dyes": dict.fromkeys(DYES, 200_000_000)}
-FIRST_DRAFT = {"version": 2, "shade_revision": 1}  # what a supervisor reads of a lot's first draft
+LARGEST_SHADE = {
+    "dyes": dict.fromkeys(DYES, {"percent_of_fabric": 100, "tolerance_percent": 100}),
+    "cap_percent_of_fabric": 100,
+}
+SMALL_SHADE = {
+    "dyes": {"Blue": {"percent_of_fabric": 2, "tolerance_percent": 2}},
+    "cap_percent_of_fabric": 1,
+}
+
+
+def longest_code(name):
+    """Pads a name to the longest code, so that rows and replies are as large as they can be."""
+    return name.rjust(40, "0")
+
+
+LARGEST, SMALL = longest_code("LARGEST"), longest_code("SMALL")  # the codes of those two shades
+LOT = longest_code("LOT")  # for a check that has only one
 
 idle_connections = []
 
 
-@contextmanager
-def running_server(**changes):
-    settings = dict(SETTINGS, **changes)
-    server = subprocess.Popen([os.environ["PROGRAM"]], env=settings, stdout=subprocess.PIPE)
-    try:
-        assert server.stdout.readline(), "the server didn't start"
-        yield server
-    finally:
-        server.kill()
-        server.wait()
+class Server:
+    """Runs for a `with` block, with these changes to SETTINGS. Its data folder starts empty."""
+
+    def __init__(self, **changes):
+        self.settings = {**SETTINGS, "DATA": tempfile.mkdtemp(dir="."), **changes}
+
+    def __enter__(self):
+        self.start()
+        return self
+
+    def __exit__(self, *_):
+        self.kill()
+
+    def start(self):
+        self.process = subprocess.Popen([PROGRAM], env=self.settings, stdout=subprocess.PIPE)
+        assert self.process.stdout.readline(), "the server didn't start"
+
+    def kill(self):
+        self.process.kill()
+        self.process.wait()
         idle_connections.clear()
+
+    def kill_and_restart(self):
+        self.kill()
+        self.start()
+
+    def stop(self):
+        self.process.terminate()
+        assert self.process.wait(30) == 0, "the server didn't stop cleanly"
+
+
+def expect_no_start(complaint, **changes):
+    run = subprocess.run([PROGRAM], env=dict(SETTINGS, **changes), capture_output=True, timeout=30)
+    assert run.returncode == 2 and complaint.encode() in run.stderr, run
 
 
 def send_for_bytes(token, method, path, body=None, key=None):
@@ -86,7 +125,11 @@ def list_codes(kind, query=""):
     return codes
 
 
-def draft_lot(code, shade=CODE, fabric_kg=100_000, recipe=LARGEST_RECIPE):
+def approve_shade(code=LARGEST, shade=LARGEST_SHADE):
+    expect(201, SUPERVISOR, "PUT", f"/shades/{code}", shade)
+
+
+def draft_lot(code, shade=LARGEST, fabric_kg=100_000, recipe=LARGEST_RECIPE):
     """Enters and drafts a lot, which by default is the largest, and returns its path."""
     path = f"/lots/{code}"
     expect(201, COLORIST, "POST", "/lots", {"code": code, "shade": shade, "fabric_kg": fabric_kg})
@@ -99,6 +142,26 @@ def release_lot(code, **entry):
     path = draft_lot(code, **entry)
     expect(200, SUPERVISOR, "POST", f"{path}/release", FIRST_DRAFT)
     return path
+
+
+def top_up(number):
+    """Each takes a fiftieth of the cap, and differs from the others only in its last two dyes."""
+    body = doses(62_500)
+    body["dyes"][DYES[-2]] -= number
+    body["dyes"][DYES[-1]] += number
+    return body
+
+
+def fill_with_top_ups(path):
+    """Gives a largest lot 200 top-ups with every dye: 100 declined, 50 waiting and 50 signed.
+    Returns the request that would finish it."""
+    for number in range(1, 201):
+        expect(201, COLORIST, "POST", f"{path}/top-ups", top_up(number))
+        if number <= 100:
+            expect(200, COLORIST, "POST", f"{path}/top-ups/{number}/decline", {"reason": '"' * 200})
+        elif number > 150:
+            expect(200, SUPERVISOR, "POST", f"{path}/top-ups/{number}/sign")
+    return SUPERVISOR, "POST", f"{path}/finish", finish_form("passed", 100_000_000)
 
 
 def check_that_nobody_holds_both_roles():
@@ -114,64 +177,66 @@ def check_that_nobody_holds_both_roles():
         (f"Işık:{COLORIST}", f"IŞIK:{SUPERVISOR}"),
         (f"Sila:{COLORIST}", f"Sıla:{SUPERVISOR}"),
     ]:
-        settings = dict(SETTINGS, COLORIST_TOKENS=colorists, SUPERVISOR_TOKENS=supervisors)
-        run = subprocess.run([os.environ["PROGRAM"]], env=settings, capture_output=True, timeout=30)
-        assert run.returncode == 2 and b"shares a name or a token" in run.stderr, run
+        expect_no_start(
+            "shares a name or a token", COLORIST_TOKENS=colorists, SUPERVISOR_TOKENS=supervisors
+        )
 
 
 def check_that_other_spellings_are_other_people():
     for colorist, supervisor in [("zoë", "zoe"), ("Νίκος", "ΝΙΚΟΣ"), ("cora", "cora.lee")]:
-        with running_server(
+        with Server(
             COLORIST_TOKENS=f"{colorist}:{COLORIST}", SUPERVISOR_TOKENS=f"{supervisor}:{SUPERVISOR}"
         ):
             for token in [COLORIST, SUPERVISOR]:
                 expect(200, token, "GET", "/lots")
 
 
-def release_the_largest_lot():
-    widest = {"percent_of_fabric": 100, "tolerance_percent": 100}
-    shade = {"dyes": {dye: widest for dye in DYES}, "cap_percent_of_fabric": 100}
-    codes = [CODE] + [f"S-{number}" for number in range(200)]
-    for code in codes:
-        expect(201, SUPERVISOR, "PUT", f"/shades/{code}", shade)
-    assert expect(409, SUPERVISOR, "PUT", f"/shades/{CODE}", shade)["error"] == "shade_exists"
-    expect(200, SUPERVISOR, "PUT", "/shades/S-1", dict(shade, revision=1))
-    assert list_codes("shades") == sorted(codes)
-
-    all_wrong = {"dyes": {dye.replace('"', "\\"): 1 for dye in DYES}}
-    draft_lot(CODE, recipe=all_wrong)
-    assert len(expect(409, SUPERVISOR, "POST", f"{LOT}/release", FIRST_DRAFT)["dyes"]) == 64
-
-    expect(200, COLORIST, "PUT", f"{LOT}/recipe", LARGEST_RECIPE)
-    expect(200, SUPERVISOR, "POST", f"{LOT}/release", {"version": 3, "shade_revision": 1})
+def check_paging_through_the_largest_shades():
+    with Server():
+        codes = [longest_code(f"S-{number}") for number in range(201)]
+        for code in codes:
+            approve_shade(code)
+        assert list_codes("shades") == sorted(codes)
 
 
-def top_up(number):
-    """Each takes a fiftieth of the cap, and differs from the others only in its last two dyes."""
-    body = doses(62_500)
-    body["dyes"][DYES[-2]] -= number
-    body["dyes"][DYES[-1]] += number
-    return body
+def check_revising_the_largest_shade():
+    with Server():
+        approve_shade()
+        put = SUPERVISOR, "PUT", f"/shades/{LARGEST}"
+        assert expect(409, *put, LARGEST_SHADE)["error"] == "shade_exists"
+        expect(200, *put, dict(LARGEST_SHADE, revision=1))
+        assert list_codes("shades") == [LARGEST]
 
 
-def race_to_propose():
+def check_releasing_the_largest_lot():
+    with Server():
+        approve_shade()
+        all_wrong = {"dyes": {dye.replace('"', "\\"): 1 for dye in DYES}}
+        path = draft_lot(LOT, recipe=all_wrong)
+        assert len(expect(409, SUPERVISOR, "POST", f"{path}/release", FIRST_DRAFT)["dyes"]) == 64
+
+        expect(200, COLORIST, "PUT", f"{path}/recipe", LARGEST_RECIPE)
+        expect(200, SUPERVISOR, "POST", f"{path}/release", {"version": 3, "shade_revision": 1})
+
+
+def race_to_propose(path):
     """Fills the lot with top-ups, and sends the last one twenty times at once."""
     for number in range(1, 100):
-        expect(201, COLORIST, "POST", f"{LOT}/top-ups", top_up(number))
+        expect(201, COLORIST, "POST", f"{path}/top-ups", top_up(number))
 
     with ThreadPoolExecutor(20) as pool:
         copies = [top_up(100)] * 20
-        replies = pool.map(lambda body: send(COLORIST, "POST", f"{LOT}/top-ups", body), copies)
+        replies = pool.map(lambda body: send(COLORIST, "POST", f"{path}/top-ups", body), copies)
 
     answers = sorted((status, body.get("error"), body["number"]) for status, body in replies)
     assert answers == [(201, None, 100)] + [(409, "already_proposed", 100)] * 19, answers
 
 
-def race_for_the_cap():
+def race_for_the_cap(path):
     """Returns the numbers of the top-ups that were signed."""
     with ThreadPoolExecutor(50) as pool:
-        paths = [f"{LOT}/top-ups/{number}/sign" for number in range(1, 101)]
-        replies = list(pool.map(lambda path: send(SUPERVISOR, "POST", path), paths))
+        sign_offs = [f"{path}/top-ups/{number}/sign" for number in range(1, 101)]
+        replies = list(pool.map(lambda sign_off: send(SUPERVISOR, "POST", sign_off), sign_offs))
 
     signed = [body["number"] for status, body in replies if status == 200]
     refused = [(status, body["error"]) for status, body in replies if status != 200]
@@ -179,28 +244,37 @@ def race_for_the_cap():
     return signed
 
 
-def fill_with_declines():
-    """Takes a second lot to 200 top-ups, each with every dye, and finishes it with 50 waiting."""
-    code = "Y" * 40
-    path = release_lot(code)
-    for number in range(1, 201):
-        expect(201, COLORIST, "POST", f"{path}/top-ups", top_up(number))
-        if number <= 100:
-            expect(200, COLORIST, "POST", f"{path}/top-ups/{number}/decline", {"reason": '"' * 200})
-        elif number > 150:
-            expect(200, SUPERVISOR, "POST", f"{path}/top-ups/{number}/sign")
+def check_that_racing_top_ups_stop_at_the_cap():
+    with Server() as server:
+        approve_shade()
+        path = release_lot(LOT)
+        race_to_propose(path)
+        signed = race_for_the_cap(path)
+        lot = expect(200, COLORIST, "GET", path)
+        assert [each["number"] for each in lot["top_ups"] if "signed" in each] == signed
+        assert lot["topped_up_grams"] == lot["cap_grams"] == 100_000_000
 
-    seen = finish_form("passed", 100_000_000)
-    finish = SUPERVISOR, "POST", f"{path}/finish", seen, "key"
-    lot = expect(200, *finish)
-    assert expect(409, *finish)["error"] == "already_done"  # Its reply was too large to keep.
-    assert expect(200, SUPERVISOR, "GET", path) == lot
-    assert [each["status"] for each in lot["top_ups"]] == ["declined"] * 150 + ["signed"] * 50
-    assert lot["bath_grams"] == {
-        dye: 200_000_000 + sum(top_up(number)["dyes"][dye] for number in range(151, 201))
-        for dye in DYES
-    }
-    return lot
+        server.kill_and_restart()
+        assert expect(200, COLORIST, "GET", path) == lot, "the kill changed the lot"
+        [line] = expect(200, COLORIST, "GET", "/lots")["lots"]
+        assert line["unsigned_top_ups"] == 50
+
+
+def check_finishing_the_fullest_lot():
+    with Server() as server:
+        approve_shade()
+        path = release_lot(LOT)
+        finish = fill_with_top_ups(path)
+        lot = expect(200, *finish)
+        assert expect(200, SUPERVISOR, "GET", path) == lot
+        assert [each["status"] for each in lot["top_ups"]] == ["declined"] * 150 + ["signed"] * 50
+        assert lot["bath_grams"] == {
+            dye: 200_000_000 + sum(top_up(number)["dyes"][dye] for number in range(151, 201))
+            for dye in DYES
+        }
+
+        server.kill_and_restart()
+        assert expect(200, COLORIST, "GET", path) == lot, "the kill changed the lot"
 
 
 def finish_with_padding(code, padding):
@@ -215,20 +289,26 @@ def finish_with_padding(code, padding):
     finish = SUPERVISOR, "POST", f"{path}/finish", finish_form("passed"), code
     first = send_for_bytes(*finish)
     repeat = send_for_bytes(*finish)
-    assert first[0] == 200
+    assert first[0] == 200 and send_for_bytes(SUPERVISOR, "GET", path) == first
     return len(first[1]), None if repeat == first else json.loads(repeat[1])["error"]
 
 
-def find_the_largest_reply_that_is_kept():
-    size, _ = finish_with_padding("Y-0", 0)
-    assert finish_with_padding("Y-1", 1_048_576 - size) == (1_048_576, None)
-    assert finish_with_padding("Y-2", 1_048_577 - size) == (1_048_577, "already_done")
+def check_the_largest_reply_that_a_repeat_gets():
+    with Server():
+        approve_shade()
+        # A reply has its lot's code, so these three have to be equally long.
+        size, _ = finish_with_padding("L-0", 0)
+        assert finish_with_padding("L-1", 1_048_576 - size) == (1_048_576, None)
+        assert finish_with_padding("L-2", 1_048_577 - size) == (1_048_577, "already_done")
+
+        fullest_finish = fill_with_top_ups(release_lot("L-3"))
+        expect(200, *fullest_finish, "key")
+        assert expect(409, *fullest_finish, "key")["error"] == "already_done"
 
 
 def race_to_cancel(pool, number):
     """Sends a release and a cancel of a largest lot at once, and returns the lot once finished."""
-    code = f"Z{number:039}"
-    path = draft_lot(code, shade="S-0")
+    path = draft_lot(longest_code(str(number)))
     steps = [
         ("release", FIRST_DRAFT),
         ("finish", finish_form("cancelled")),
@@ -248,65 +328,83 @@ def race_to_cancel(pool, number):
     return lot
 
 
-def cancel_the_largest_lots():
-    """Returns the lots as they were before their shade was revised."""
-    with ThreadPoolExecutor(2) as pool:
-        lots = [race_to_cancel(pool, number) for number in range(50)]
+def check_cancelling_the_largest_lots():
+    with Server() as server:
+        approve_shade()
+        with ThreadPoolExecutor(2) as pool:
+            lots = [race_to_cancel(pool, number) for number in range(50)]
+        assert any(lot["finished"]["outcome"] == "cancelled" for lot in lots)
 
-    assert any(lot["finished"]["outcome"] == "cancelled" for lot in lots)
-    blue = {"percent_of_fabric": 1, "tolerance_percent": 0}
-    revised = {"dyes": {"Blue": blue}, "cap_percent_of_fabric": 0, "revision": 1}
-    expect(200, SUPERVISOR, "PUT", "/shades/S-0", revised)
-    return lots
-
-
-def add_lot(code, is_finished):
-    small = {"shade": PLAIN, "fabric_kg": 100, "recipe": {"dyes": {"Blue": 2000}}}
-    if is_finished:
-        path = release_lot(code, **small)
-        expect(200, SUPERVISOR, "POST", f"{path}/finish", finish_form("passed"))
-    else:
-        draft_lot(code, **small)
+        expect(200, SUPERVISOR, "PUT", f"/shades/{LARGEST}", dict(SMALL_SHADE, revision=1))
+        server.kill_and_restart()
+        for lot in lots:
+            assert expect(200, COLORIST, "GET", f"/lots/{lot['code']}") == lot
 
 
-def find_the_few_that_wait():
-    blue = {"percent_of_fabric": 2, "tolerance_percent": 2}
-    shade = {"dyes": {"Blue": blue}, "cap_percent_of_fabric": 1}
-    expect(201, SUPERVISOR, "PUT", f"/shades/{PLAIN}", shade)
-    codes = [f"{number:040}" for number in range(15_003)]
+def add_largest_lots():
+    """Adds rows that are large enough to end a page early, if their size counted toward it.
+    Returns the codes of those that wait, and of those that are finished."""
+    approve_shade()
+    topped_up = longest_code("TOPPED-UP")
+    path = release_lot(topped_up)
+    for number in range(1, 101):
+        expect(201, COLORIST, "POST", f"{path}/top-ups", top_up(number))
+
+    passed = longest_code("PASSED")
+    finish = fill_with_top_ups(release_lot(passed))
+    expect(200, *finish)
+
+    cancelled = [longest_code(f"CANCELLED-{number}") for number in range(50)]
+    for code in cancelled:
+        path = draft_lot(code)
+        expect(200, SUPERVISOR, "POST", f"{path}/finish", finish_form("cancelled"))
+    return [topped_up], [passed] + cancelled
+
+
+def add_small_lots():
+    """Adds 15,000 finished lots, with a drafted one at the start, the middle and the end of their
+    codes' order. Returns the codes of those that wait, and of those that are finished."""
+    approve_shade(SMALL, SMALL_SHADE)
+    small = {"shade": SMALL, "fabric_kg": 100, "recipe": {"dyes": {"Blue": 2000}}}
+    codes = [longest_code(str(number)) for number in range(15_003)]
     drafted = codes[::7_501]
-    finished = [code for code in codes if code not in drafted]
-    finished += list_codes("lots", "status=finished")
-    with ThreadPoolExecutor(8) as pool:
-        list(pool.map(lambda code: add_lot(code, code not in drafted), codes))
 
-    started = time.monotonic()
-    page = expect(200, SUPERVISOR, "GET", "/lots?waiting=true")
-    seconds = time.monotonic() - started
-    assert [lot["code"] for lot in page["lots"]] == drafted + [CODE] and "next" not in page, page
-    assert seconds < 1, seconds
-    for query in ["status=finished", "waiting=false", "status=finished&waiting=false"]:
-        assert list_codes("lots", query) == finished, query
+    def add(code):
+        if code in drafted:
+            draft_lot(code, **small)
+        else:
+            path = release_lot(code, **small)
+            expect(200, SUPERVISOR, "POST", f"{path}/finish", finish_form("passed"))
+
+    with ThreadPoolExecutor(8) as pool:
+        list(pool.map(add, codes))
+    return drafted, [code for code in codes if code not in drafted]
+
+
+def check_finding_the_few_that_wait():
+    with Server() as server:
+        large_waiting, large_finished = add_largest_lots()
+        server.kill_and_restart()  # so that the indexes have both loaded rows and new ones
+        small_waiting, small_finished = add_small_lots()
+
+        started = time.monotonic()
+        page = expect(200, SUPERVISOR, "GET", "/lots?waiting=true")
+        seconds = time.monotonic() - started
+        assert [lot["code"] for lot in page["lots"]] == sorted(large_waiting + small_waiting), page
+        assert "next" not in page, page
+        assert seconds < 1, seconds
+        for query in ["status=finished", "waiting=false", "status=finished&waiting=false"]:
+            assert list_codes("lots", query) == sorted(large_finished + small_finished), query
+        server.stop()
 
 
 check_that_nobody_holds_both_roles()
 check_that_other_spellings_are_other_people()
-
-with running_server():
-    release_the_largest_lot()
-    race_to_propose()
-    signed = race_for_the_cap()
-    lot = expect(200, COLORIST, "GET", LOT)
-    assert [each["number"] for each in lot["top_ups"] if "signed" in each] == signed
-    assert lot["topped_up_grams"] == lot["cap_grams"] == 100_000_000
-    finished_lots = [fill_with_declines()] + cancel_the_largest_lots()
-    find_the_largest_reply_that_is_kept()
-
-with running_server() as server:
-    assert expect(200, COLORIST, "GET", LOT) == lot, "the kill changed the lot"
-    assert expect(200, COLORIST, "GET", "/lots")["lots"][0]["unsigned_top_ups"] == 50
-    for finished_lot in finished_lots:
-        assert expect(200, COLORIST, "GET", f"/lots/{finished_lot['code']}") == finished_lot
-    find_the_few_that_wait()
-    server.terminate()
-    assert server.wait(30) == 0, "the server didn't stop cleanly"
+check_paging_through_the_largest_shades()
+check_revising_the_largest_shade()
+check_releasing_the_largest_lot()
+check_that_racing_top_ups_stop_at_the_cap()
+check_finishing_the_fullest_lot()
+check_the_largest_reply_that_a_repeat_gets()
+check_cancelling_the_largest_lots()
+check_finding_the_few_that_wait()
