@@ -1,12 +1,13 @@
 #!/usr/bin/env python3
-"""Runs the built server on real sockets and files: bad settings, the largest lot, races, kills and
-15,000 finished lots. Each check has its own server and data, so any one can be run alone.
+"""Runs the built server on real sockets and files: bad settings, a backup, the largest lot, races,
+kills and 15,000 finished lots. Each check has its own server and data, so any one can be run alone.
 
 It starts in an empty folder, with the program's path in PROGRAM and a free port in PORT.
 """
 import http.client
 import json
 import os
+import shutil
 import subprocess
 import tempfile
 import time
@@ -189,6 +190,24 @@ def check_that_other_spellings_are_other_people():
         ):
             for token in [COLORIST, SUPERVISOR]:
                 expect(200, token, "GET", "/lots")
+
+
+def check_that_a_backup_opens():
+    with Server() as server:
+        approve_shade()
+        path = draft_lot(LOT)
+        lot = expect(200, COLORIST, "GET", path)
+        server.stop()
+
+    shutil.copytree(server.settings["DATA"], "backup")
+    with Server(DATA="backup", DATA_THERE="1"):
+        assert expect(200, COLORIST, "GET", path) == lot
+
+
+def check_a_mistyped_data_folder():
+    expect_no_start("DATA_THERE", DATA="mistyped", DATA_THERE="1")
+    with Server(DATA="mistyped"):
+        assert list_codes("lots") == []
 
 
 def check_paging_through_the_largest_shades():
@@ -400,6 +419,8 @@ def check_finding_the_few_that_wait():
 
 check_that_nobody_holds_both_roles()
 check_that_other_spellings_are_other_people()
+check_that_a_backup_opens()
+check_a_mistyped_data_folder()
 check_paging_through_the_largest_shades()
 check_revising_the_largest_shade()
 check_releasing_the_largest_lot()
