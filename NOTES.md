@@ -62,8 +62,6 @@ A well-formed write that's wrong in several ways gets the first refusal in its r
 - `?status=` and `?waiting=` take only their exact words, so an empty value gets 400.
 
 ### Lots and shades
-- A tolerance is a share of that dye's own target weight, so 2 lets 1,000 g be 980 g to 1,020 g.
-- The cap is a share of the fabric's weight. It's one cap for all of a lot's top-ups and dyes.
 - A draft is saved even if it doesn't match.
 - Once a lot is corrected, its `entered` is the signature of whoever corrected it.
 - Only a correction or a draft raises a lot's `version`. A shade's revision goes up each time that

@@ -1,76 +1,101 @@
 # Dye lot recipe ledger
 
-An HTTP service for a dyehouse. Colorists draft each lot's recipe, supervisors release those that
-match the approved shade, and later top-ups need a supervisor's signature and stay under a cap.
-NOTES.md has the questions that SPEC.md leaves open, and how each was answered.
+This is an HTTP service that keeps a dyehouse's record of which dyes went into each batch of fabric,
+and who allowed them. Colorists draft recipes and propose additions. Supervisors approve shades,
+release the recipes that match them, and sign off each addition.
+
+- A **lot** is a batch of fabric that's dyed together in one bath. Its **recipe** says how many
+  grams of each dye go in.
+- A **shade** is the approved formula for a color. It gives each dye as a percentage of the fabric's
+  weight, so 2% of Blue on a 100 kg lot is a **target** of 2,000 g.
+- A **tolerance** is how far a recipe may be from a dye's target, as a percentage of that target.
+  With a tolerance of 2, that Blue may weigh from 1,960 g to 2,040 g.
+- A **top-up** is an extra dose for a released lot whose color came out weak. It counts only once a
+  supervisor has signed it.
+- A **cap** is the most that a lot's signed top-ups may add, in all dyes together. The shade gives
+  it as a percentage of the fabric's weight, so 0.3% on a 100 kg lot is 300 g.
+
+SPEC.md is the owner's brief. NOTES.md has the rules that must always hold, and the finer rules that
+this page leaves out.
 
 ## Running it
+
+Build the server, and start it with Cora as a colorist and Sue as a supervisor:
 
     stet build
     COLORIST_TOKENS=cora:[REDACTED] SUPERVISOR_TOKENS=sue:[REDACTED] tmp/main
 
-Each of those is a comma-separated list of `name:token` pairs. Use random tokens of at least 16
-bytes, and restart to add or remove someone. It listens on `HOST` and `PORT` (127.0.0.1 and 8080),
-and saves in the folder `DATA` (./data). When you deploy it, list its host names in `HOSTS`,
-and put it behind a proxy that has TLS, since it speaks plain HTTP and each request has a token.
+Each of those settings is a comma-separated list of `name:token` pairs. For real use, choose random
+tokens of at least 16 bytes. Restart the server to add or remove someone, and read [Names](#names)
+before you rename anyone or change their role.
 
-### Names
-
-A person is known by their name, and not by their token. Names that differ only in case, or in how
-an accent was typed, count as one person, and `i`, `I`, `İ` and `ı` count as one letter. The server
-won't start with one person in both roles.
-
-Any other respelling is another person, such as a dropped accent (`zoe` for `zoë`, or `ΝΙΚΟΣ` for
-`Νίκος`), another apostrophe, or `cora.lee` for `cora`. Under it, they could sign their own earlier
-work, and their retries would be done again. **So keep a person's name when their role changes.**
-
-### Upgrading
-
-Old data opens as it is. But versions up to commit 1e35c5f kept each `Idempotency-Key` under the
-name just as it was listed. Those keys are honored only if that name was already in the form in
-which people are compared: all in lower case, with each accented letter typed as one character, no
-extra dot on an `i`, and no letter such as `ı`, `ß` or `ς` that's compared as another. So the keys
-of `cora` and `zoë` are honored. Those of `Cora` and `ışık` aren't: their repeats are judged afresh,
-and could add a second top-up.
-
-If anyone has had such a name in the day before you upgrade, first let each of their writes get its
-reply, so that no retry is outstanding. If you can't be sure of that, have them make no writes for
-that day. After the upgrade, they should read the lot or shade instead of resending an older write.
-Respelling their name at the upgrade doesn't help.
-
-A repeat of a write from before the upgrade gets its reply as it was then, with no `shade_approved`.
-A client that revises shades now has to send `revision`.
-
-Those versions also took `Sila` and `Sıla` for two people. If you have two such people, rename one,
-or they'll share their keys and their own work, and can't hold different roles. Stored signatures
-stand.
+It listens on `HOST` and `PORT`, which are 127.0.0.1 and 8080 unless you set them. When you deploy
+it, list its host names in `HOSTS`, and put it behind a proxy that has TLS, since it speaks plain
+HTTP and each request has a token.
 
 ## A lot from start to finish
 
+Leave that server running on its new, empty ledger, and run these commands in a second terminal.
+They need curl 7.82 or later. The first two let you send a request as either person.
+
     cora() { curl -s -w '\n' -H 'Authorization: Bearer [REDACTED]' "127.0.0.1:8080$@"; }
     sue() { curl -s -w '\n' -H 'Authorization: Bearer [REDACTED]' "127.0.0.1:8080$@"; }
+
+Sue approves the shade NAVY, and Cora enters a lot of 100 kg. The lot shows its targets, which are
+2,000 g of Blue and 500 g of Red.
 
     sue /shades/NAVY -X PUT --json '{"cap_percent_of_fabric": 0.3, "dyes": {
       "Blue": {"percent_of_fabric": 2, "tolerance_percent": 2},
       "Red": {"percent_of_fabric": 0.5, "tolerance_percent": 5}}}'
     cora /lots --json '{"code": "L-1", "shade": "NAVY", "fabric_kg": 100}'
+
+Cora drafts a recipe. Sue reads the lot, and tries to release it with the `version` and
+`shade_revision` that it showed her. She's refused with "Blue is outside tolerance; Red is missing".
+
     cora /lots/L-1/recipe -X PUT --json '{"dyes": {"Blue": 2100}}'
-    # This gets a 409: Blue is outside tolerance; Red is missing
+    sue /lots/L-1
     sue /lots/L-1/release --json '{"version": 2, "shade_revision": 1}'
+
+Cora's next draft matches, and takes the lot to version 3. Sue releases it for dyeing.
+
     cora /lots/L-1/recipe -X PUT --json '{"dyes": {"Blue": 2010, "Red": 500}}'
     sue /lots/L-1/release --json '{"version": 3, "shade_revision": 1}'
+
+The color comes out weak, so Cora proposes a top-up, and Sue signs it. The lot then shows that it
+has been topped up by 200 g, of a cap of 300 g.
+
     cora /lots/L-1/top-ups --json '{"dyes": {"Blue": 160, "Red": 40}}'
     sue /lots/L-1/top-ups/1/sign -X POST
-    cora /lots/L-1                                  # 200 g topped up, of a cap of 300 g
+    cora /lots/L-1
+
+Cora proposes another, which puts L-1 on the list of lots that wait for a supervisor. She then
+thinks better of it, and declines it herself.
+
     cora /lots/L-1/top-ups --json '{"dyes": {"Red": 50}}'
-    sue '/lots?waiting=true'                        # L-1, until that's signed or declined
+    sue '/lots?waiting=true'
     cora /lots/L-1/top-ups/2/decline --json '{"reason": "not needed"}'
+
+Sue finishes the lot as passed, giving the topped-up total that she read. It never changes again.
+
     sue /lots/L-1/finish --json '{"outcome": "passed", "topped_up_grams": 200}'
 
-If an order is withdrawn before its lot is released, a supervisor cancels the lot:
+If an order is withdrawn before its lot is released, a supervisor cancels the lot instead.
 
     cora /lots --json '{"code": "L-2", "shade": "NAVY", "fabric_kg": 50}'
     sue /lots/L-2/finish --json '{"outcome": "cancelled", "topped_up_grams": 0}'
+
+## Looking after the data
+
+The whole ledger is saved in the folder that `DATA` names, which is ./data unless you set it.
+
+**A mistyped `DATA` starts an empty ledger, unless `DATA_THERE=1` is set.** With that setting, the
+server won't start on a folder that has no ledger in it, so set it on every start but the first.
+
+**To back up, stop the server and copy the whole folder.** Ctrl-C or SIGTERM stops it cleanly, and
+you can copy once it has exited. To restore a backup, start the server with `DATA` set to a copy of
+it, and with `DATA_THERE=1`.
+
+Before you run a new build on data from an older one, read [Upgrading](#upgrading).
 
 ## Routes
 
@@ -119,7 +144,21 @@ If an order is withdrawn before its lot is released, a supervisor cancels the lo
 
 ## What's proved
 
-These hold for every change that any route makes, taking the server library's store on trust.
+SPEC.md makes four promises, and each is proved, which means that the compiler has shown it to hold
+for every input.
+1. A release is refused if any dye is missing, extra or outside tolerance for the lot's weight.
+   Unless the request is refused for something else first, the refusal names each such dye.
+2. A released recipe never changes, even if its shade is revised.
+3. Every top-up stays on record, with its signer.
+4. A lot's signed top-ups together never exceed its cap.
+
+The proofs trust the server library's store to make changes one at a time, and to keep them. So it's
+only tested that the cap holds when two top-ups are signed at once, and that the record survives a
+crash. The rest of this section has the details.
+
+### Of any route
+
+These hold for every change that any route makes, including a route that's added later.
 - A lot is released only if no dye is missing, extra or outside tolerance for its weight, by the
   latest revision of its shade.
 - Once a lot is released, its recipe, weight, cap and release signature never change.
@@ -129,10 +168,11 @@ These hold for every change that any route makes, taking the server library's st
 - A top-up is never both signed and declined, and a decline keeps its name, time and reason.
 - A finished lot has no top-up waiting, and never changes.
 - A lot that passed or failed was released, and no lot is both released and cancelled.
-- Approvals, releases, sign-offs, finishes and cancels bear the name of the supervisor who made the
-  request, and lots, drafts and proposals that of the colorist. A decline bears the caller's name
-  too, and they're a supervisor or the colorist who proposed it. That the name which a route signs
-  with is its caller's is checked on every call.
+- Every new signature has a name that counts as the caller's, as [Names](#names) describes. That it
+  has the listed spelling is proved only of today's routes. That the name which a route signs with
+  is its caller's is checked on every call.
+- Approvals, releases, sign-offs, finishes and cancels are made by a supervisor, and lots, drafts
+  and proposals by a colorist. A top-up is declined by a supervisor or the colorist who proposed it.
 - Nobody releases a lot that bears their name as entered or drafted, or signs a top-up that they
   proposed.
 - A colorist's proposal is never added while they have a waiting one on that lot with the same
@@ -140,8 +180,10 @@ These hold for every change that any route makes, taking the server library's st
 - A lot's version goes up whenever its shade code, weight or recipe changes.
 - No route reports a failed save as done. That wouldn't cover a streaming route, and there are none.
 
-These are proved of today's routes, from the request as it has been read to the reply that's made. A
-new route needs claims of its own.
+### Of today's routes
+
+These are proved from the request as it has been read to the reply that's made. A new route needs
+claims of its own.
 - **A valid write is accepted, and any other gets an error.** It's valid if the caller has the role
   that's given under Routes, and:
   - To approve a new shade, its code is new and no revision is given.
@@ -200,20 +242,55 @@ new route needs claims of its own.
 
 ## What's checked as it runs
 
-`State.rules` tests each change against the first list above before it's saved, though it's proved
+`State.rules` tests each change against the list for any route before it's saved, though it's proved
 to pass. It leaves the cap to each sign-off, and failed saves to the server library. Each finish
 sees to it that nothing is left waiting, and that a lot which passed or failed was released. Sizes
 and ranges are checked as a request is read.
 
 ## What's only tested
 
-That each role's list comes from its setting, that nobody is on both, and that everyone on one can
-sign in; that reading needs a token; the order, paging and lines of the two lists; which error code
-each other refusal gets, and its wording; retries, and whose keys are whose; requests at the same
-time; that data from earlier versions still opens; and that what was acknowledged survives a
-crash, a power loss or a full disk.
+Besides what's listed under "Where the proofs stop", these are tested and not proved.
+- Each role's list comes from its setting, nobody is on both, and everyone on one can sign in.
+- Reading needs a token.
+- The two lists have the right order, pages and lines.
+- Each refusal that isn't mentioned above has the right code and wording.
+- A retry isn't carried out twice, and each person's keys are their own.
+- The rules hold when requests come at the same time.
+- What was acknowledged survives a crash, a power loss or a full disk.
+- A backup opens, as does data from earlier versions, and `DATA_THERE=1` refuses a missing folder.
 
 src/model.tests compares random runs of the server with a plain ledger that shares none of its code.
 src/state.tests breaks each of the store's rules on purpose. test/run.py takes the largest lot
-through the built program, races releases against cancels, tries a repeat on each side of 1 MiB, and
-finds the few lots that wait among 15,000 finished ones.
+through the built program, races releases against cancels, tries a repeat on each side of 1 MiB,
+opens a backup, and finds the few lots that wait among 15,000 finished ones.
+
+## Names
+
+A person is known by their name, and not by their token. Names that differ only in case, or in how
+an accent was typed, count as one person, and `i`, `I`, `İ` and `ı` count as one letter. The server
+won't start with one person in both roles.
+
+Any other respelling is another person, such as a dropped accent (`zoe` for `zoë`, or `ΝΙΚΟΣ` for
+`Νίκος`), another apostrophe, or `cora.lee` for `cora`. Under it, they could sign their own earlier
+work, and their retries would be done again. **So keep a person's name when their role changes.**
+
+## Upgrading
+
+Old data opens as it is. But versions up to commit 1e35c5f kept each `Idempotency-Key` under the
+name just as it was listed. Those keys are honored only if that name was already in the form in
+which people are compared: all in lower case, with each accented letter typed as one character, no
+extra dot on an `i`, and no letter such as `ı`, `ß` or `ς` that's compared as another. So the keys
+of `cora` and `zoë` are honored. Those of `Cora` and `ışık` aren't: their repeats are judged afresh,
+and could add a second top-up.
+
+If anyone has had such a name in the day before you upgrade, first let each of their writes get its
+reply, so that no retry is outstanding. If you can't be sure of that, have them make no writes for
+that day. After the upgrade, they should read the lot or shade instead of resending an older write.
+Respelling their name at the upgrade doesn't help.
+
+A repeat of a write from before the upgrade gets its reply as it was then, with no `shade_approved`.
+A client that revises shades now has to send `revision`.
+
+Those versions also took `Sila` and `Sıla` for two people. If you have two such people, rename one,
+or they'll share their keys and their own work, and can't hold different roles. Stored signatures
+stand.
